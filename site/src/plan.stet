@@ -1,0 +1,63 @@
+// The gutters that a player has hung in a town.
+import ./grid { Gutter, Peg, Slope }
+import ./town { Town }
+
+pub type Refusal = chimney | wall | end_of_the_line | crowded_fork | out_of_gutter
+
+pub type Plan { pub readonly town: Town, pub readonly gutters: List<Gutter> }
+  claim @gutters.size <= @town.gutter_limit
+  // No gutter touches a chimney or a wall, or takes water back from a roof or a drain.
+  claim every gutter in @gutters {
+    @town.site(gutter.from) == :open and @town.site(gutter.to()) is :open | :roof | :drain
+  }
+  // A fork has two arms, and never three.
+  claim every gutter in @gutters {
+    any slope: Slope { not has_arm(@gutters, gutter.from, slope) }
+  }
+
+pub fn Plan.new(take town: Town) -> Plan { Plan { town, gutters: [] } }
+
+// Hangs those of the gutters that the town allows, which suits a list that was saved.
+pub fn Plan.from(take town: Town, gutters: [Gutter]) -> Plan {
+  var plan = Plan(town)
+  for gutter in gutters { _ = plan.hang(gutter) }
+  plan
+}
+
+fn has_arm(gutters: [Gutter], peg: Peg, slope: Slope) -> Bool {
+  gutters.any(gutter => gutter.from == peg and gutter.slope == slope)
+}
+
+pub fn Plan.has_arm(self, peg: Peg, slope: Slope) -> Bool { has_arm(@gutters, peg, slope) }
+
+// How many gutters lead away from the peg.
+pub fn Plan.arms(self, peg: Peg) -> Int { Slope.all.count(slope => @has_arm(peg, slope)) }
+
+pub fn Plan.spare_lengths(self) -> Size { @town.gutter_limit - @gutters.size }
+
+fn Plan.refusal(self, gutter: Gutter) -> Refusal? {
+  (start, end) = (@town.site(gutter.from), @town.site(gutter.to()))
+  if start is :roof | :drain { return :end_of_the_line }
+  if start == :chimney or end == :chimney { return :chimney }
+  if start == :wall or end == :wall { return :wall }
+  if @arms(gutter.from) >= 2 { return :crowded_fork }
+  if @spare_lengths() == 0 { :out_of_gutter } else { none }
+}
+
+// Returns the reason if the gutter can't be hung. Going over one that's there already is free.
+pub fn Plan.hang(edit self, gutter: Gutter) -> Refusal? {
+  spec is_added = result is none and not old @gutters.has(gutter)
+  claim @gutters == if is_added { old @gutters + [gutter] } else { old @gutters }
+  claim identical(@town, old @town)
+
+  if @gutters.has(gutter) { return none }
+  if @refusal(gutter) is some(reason) { return reason }
+  @gutters.push(gutter)
+  none
+}
+
+pub fn Plan.take_down(edit self, gutter: Gutter) {
+  claim @gutters == (old @gutters).filter(other => other != gutter)
+
+  @gutters.retain(other => other != gutter)
+}
