@@ -1,0 +1,54 @@
+// The lemmas behind rain.stet's claim that all the rain is collected.
+part of rain
+
+spec fn can_be_halved(line: Line, times: Int) -> Bool {
+  every drops in line { drops % pow2(times) == 0 }
+}
+
+// A row halves a stream at most once, and a cloud's drops can be halved once for each row.
+proof fn drops_stay_whole(plan: Plan, row: Row, line: Line, next: Line, times: Size) {
+  require is_next(plan, row, line, next) and can_be_halved(line, times + 1)
+  claim can_be_halved(next, times) and every drops in line { drops % 2 == 0 }
+
+  prove every drops in line {
+    drops % 2 == 0 and drops % pow2(times) == 0 and (drops / 2) % pow2(times) == 0
+  } by {
+    halving(drops, pow2(times))
+  }
+
+  prove every column in 0..columns { next[column] % pow2(times) == 0 } by {
+    adding(
+      outflow_at(plan, row, line, column - 1).right,
+      outflow_at(plan, row, line, column).down,
+      outflow_at(plan, row, line, column + 1).left,
+      pow2(times),
+    )
+  }
+}
+
+proof fn halving(drops: Int, unit: Int) {
+  require unit > 0 and drops % (2 * unit) == 0
+  claim drops % 2 == 0 and drops % unit == 0 and (drops / 2) % unit == 0
+}
+
+proof fn adding(a: Int, b: Int, c: Int, unit: Int) {
+  require unit > 0 and a % unit == 0 and b % unit == 0 and c % unit == 0
+  claim (a + b + c) % unit == 0
+}
+
+// The first `count` columns only gain or lose what crosses between them and the rest.
+proof fn row_loses_nothing(plan: Plan, row: Row, line: Line, next: Line, count: Size) {
+  require count <= columns
+    and is_next(plan, row, line, next)
+    and every drops in line { drops % 2 == 0 }
+  claim next[..count].sum()
+      + kept(plan, row, line, count)
+      + outflow_at(plan, row, line, count - 1).right
+    == line[..count].sum() + outflow_at(plan, row, line, count).left
+
+  if count > 0 { row_loses_nothing(plan, row, line, next, count - 1) }
+}
+
+proof fn street_collects_all(plan: Plan, line: Line) {
+  claim every count in 0..=columns { kept(plan, street_row, line, count) == line[..count].sum() }
+}

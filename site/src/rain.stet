@@ -1,0 +1,135 @@
+// Works out where the rain goes. Pigments don't affect each other's paths, so each cloud's rain is
+// followed down the hill by itself, a row at a time.
+import ./grid { Column, Peg, Row, Slope, columns, rows, street_row }
+import ./mix { Mix, Pigment, drops_per_cloud }
+import ./plan { Plan }
+import ./spout { Outflow, outflow }
+
+part proofs/rain
+
+// The drops of one pigment that reach each peg of a row.
+type Line = List<Int> where it.size == columns
+
+// Each pigment has a line for each row.
+pub type Rainfall { red: List<Line>, yellow: List<Line>, blue: List<Line> }
+
+pub fn pour(plan: Plan) -> Rainfall {
+  claim every pigment: Pigment {
+    starts_at(plan.town.clouds.column(pigment), result.lines(pigment))
+  }
+
+  claim every pigment: Pigment { follows_gutters(plan, result.lines(pigment)) }
+
+  // All the rain reaches a house or a drain.
+  claim every pigment: Pigment { collected(plan, result.lines(pigment)) == drops_per_cloud }
+
+  clouds = plan.town.clouds
+  Rainfall {
+    red: follow_cloud(plan, clouds.red),
+    yellow: follow_cloud(plan, clouds.yellow),
+    blue: follow_cloud(plan, clouds.blue),
+  }
+}
+
+// The water that reaches the peg.
+pub fn Rainfall.at(self, peg: Peg) -> Mix {
+  claim every pigment: Pigment {
+    result.amount(pigment) == @lines(pigment)[peg.row][peg.column]
+  }
+
+  (row, column) = (peg.row, peg.column)
+  Mix { red: @red[row][column], yellow: @yellow[row][column], blue: @blue[row][column] }
+}
+
+fn follow_cloud(plan: Plan, cloud: Column) -> List<Line> {
+  claim result.size == rows and starts_at(cloud, result) and follows_gutters(plan, result)
+  claim collected(plan, result) == drops_per_cloud
+
+  var first: Line = List.filled(columns, 0)
+  first[cloud] = drops_per_cloud
+  var lines: List<Line> = [first]
+  for row in 0..street_row {
+    invariant lines.size == row + 1 and starts_at(cloud, lines) and follows_gutters(plan, lines)
+    invariant can_be_halved(lines[row], street_row - row)
+    invariant collected(plan, lines[..row]) + lines[row].sum() == drops_per_cloud
+
+    next = next_line(plan, row, lines[row])
+    proof drops_stay_whole(plan, row, lines[row], next, street_row - row - 1)
+    proof row_loses_nothing(plan, row, lines[row], next, columns)
+    lines.push(next)
+  }
+
+  proof street_collects_all(plan, lines[street_row])
+  lines
+}
+
+fn next_line(plan: Plan, row: Row, line: Line) -> Line {
+  claim is_next(plan, row, line, result)
+
+  var next = List<Int>()
+  for column in 0..columns {
+    invariant next.size == column
+      and every done in 0..column { next[done] == inflow(plan, row, line, done) }
+
+    from_left = outflow_at(plan, row, line, column - 1).right
+    from_above = outflow_at(plan, row, line, column).down
+    from_right = outflow_at(plan, row, line, column + 1).left
+    next.push(from_left + from_above + from_right)
+  }
+
+  next
+}
+
+// Nothing comes from beyond the sides of the hill.
+fn outflow_at(plan: Plan, row: Row, line: Line, column: Int) -> Outflow {
+  if 0 <= column < columns { outflow(plan, Peg(column, row), line[column]) } else { Outflow {} }
+}
+
+spec fn Rainfall.lines(self, pigment: Pigment) -> [Line] {
+  match pigment {
+    :red => @red
+    :yellow => @yellow
+    :blue => @blue
+  }
+}
+
+spec fn starts_at(cloud: Column, lines: [Line]) -> Bool {
+  lines.size > 0 and every column in 0..columns {
+    lines[0][column] == if column == cloud { drops_per_cloud } else { 0 }
+  }
+}
+
+// Each peg gets just what the row above sends it, so no water runs uphill.
+spec fn follows_gutters(plan: Plan, lines: [Line]) -> Bool {
+  lines.size <= rows
+    and every row in 1..lines.size { is_next(plan, row - 1, lines[row - 1], lines[row]) }
+}
+
+spec fn is_next(plan: Plan, row: Row, line: Line, next: Line) -> Bool {
+  every column in 0..columns { next[column] == inflow(plan, row, line, column) }
+}
+
+spec fn inflow(plan: Plan, row: Row, line: Line, column: Column) -> Int {
+  outflow_at(plan, row, line, column - 1).right
+    + outflow_at(plan, row, line, column).down
+    + outflow_at(plan, row, line, column + 1).left
+}
+
+spec fn collected(plan: Plan, lines: [Line]) -> Int {
+  row = lines.size - 1
+  if 0 <= row < rows {
+    collected(plan, lines[..row]) + kept(plan, row, lines[row], columns)
+  } else {
+    0
+  }
+}
+
+// What the roofs and drains take from the first `count` pegs of a row.
+spec fn kept(plan: Plan, row: Row, line: Line, count: Int) -> Int {
+  decreases max(count, 0)
+
+  if not (0 < count <= columns) { return 0 }
+  column = count - 1
+  kept(plan, row, line, column)
+    + if plan.town.site(Peg(column, row)) is :roof | :drain { line[column] } else { 0 }
+}
