@@ -1,7 +1,9 @@
-// A small town that the tests of the rules share.
-import ./grid { Peg }
+// What the tests of the rules share.
+import ./grid { Peg, street_row }
 import ./mix { Mix }
 import ./order { Order }
+import ./plan { Plan }
+import ./puzzle { Puzzle, is_solved }
 import ./town { Chimney, Clouds, House, Town }
 
 pub fn hamlet(gutter_limit: Size = 300) -> Town {
@@ -12,4 +14,24 @@ pub fn hamlet(gutter_limit: Size = 300) -> Town {
     chimneys: [Chimney { column: 6, top: 4, foot: 6 }],
     gutter_limit,
   }
+}
+
+// A fair puzzle needs some gutter, can be solved at par, and has nothing built on anything else.
+pub fn expect_fair(puzzle: Puzzle) {
+  plan = Plan.from(puzzle.town, puzzle.solution)
+  expect plan.gutters == puzzle.solution and is_solved(plan)
+  expect not is_solved(Plan(puzzle.town))
+
+  var built = List<(Int, Int)>()
+  for house in puzzle.town.houses {
+    // A house's sign hangs over the peg below its wall.
+    for row in house.roof.row..=house.roof.row + 2 { built.push((house.roof.column, row)) }
+  }
+
+  for chimney in puzzle.town.chimneys {
+    for row in chimney.top..=chimney.foot { built.push((chimney.column, row)) }
+  }
+
+  expect Set.of(built).size == built.size
+  expect built.all(((_, row)) => 0 < row <= street_row)
 }

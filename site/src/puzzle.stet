@@ -1,0 +1,18 @@
+// A town together with a way to solve it, which sets its par.
+import ./grid { Gutter }
+import ./plan { Plan }
+import ./rain { pour }
+import ./town { Town }
+
+pub data Puzzle { name: Text, advice: Text, town: Town, solution: List<Gutter> }
+
+pub fn Puzzle.par(self) -> Size { @solution.size }
+
+pub fn is_solved(plan: Plan) -> Bool {
+  claim result == every house in plan.town.houses {
+    house.order.judge(pour(plan).at(house.roof)) == :satisfied
+  }
+
+  rainfall = pour(plan)
+  plan.town.houses.all(house => house.order.judge(rainfall.at(house.roof)) == :satisfied)
+}
