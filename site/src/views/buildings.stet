@@ -1,0 +1,65 @@
+// The things that a town is made of. Each is drawn around the peg where it meets the water.
+import ../geometry { placed_at, point_of }
+import ../grid { Peg }
+import ../mix { Pigment, buckets_per_cloud }
+import ../order { Recipe }
+import ../paint { color_of }
+import ../town
+
+pub view Cloud(pigment: Pigment, peg: Peg) {
+  <g class="cloud {pigment.name}" transform={placed_at(peg)}>
+    <g class="puff">
+      <path d="M-36-26a18 18 0 0 1-3-35a22 22 0 0 1 36-17a19 19 0 0 1 33 11a21 21 0 0 1 6 41Z"/>
+      <path class="gleam" d="M-30-62a14 14 0 0 1 14-13"/>
+      <text y="-50">"{buckets_per_cloud}"</text>
+    </g>
+    <path class="drips" d="M-16-19v5M0-19v8M16-19v5"/>
+  </g>
+}
+
+pub view House(house: town.House) {
+  <g class="house" transform={placed_at(house.roof)}>
+    <rect class="wall" x="-29" y="30" width="58" height="45"/>
+    <path class="door" fill="{color_of(house.order.recipe)}" d="M-21 75V53a9 9 0 0 1 18 0V75Z"/>
+    <path class="window" d="M6 44h16v16H6ZM14 44v16M6 52h16"/>
+    <path class="roof" d="M-36 33L-24 9H24L36 33Z"/>
+    <path class="funnel" d="M-14-5H14L5 9H-5Z"/>
+    <text class="minimum" y="22">"{house.order.minimum}+"</text>
+    <Sign recipe={house.order.recipe}/>
+  </g>
+}
+
+view Sign(recipe: Recipe) {
+  live pigments = recipe.pigments()
+  live width = 28 * @pigments.size + 2
+
+  <g class="sign" transform="translate({-@width / 2} 86)">
+    <rect y="-15" width={@width} height="30" rx="15"/>
+    for i, pigment in @pigments key i {
+      <g class={pigment.name} transform="translate({15 + 28 * i} 0)">
+        <circle r="12"/>
+        <text>"{recipe.amount(pigment)}"</text>
+      </g>
+    }
+  </g>
+}
+
+pub view Chimney(chimney: town.Chimney) {
+  live top = Peg(chimney.column, chimney.top)
+  live base = point_of(chimney.drain()).y - point_of(@top).y - 4.0
+
+  <g class="chimney" transform={placed_at(@top)}>
+    <circle class="smoke" cy="-20" r="7"/>
+    <circle class="smoke later" cy="-20" r="7"/>
+    <path class="stack" d="M-14-4H14L19 {@base}H-19Z"/>
+    <path class="bricks" d="M-6 8V{@base}M6 17V{@base}"/>
+    <rect class="cap" x="-19" y="-13" width="38" height="11" rx="2"/>
+  </g>
+}
+
+pub view Drain(peg: Peg) {
+  <g class="drain" transform={placed_at(peg)}>
+    <rect x="-22" y="-6" width="44" height="15" rx="5"/>
+    <path d="M-14-1v5M-7-1v5M0-1v5M7-1v5M14-1v5"/>
+  </g>
+}
