@@ -1,13 +1,17 @@
-import ./tour { tour }
+import widgets/toasts
+import ./game
 import ./views/board { Board }
+import ./views/panel { Panel }
 
 view Page() {
-  <main class="game">
+  <main class="game" on.keydown.escape={game.cancel_stroke()}>
     <header>
-      <h1>"Gutters for a " <span>"Gray Town"</span></h1>
-      <h2>{tour[11].name}</h2>
-      <p>{tour[11].advice}</p>
+      <h1>"Gutters for a Gray Town"</h1>
+      <h2>{game.puzzle.name}</h2>
+      <p>{game.puzzle.advice}</p>
     </header>
-    <div class="stage"><Board town={tour[11].town}/></div>
+    <div class="stage"><Board/></div>
+    <Panel/>
+    <toasts.ToastList/>
   </main>
 }

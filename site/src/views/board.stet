@@ -4,17 +4,34 @@ import ../grid { Peg, all_pegs }
 import ../mix { Pigment }
 import ../town { Town }
 import ./buildings { Chimney, Cloud, Drain, House }
+import ../game
+import ../pointer
+import ./gutters { Gutters, PointerMarks }
 import ./scenery { Scenery }
 
-pub view Board(town: Town) {
-  <svg id="board" viewBox="0 0 {width} {height}" role="img" aria-label="The hillside">
+pub view Board() {
+  live town = game.puzzle.town
+
+  <svg
+    id="board"
+    viewBox="0 0 {width} {height}"
+    role="img"
+    aria-label="The hillside"
+    on.pointerdown={pointer.down(event)}
+    on.pointermove={pointer.move(event)}
+    on.pointerup={pointer.up(event)}
+    on.pointercancel={pointer.cancel(event)}
+    on.pointerleave={pointer.leave()}
+  >
     <Scenery is_sunny={false}/>
-    for i, chimney in town.chimneys key i { <Chimney chimney={chimney}/> }
-    <Pegs town={town}/>
-    for i, house in town.houses key i { <House house={house}/> }
+    for i, chimney in @town.chimneys key i { <Chimney chimney={chimney}/> }
+    <Pegs town={@town}/>
+    <Gutters/>
+    for i, house in @town.houses key i { <House house={house}/> }
     for pigment in Pigment.all {
-      <Cloud pigment={pigment} peg={Peg(town.clouds.column(pigment), 0)}/>
+      <Cloud pigment={pigment} peg={Peg(@town.clouds.column(pigment), 0)}/>
     }
+    <PointerMarks/>
   </svg>
 }
 

@@ -1,0 +1,38 @@
+// Steps and questions that the page's tests share. A peg is written as (column, row).
+import test_tabs { BrowserTab, css }
+
+pub const board = css("#board")
+
+// Where a place on the grid is on the screen, worked out without the page's own geometry.
+pub fn pixel(tab: BrowserTab, column: F64, row: F64) -> (F64, F64) {
+  scale = tab.bounding_box(board).width / 760.0
+  ((60.0 + 80.0 * column) * scale, (100.0 + 54.0 * row) * scale)
+}
+
+pub fn point(tab: BrowserTab, column: F64, row: F64) {
+  (x, y) = pixel(tab, column, row)
+  tab.point_at(board, x, y)
+}
+
+// Drags through the pegs, and keeps the button down.
+pub fn drag_through(tab: BrowserTab, pegs: [(Int, Int)]) {
+  for i, (column, row) in pegs {
+    point(tab, F64(column), F64(row))
+    if i == 0 { tab.pointer_down() }
+  }
+}
+
+pub fn draw(tab: BrowserTab, pegs: [(Int, Int)]) {
+  drag_through(tab, pegs)
+  tab.pointer_up()
+}
+
+pub fn click_at(tab: BrowserTab, column: F64, row: F64) {
+  point(tab, column, row)
+  tab.pointer_down()
+  tab.pointer_up()
+}
+
+pub fn supply(tab: BrowserTab) -> Text { tab.texts(css(".supply strong")).join("") }
+
+pub fn gutter_path(tab: BrowserTab) -> Text { tab.attribute(css(".trough"), "d") else "" }

@@ -1,0 +1,68 @@
+import test_tabs { css, open_blank_tab, open_tab }
+import ./playing { board, click_at, drag_through, draw, gutter_path, pixel, supply }
+
+with test_tabs
+
+test "a drag hangs gutters, and a click takes down the one under it" {
+  tab = open_tab("/")
+  drag_through(tab, [(1, 0), (2, 1), (2, 2)])
+  expect supply(tab) == "2 of 22 lengths used"
+  tab.pointer_up()
+  expect gutter_path(tab) == "M140 100L220 154M220 154L220 208"
+  expect tab.count(css(".lengths .used")) == 2
+
+  click_at(tab, 1.5, 0.5)
+  expect gutter_path(tab) == "M220 154L220 208"
+  click_at(tab, 6.0, 2.0)
+  expect supply(tab) == "1 of 22 lengths used"
+  expect tab.is_visible("To hang a gutter, drag downhill from a peg.")
+}
+
+test "a drag from the middle of a cloud to the middle of a house ends at its roof" {
+  tab = open_tab("/")
+  draw(tab, [(1, -1), (2, 6)])
+  expect supply(tab) == "5 of 22 lengths used" and tab.count(css(".toast")) == 0
+}
+
+test "a wobbly diagonal doesn't catch on the pegs beside it" {
+  tab = open_tab("/")
+  drag_through(tab, [(4, 0), (4, 1)])
+  playing.point(tab, 4.6, 1.4)
+  playing.point(tab, 5.0, 2.0)
+  tab.pointer_up()
+  expect gutter_path(tab) == "M380 100L380 154M380 154L460 208"
+}
+
+test "a drag uphill hangs nothing, and says why" {
+  tab = open_tab("/")
+  draw(tab, [(3, 4), (3, 1)])
+  expect gutter_path(tab) == "" and tab.count(css(".toast")) == 1
+  expect tab.is_visible("Water never runs uphill. Start at the top, and drag down.")
+}
+
+test "Escape abandons a drag" {
+  tab = open_tab("/")
+  drag_through(tab, [(1, 0), (1, 2)])
+  tab.press("escape")
+  playing.point(tab, 1.0, 3.0)
+  tab.pointer_up()
+  expect gutter_path(tab) == ""
+}
+
+test "an interrupted touch hangs nothing, and a second finger is ignored" {
+  tab = open_blank_tab()
+  tab.add_touch_screen()
+  tab.visit("/")
+  (start, end, elsewhere) = (pixel(tab, 4.0, 0.0), pixel(tab, 4.0, 1.0), pixel(tab, 7.0, 4.0))
+  tab.finger_down(board, start.0, start.1)
+  tab.finger_move(board, end.0, end.1)
+  tab.cancel_touch()
+  expect gutter_path(tab) == ""
+
+  tab.finger_down(board, start.0, start.1)
+  tab.finger_down(board, elsewhere.0, elsewhere.1, finger: 2)
+  tab.finger_move(board, end.0, end.1)
+  tab.finger_up(finger: 2)
+  tab.finger_up()
+  expect gutter_path(tab) == "M380 100L380 154"
+}

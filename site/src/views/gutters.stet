@@ -1,0 +1,34 @@
+// The gutters, and the marks that show what the pointer is about to do to them.
+import ../game
+import ../geometry { line_between, placed_at, point_of }
+import ../pointer
+
+pub view Gutters() {
+  // One path for them all makes their joints seamless.
+  live outline = game.draft.gutters.map(gutter => line_between(gutter.from, gutter.to())).join("")
+
+  <path class="shadow" d={@outline}/>
+  <path class="rim" d={@outline}/>
+  <path class="trough" d={@outline}/>
+}
+
+pub view PointerMarks() {
+  position = pointer.position else return
+
+  if pointer.is_dragging and game.stroke is some(stroke) {
+    tip = point_of(stroke.tip())
+    <path class="string" d="M{tip.x} {tip.y}L{position.x} {position.y}"/>
+    <circle class="ring" transform={placed_at(stroke.tip())} r="13"/>
+  } else if pointer.hovered_gutter is some(gutter) {
+    (start, end) = (point_of(gutter.from), point_of(gutter.to()))
+    <g class="removal">
+      <path class="doomed" d={line_between(gutter.from, gutter.to())}/>
+      <path
+        class="cross"
+        d="M{(start.x + end.x) / 2.0} {(start.y + end.y) / 2.0}m-4-4l8 8m0-8l-8 8"
+      />
+    </g>
+  } else if game.puzzle.town.site(position.nearest_peg()) == :open {
+    <circle class="ring" transform={placed_at(position.nearest_peg())} r="13"/>
+  }
+}

@@ -1,0 +1,7 @@
+.panel { grid-area: panel; display: flex; flex-direction: column; gap: 0.75rem }
+
+.supply p { display: flex; justify-content: space-between; margin: 0 0 0.3rem }
+.lengths { display: flex; gap: 3px }
+.lengths span { flex: 1; height: 10px; border-radius: 3px; box-shadow: inset 0 0 0 1.5px var(--length); --length: #8a8e96 }
+.lengths .within-par { --length: #d99a06 }
+.lengths .used { background: var(--length) }
