@@ -1,9 +1,12 @@
 // The state of the town that's being played.
 import widgets/toasts
 import ./grid { Gutter, Peg }
+import ./mix { Mix }
 import ./plan { Plan }
+import ./rain
 import ./stroke { Stroke }
 import ./tour { tour }
+import ./weather
 import ./wording
 
 pub var puzzle = tour[0]
@@ -12,6 +15,12 @@ pub var stroke: Stroke? = none
 
 // The plan as it would be if the stroke ended now. This is the one that's drawn.
 pub live draft = with_stroke(@plan, @stroke)
+pub live rainfall = rain.pour(@draft)
+
+// The water that has reached the peg so far.
+pub fn water_at(peg: Peg) -> Mix {
+  if weather.has_reached(peg) { @rainfall.at(peg) } else { Mix {} }
+}
 
 fn with_stroke(take base: Plan, pending: Stroke?) -> Plan {
   if pending is some(drawn) { drawn.hang_on(edit base) }

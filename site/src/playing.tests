@@ -1,16 +1,13 @@
 // Steps and questions that the page's tests share. A peg is written as (column, row).
-import test_tabs { BrowserTab, css }
+import test_tabs { BrowserTab, css, wait }
 
 pub const board = css("#board")
 
-// Where a place on the grid is on the screen, worked out without the page's own geometry.
-pub fn pixel(tab: BrowserTab, column: F64, row: F64) -> (F64, F64) {
-  scale = tab.bounding_box(board).width / 760.0
-  ((60.0 + 80.0 * column) * scale, (100.0 + 54.0 * row) * scale)
-}
+// Where a place on the grid is in the picture, worked out without the page's own geometry.
+pub fn pixel(column: F64, row: F64) -> (F64, F64) { (60.0 + 80.0 * column, 100.0 + 54.0 * row) }
 
 pub fn point(tab: BrowserTab, column: F64, row: F64) {
-  (x, y) = pixel(tab, column, row)
+  (x, y) = pixel(column, row)
   tab.point_at(board, x, y)
 }
 
@@ -36,3 +33,12 @@ pub fn click_at(tab: BrowserTab, column: F64, row: F64) {
 pub fn supply(tab: BrowserTab) -> Text { tab.texts(css(".supply strong")).join("") }
 
 pub fn gutter_path(tab: BrowserTab) -> Text { tab.attribute(css(".trough"), "d") else "" }
+
+pub fn let_it_rain(tab: BrowserTab) {
+  tab.click("Start the rain")
+  wait(2s)
+}
+
+pub fn wall_color(tab: BrowserTab, house: Str) -> Text {
+  tab.attribute(css(".house[data-name='{house}'] .paint"), "fill") else ""
+}

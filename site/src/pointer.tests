@@ -53,7 +53,7 @@ test "an interrupted touch hangs nothing, and a second finger is ignored" {
   tab = open_blank_tab()
   tab.add_touch_screen()
   tab.visit("/")
-  (start, end, elsewhere) = (pixel(tab, 4.0, 0.0), pixel(tab, 4.0, 1.0), pixel(tab, 7.0, 4.0))
+  (start, end, elsewhere) = (pixel(4.0, 0.0), pixel(4.0, 1.0), pixel(7.0, 4.0))
   tab.finger_down(board, start.0, start.1)
   tab.finger_move(board, end.0, end.1)
   tab.cancel_touch()

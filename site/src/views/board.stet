@@ -8,6 +8,7 @@ import ../game
 import ../pointer
 import ./gutters { Gutters, PointerMarks }
 import ./scenery { Scenery }
+import ./water { Water }
 
 pub view Board() {
   live town = game.puzzle.town
@@ -25,9 +26,10 @@ pub view Board() {
   >
     <Scenery is_sunny={false}/>
     for i, chimney in @town.chimneys key i { <Chimney chimney={chimney}/> }
-    <Pegs town={@town}/>
     <Gutters/>
-    for i, house in @town.houses key i { <House house={house}/> }
+    <Pegs town={@town}/>
+    <Water/>
+    for i, house in @town.houses key i { <House house={house} water={game.water_at(house.roof)}/> }
     for pigment in Pigment.all {
       <Cloud pigment={pigment} peg={Peg(@town.clouds.column(pigment), 0)}/>
     }

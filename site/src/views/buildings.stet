@@ -1,8 +1,8 @@
 // The things that a town is made of. Each is drawn around the peg where it meets the water.
 import ../geometry { placed_at, point_of }
 import ../grid { Peg }
-import ../mix { Pigment, buckets_per_cloud }
-import ../order { Recipe }
+import ../mix { Mix, Pigment, buckets_per_cloud }
+import ../order { Recipe, Verdict }
 import ../paint { color_of }
 import ../town
 
@@ -17,16 +17,32 @@ pub view Cloud(pigment: Pigment, peg: Peg) {
   </g>
 }
 
-pub view House(house: town.House) {
-  <g class="house" transform={placed_at(house.roof)}>
+pub view House(house: town.House, water: Mix) {
+  live verdict = house.order.judge(water)
+
+  <g class="house {@verdict.name}" data-name={house.name} transform={placed_at(house.roof)}>
     <rect class="wall" x="-29" y="30" width="58" height="45"/>
+    <rect class="paint" fill="{color_of(water)}" x="-28" y="31" width="56" height="43"/>
     <path class="door" fill="{color_of(house.order.recipe)}" d="M-21 75V53a9 9 0 0 1 18 0V75Z"/>
     <path class="window" d="M6 44h16v16H6ZM14 44v16M6 52h16"/>
     <path class="roof" d="M-36 33L-24 9H24L36 33Z"/>
     <path class="funnel" d="M-14-5H14L5 9H-5Z"/>
     <text class="minimum" y="22">"{house.order.minimum}+"</text>
     <Sign recipe={house.order.recipe}/>
+    if mark_for(@verdict) is some(mark) {
+      <g transform="translate(31 7)">
+        <g class="mark" key={@verdict.name}><circle r="12"/><path d={mark}/></g>
+      </g>
+    }
   </g>
+}
+
+// These are a cross, an exclamation mark and a tick.
+table mark_for(verdict: Verdict) -> Str? {
+  :dry        => none
+  :wrong_mix  => "M-4-4l8 8m0-8l-8 8"
+  :too_little => "M0-6v6M0 5.5v.1"
+  :satisfied  => "M-5 0l3.5 4l6.5-8"
 }
 
 view Sign(recipe: Recipe) {
@@ -51,7 +67,7 @@ pub view Chimney(chimney: town.Chimney) {
   <g class="chimney" transform={placed_at(@top)}>
     <circle class="smoke" cy="-20" r="7"/>
     <circle class="smoke later" cy="-20" r="7"/>
-    <path class="stack" d="M-14-4H14L19 {@base}H-19Z"/>
+    <path class="shaft" d="M-14-4H14L19 {@base}H-19Z"/>
     <path class="bricks" d="M-6 8V{@base}M6 17V{@base}"/>
     <rect class="cap" x="-19" y="-13" width="38" height="11" rx="2"/>
   </g>

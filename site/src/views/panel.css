@@ -1,4 +1,6 @@
 .panel { grid-area: panel; display: flex; flex-direction: column; gap: 0.75rem }
+.panel > * { margin: 0 }
+.main-button { min-height: 3rem; font-size: 1.1rem }
 
 .supply p { display: flex; justify-content: space-between; margin: 0 0 0.3rem }
 .lengths { display: flex; gap: 3px }

@@ -1,10 +1,25 @@
 // The controls and figures beside the board.
+import icons { Icon }
 import ../game
+import ../weather
 
 pub view Panel() {
   <section class="panel" aria-label="Orders and controls">
+    <RainButton/>
     <Supply/>
   </section>
+}
+
+view RainButton() {
+  <button class="main-button" class.primary={not weather.is_raining} on.click={weather.toggle()}>
+    if weather.is_raining {
+      <Icon name={icons.cloud_off}/>
+      "Stop the rain"
+    } else {
+      <Icon name={icons.cloud_rain}/>
+      "Start the rain"
+    }
+  </button>
 }
 
 view Supply() {

@@ -1,0 +1,49 @@
+import test_tabs { css, open_tab, wait }
+import ./playing { click_at, draw, let_it_rain, wall_color }
+
+with test_tabs
+
+const gray = "#b0b2b6ff"
+const red = "#e23838ff"
+const yellow = "#ffd62eff"
+const orange = "#fa8a1eff"
+const mud = "#6e523aff"
+
+test "a wall is gray until the rain reaches it, and again when the rain stops" {
+  tab = open_tab("/")
+  draw(tab, [(1, 0), (2, 1)])
+  expect tab.count(css(".stream")) == 0 and wall_color(tab, "Bakery") == gray
+  tab.click("Start the rain")
+  wait(800ms)
+  expect wall_color(tab, "Bakery") == red and wall_color(tab, "Dairy") == gray
+  wait(300ms)
+  expect wall_color(tab, "Dairy") == yellow and wall_color(tab, "Inn") == gray
+  tab.click("Stop the rain")
+  wait(2s)
+  expect tab.count(css(".stream")) == 0 and wall_color(tab, "Dairy") == gray
+}
+
+test "a muddy mistake shows on the wall, and can be mended while it rains" {
+  tab = open_tab("/")
+  draw(tab, [(1, 0), (4, 3)])
+  draw(tab, [(7, 0), (4, 3)])
+  let_it_rain(tab)
+  expect wall_color(tab, "Dairy") == mud
+  expect tab.count(css(".house.wrong_mix")) == 1 and tab.count(css(".house.dry")) == 2
+  click_at(tab, 6.5, 0.5)
+  expect wall_color(tab, "Dairy") == orange
+}
+
+test "streams follow the gutters and then fall, and a fork narrows them" {
+  tab = open_tab("/")
+  draw(tab, [(1, 0), (2, 1)])
+  draw(tab, [(1, 0), (0, 1)])
+  let_it_rain(tab)
+  expect tab.count(css(".stream:not(.falling)")) == 2
+  expect tab.count(css(".stream:not(.falling) .body[d='M140 100L60 154']")) == 1
+
+  // One half falls four rows to the Bakery, and the other ten to the street.
+  expect tab.count(css(".falling[stroke='{red}']")) == 14
+  expect tab.count(css(".falling[stroke='{red}'][stroke-width^='7.3']")) == 14
+  expect tab.count(css(".falling[stroke='{yellow}'][stroke-width='9.5']")) == 8
+}
