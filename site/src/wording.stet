@@ -1,5 +1,56 @@
 // The sentences that the page uses for what the rules decide.
+import ./mix { Mix, Pigment, drops_per_bucket }
+import ./order { Order }
 import ./stroke { Mishap }
+
+const eighths: List<Text> = ["", "⅛", "¼", "⅜", "½", "⅝", "¾", "⅞"]
+
+// An exact number of buckets, such as "2", "1¾" or "19/16".
+pub fn buckets(drops: Size) -> Text {
+  (whole, rest) = (drops / drops_per_bucket, drops % drops_per_bucket)
+  if rest == 0 { return "{whole}" }
+  if rest * 8 % drops_per_bucket == 0 {
+    fraction = eighths[rest * 8 / drops_per_bucket]
+    return if whole == 0 { fraction } else { "{whole}{fraction}" }
+  }
+
+  divisor = drops.gcd(drops_per_bucket)
+  "{drops / divisor}/{drops_per_bucket / divisor}"
+}
+
+pub fn wants(order: Order) -> Text {
+  pigments = order.recipe.pigments()
+  recipe = match pigments {
+    [only] => "pure {only.name}"
+    else => pigments.map(pigment => "{order.recipe.amount(pigment)} {pigment.name}").join(" : ")
+  }
+
+  "Wants {recipe}, at least {order.minimum.with_noun("bucket", "buckets")}"
+}
+
+pub fn gets(water: Mix) -> Text {
+  parts = water.pigments().map(pigment => "{buckets(water.amount(pigment))} {pigment.name}")
+  "Gets {parts.join(" + ")}"
+}
+
+pub fn verdict(order: Order, water: Mix) -> Text {
+  match order.judge(water) {
+    :dry => "Still dry"
+    :wrong_mix => complaint(order, water)
+    :too_little => "Right color, {buckets(order.minimum * drops_per_bucket - water.total())} short"
+    :satisfied => "Just right"
+  }
+}
+
+fn complaint(order: Order, water: Mix) -> Text {
+  unwanted = water.pigments().filter(pigment => order.recipe.amount(pigment) == 0)
+  if not unwanted.is_empty() { return "Spoiled by {names(unwanted)}" }
+  missing = order.recipe.pigments().filter(pigment => water.amount(pigment) == 0)
+  if not missing.is_empty() { return "Needs {names(missing)}" }
+  "Too much {names(Pigment.all.filter(pigment => order.excess(water, pigment) > 0))}"
+}
+
+fn names(pigments: [Pigment]) -> Text { pigments.map(pigment => pigment.name).join(" and ") }
 
 pub fn explain(mishap: Mishap) -> Str {
   match mishap {

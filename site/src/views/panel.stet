@@ -2,11 +2,13 @@
 import icons { Icon }
 import ../game
 import ../weather
+import ./orders { Orders }
 
 pub view Panel() {
   <section class="panel" aria-label="Orders and controls">
     <RainButton/>
     <Supply/>
+    <Orders/>
   </section>
 }
 

@@ -1,0 +1,48 @@
+// What each house has ordered, beside what it's getting.
+import ../game
+import ../grid { all_pegs }
+import ../paint { color_of }
+import ../town { House }
+import ../weather
+import ../wording
+
+pub view Orders() {
+  <ul aria-label="Orders">
+    for house in game.puzzle.town.houses key house.name { <OrderCard house={house}/> }
+  </ul>
+  if weather.has_reached_street { <Tally/> }
+}
+
+view OrderCard(house: House) {
+  live water = game.water_at(house.roof)
+  live has_arrived = weather.has_reached(house.roof)
+
+  <li class="order {house.order.judge(@water).name}">
+    <svg viewBox="0 0 40 40" aria-hidden="true">
+      <path class="received" fill="{color_of(@water)}" d="M5 15H35V39H5Z"/>
+      <path class="ordered" fill="{color_of(house.order.recipe)}" d="M13 39V27a7 7 0 0 1 14 0V39Z"/>
+      <path fill="#575c68" d="M1 16L8 3H32L39 16Z"/>
+    </svg>
+    <div>
+      <p class="title">
+        <strong>{house.name}</strong>
+        if @has_arrived {
+          <span class="verdict">{wording.verdict(house.order, @water)}</span>
+        }
+      </p>
+      <p class="wants">{wording.wants(house.order)}</p>
+      if not @water.is_empty() { <p class="gets">{wording.gets(@water)}</p> }
+    </div>
+  </li>
+}
+
+view Tally() {
+  live town = game.puzzle.town
+  live drains = all_pegs.filter(peg => @town.site(peg) == :drain)
+  live delivered = @town.houses.sum(house => game.rainfall.at(house.roof).total())
+  live drained = @drains.sum(peg => game.rainfall.at(peg).total())
+
+  <p class="tally">
+    "Buckets to houses: {wording.buckets(@delivered)}. Down the drains: {wording.buckets(@drained)}."
+  </p>
+}

@@ -1,0 +1,21 @@
+import test_tabs { css, open_tab }
+import ../playing { draw, let_it_rain }
+
+test "the orders say what each house wants and gets, and where the rest goes" with test_tabs {
+  tab = open_tab("/")
+  expect tab.texts(css(".wants"))[2] == "Wants pure blue, at least 8 buckets"
+  expect tab.count(css(".verdict, .gets, .tally")) == 0
+
+  // Half the red goes to the Bakery, and a quarter of the blue to the Dairy.
+  draw(tab, [(1, 0), (2, 1)])
+  draw(tab, [(1, 0), (0, 1)])
+  draw(tab, [(7, 0), (4, 3)])
+  draw(tab, [(7, 0), (8, 1)])
+  draw(tab, [(5, 2), (5, 3)])
+  let_it_rain(tab)
+  expect tab.texts(css(".gets")) == ["Gets 4 red", "Gets 8 yellow + 2 blue"]
+  expect tab.texts(css(".verdict")) == ["Right color, 4 short", "Spoiled by blue", "Still dry"]
+  expect tab.texts(css(".tally")) == ["Buckets to houses: 14. Down the drains: 10."]
+  expect tab.attribute(css(".order.dry .ordered"), "fill") == "#2a6ee0ff"
+  expect tab.attribute(css(".order.dry .received"), "fill") == "#b0b2b6ff"
+}
