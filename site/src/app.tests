@@ -1,8 +1,11 @@
-import test_tabs { css, open_tab }
+import test_tabs { css }
+import ./playing { open_town }
 
-test "each house shows its recipe and its minimum" with test_tabs {
-  tab = open_tab("/")
-  expect tab.texts(css(".minimum")) == ["8+", "8+", "8+"]
-  expect tab.texts(css(".sign .yellow")) == ["1"]
-  expect tab.count(css(".chimney")) == 0 and tab.count(css(".drain")) == 9
+with test_tabs
+
+test "each house shows its recipe and its minimum" {
+  tab = open_town(12)
+  expect tab.texts(css(".minimum")) == ["2+", "6+", "2+", "6+", "8+"]
+  expect tab.texts(css(".sign .yellow")) == ["2", "1", "1"]
+  expect tab.count(css(".chimney")) == 2 and tab.count(css(".drain")) == 11
 }

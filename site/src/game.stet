@@ -1,21 +1,51 @@
 // The state of the town that's being played.
 import widgets/toasts
+import ./atlas { TownNumber }
 import ./grid { Gutter, Peg }
 import ./mix { Mix }
 import ./plan { Plan }
+import ./progress
+import ./puzzle as puzzles { is_solved }
 import ./rain
 import ./stroke { Stroke }
-import ./tour { tour }
 import ./weather
 import ./wording
 
-pub var puzzle = tour[0]
-var plan = Plan(tour[0].town)
+pub var number: TownNumber = progress.last_town()
+pub live puzzle = atlas.puzzle_at(@number)
+pub var plan = Plan.from(@puzzle.town, progress.gutters_in(@number))
 pub var stroke: Stroke? = none
 
 // The plan as it would be if the stroke ended now. This is the one that's drawn.
 pub live draft = with_stroke(@plan, @stroke)
 pub live rainfall = rain.pour(@draft)
+pub live is_won = weather.has_reached_street and is_solved(@plan)
+
+live saved_gutters = progress.gutters_in(@number)
+
+task record_win {
+  restart on @is_won, @plan
+
+  if @is_won { progress.save_win(@number, @plan.gutters.size) }
+}
+
+task follow_other_tabs {
+  restart on @saved_gutters
+
+  if @saved_gutters != @plan.gutters { load_plan() }
+}
+
+fn load_plan() { @plan = Plan.from(@puzzle.town, @saved_gutters) }
+
+pub fn travel_to(destination: TownNumber) {
+  weather.stop()
+  cancel_stroke()
+  @number = destination
+  load_plan()
+  progress.save_last_town(destination)
+}
+
+fn save_plan() { progress.save_gutters(@number, @plan.gutters) }
 
 // The water that has reached the peg so far.
 pub fn water_at(peg: Peg) -> Mix {
@@ -42,6 +72,11 @@ pub fn finish_stroke() {
   if finished.hang_on(edit @plan) is some(mishap) {
     toasts.show(wording.explain(mishap), kind: :warning)
   }
+
+  save_plan()
 }
 
-pub fn take_down(gutter: Gutter) { @plan.take_down(gutter) }
+pub fn take_down(gutter: Gutter) {
+  @plan.take_down(gutter)
+  save_plan()
+}

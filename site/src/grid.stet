@@ -1,4 +1,5 @@
 // The hillside is a grid of pegs, and a length of gutter hangs from one peg to a neighbor below it.
+import json { Json }
 
 pub const columns = 9
 pub const rows = 12
@@ -10,6 +11,7 @@ pub type Column = Int where 0 <= it < columns
 pub type Row = Int where 0 <= it < rows
 
 pub data Peg { column: Column, row: Row }
+pub Peg is Json
 
 pub fn Peg.new(column: Column, row: Row) -> Peg { Peg { column, row } }
 
@@ -21,9 +23,13 @@ pub table Slope | sideways: Int {
   right         | 1
 }
 
+pub Slope is Json
+
 // There's no way to write a gutter that's level or climbs, or one that leaves the hill.
 pub data Gutter { from: Peg, slope: Slope }
   where from.row < street_row and 0 <= from.column + slope.sideways < columns
+
+pub Gutter is Json
 
 pub fn Gutter.new(column: Column, row: Row, slope: Slope) -> Gutter {
   Gutter { from: Peg(column, row), slope }

@@ -1,5 +1,5 @@
 // Steps and questions that the page's tests share. A peg is written as (column, row).
-import test_tabs { BrowserTab, css, wait }
+import test_tabs { BrowserTab, css, open_blank_tab, wait }
 
 pub const board = css("#board")
 
@@ -41,4 +41,16 @@ pub fn let_it_rain(tab: BrowserTab) {
 
 pub fn wall_color(tab: BrowserTab, house: Str) -> Text {
   tab.attribute(css(".house[data-name='{house}'] .paint"), "fill") else ""
+}
+
+pub fn open_town(number: Int) -> BrowserTab {
+  tab = open_blank_tab()
+  tab.store(:local, "progress", "\{\"last_town\":{number}}")
+  tab.visit("/")
+  tab
+}
+
+pub fn solve_first_town(tab: BrowserTab) {
+  draw(tab, [(1, 0), (2, 1)])
+  draw(tab, [(7, 0), (6, 1)])
 }

@@ -66,3 +66,12 @@ test "an interrupted touch hangs nothing, and a second finger is ignored" {
   tab.finger_up()
   expect gutter_path(tab) == "M380 100L380 154"
 }
+
+test "a drag stops at a chimney, and when the gutter runs out" {
+  tab = playing.open_town(5)
+  draw(tab, [(1, 0), (1, 4)])
+  expect supply(tab) == "2 of 8 lengths used" and tab.is_visible("A chimney is in the way.")
+  draw(tab, [(0, 0), (0, 9)])
+  expect supply(tab) == "8 of 8 lengths used"
+  expect tab.is_visible("You're out of gutter. Click a length to take it down.")
+}

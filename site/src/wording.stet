@@ -52,6 +52,12 @@ fn complaint(order: Order, water: Mix) -> Text {
 
 fn names(pigments: [Pigment]) -> Text { pigments.map(pigment => pigment.name).join(" and ") }
 
+pub fn praise(lengths: Size, par: Size) -> Text {
+  used = lengths.with_noun("length", "lengths")
+  if lengths > par { return "{used}. Do it in {par} for a star." }
+  if lengths == par { "★ {used}, right on par." } else { "★ {used}, {par - lengths} under par!" }
+}
+
 pub fn explain(mishap: Mishap) -> Str {
   match mishap {
     :uphill => "Water never runs uphill. Start at the top, and drag down."

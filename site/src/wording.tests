@@ -15,3 +15,5 @@ test "a verdict names what's most wrong" {
   expect verdict(amber, Mix { red: 512, yellow: 2048 }) == "Too much yellow"
   expect verdict(amber, Mix { red: 128, yellow: 384 }) == "Right color, 6 short"
 }
+
+expect praise(9, 12) == "★ 9 lengths, 3 under par!"

@@ -24,7 +24,7 @@ pub view Board() {
     on.pointercancel={pointer.cancel(event)}
     on.pointerleave={pointer.leave()}
   >
-    <Scenery is_sunny={false}/>
+    <Scenery is_sunny={game.is_won}/>
     for i, chimney in @town.chimneys key i { <Chimney chimney={chimney}/> }
     <Gutters/>
     <Pegs town={@town}/>

@@ -1,5 +1,6 @@
 .panel { grid-area: panel; display: flex; flex-direction: column; gap: 0.75rem }
 .panel > * { margin: 0 }
+[role=status]:empty { position: absolute }
 .main-button { min-height: 3rem; font-size: 1.1rem }
 
 .supply p { display: flex; justify-content: space-between; margin: 0 0 0.3rem }

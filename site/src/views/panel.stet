@@ -3,11 +3,15 @@ import icons { Icon }
 import ../game
 import ../weather
 import ./orders { Orders }
+import ./victory { Victory }
 
 pub view Panel() {
   <section class="panel" aria-label="Orders and controls">
     <RainButton/>
     <Supply/>
+    <div role="status">
+      if game.is_won { <Victory/> }
+    </div>
     <Orders/>
   </section>
 }

@@ -1,0 +1,16 @@
+// The banner that appears when every house is satisfied.
+import icons { Icon }
+import ../game
+import ../wording
+
+pub view Victory() {
+  <div class="victory">
+    <div>
+      <h3>"The town is in color!"</h3>
+      <p>{wording.praise(game.plan.gutters.size, game.puzzle.par())}</p>
+    </div>
+    <button class="primary" on.click={game.travel_to(game.number + 1)}>
+      "Next town" <Icon name={icons.arrow_right}/>
+    </button>
+  </div>
+}
