@@ -31,7 +31,12 @@ body { background: light-dark(#f6f4ef, #1b1c21) }
 .game > header > * { margin: 0 }
 .game > header h2 { font: 700 2rem/1.1 var(--font-heading) }
 
-h1 { font-size: 1.15rem; font-style: italic; color: var(--muted-foreground) }
+.masthead { display: flex; align-items: center }
+h1 { flex: 1; margin: 0; font-size: 1.15rem; font-style: italic; color: var(--muted-foreground) }
+
+.wide-dialog { width: min(50rem, 100vw - 1.5rem); max-width: none }
+.dialog-header { display: flex; align-items: center; justify-content: space-between }
+.dialog-header h2 { margin: 0; font: 700 1.6rem var(--font-heading) }
 
 @media (max-width: 52rem) {
   .game {

@@ -1,17 +1,25 @@
+import icons { Icon }
 import widgets/toasts
 import ./game
 import ./views/board { Board }
 import ./views/panel { Panel }
+import ./views/town_map { TownMap }
 
 view Page() {
+  var shows_map = false
+
   <main class="game" on.keydown.escape={game.cancel_stroke()}>
     <header>
-      <h1>"Gutters for a Gray Town"</h1>
+      <div class="masthead">
+        <h1>"Gutters for a Gray Town"</h1>
+        <button class="ghost" on.click={@shows_map = true}><Icon name={icons.map}/>"Towns"</button>
+      </div>
       <h2>{game.puzzle.name}</h2>
       <p>{game.puzzle.advice}</p>
     </header>
     <div class="stage"><Board/></div>
     <Panel/>
+    if @shows_map { <TownMap on.close={@shows_map = false}/> }
     <toasts.ToastList/>
   </main>
 }

@@ -8,3 +8,13 @@ pub type TownNumber = Int where it >= 1
 pub fn puzzle_at(number: TownNumber) -> Puzzle {
   if number <= tour.size { tour[number - 1] } else { far_towns.invent(number) }
 }
+
+// The map starts with the tour and one town beyond it, and each town that's solved adds the next.
+pub fn known_towns(visited: [TownNumber], solved: [TownNumber]) -> List<TownNumber> {
+  var known: List<TownNumber> = List.filled_by(tour.size + 1, i => i + 1)
+  known.extend(visited)
+  for number in solved { known.push(number + 1) }
+  known.sort()
+  known.dedup()
+  known
+}

@@ -21,6 +21,10 @@ pub fn gutters_in(town: TownNumber) -> List<Gutter> {
 
 pub fn best_in(town: TownNumber) -> Size? { (try @saved.value.visits.get(town)).best }
 
+pub fn visited() -> List<TownNumber> { @saved.value.visits.keys() }
+
+pub fn solved() -> List<TownNumber> { visited().filter(town => best_in(town) is not none) }
+
 pub fn save_last_town(town: TownNumber) { @saved.change(it => it.last_town = town) }
 
 pub fn save_gutters(town: TownNumber, gutters: [Gutter]) {

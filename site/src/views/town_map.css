@@ -1,0 +1,26 @@
+.tiles { display: grid; grid-template-columns: repeat(auto-fill, minmax(8.6rem, 1fr)); gap: 0.6rem }
+
+.tile {
+  display: flex;
+  flex-direction: column;
+  align-items: stretch;
+  justify-content: start;
+  gap: 0;
+  padding: 0 0 0.45rem;
+  overflow: hidden;
+  border: 1px solid var(--border);
+  border-radius: var(--radius);
+  text-align: center;
+}
+
+.tile:hover { border-color: var(--primary) }
+.tile[aria-current=true] { box-shadow: 0 0 0 2px var(--primary) }
+
+svg { width: 100%; height: auto; margin-bottom: 0.35rem; background: #c6cad1 }
+.hill { fill: #e0e1e3 }
+.solved svg { background: #b4ddf7 }
+.solved .hill { fill: #cfe6aa }
+
+strong { font-size: 0.85rem }
+small { color: var(--muted-foreground) }
+.starred { color: light-dark(#8f6400, #f2c14b); font-weight: 700 }

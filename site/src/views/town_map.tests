@@ -1,0 +1,38 @@
+import test_tabs { BrowserTab, css, open_tab }
+import ../playing { click_at, draw, let_it_rain, solve_first_town, supply }
+
+with test_tabs
+
+fn first_score(tab: BrowserTab) -> Text {
+  tab.click("Towns")
+  scores = tab.texts(css(".tile small"))
+  tab.click("Close")
+  scores[0]
+}
+
+test "the map keeps the best score, and only from gutters that were rained on" {
+  tab = open_tab("/")
+  solve_first_town(tab)
+  expect first_score(tab) == "Still gray"
+  draw(tab, [(0, 1), (0, 2)])
+  let_it_rain(tab)
+  expect first_score(tab) == "Solved in 3, par 2"
+  click_at(tab, 0.0, 1.5)
+  expect first_score(tab) == "★ Solved in 2"
+  draw(tab, [(0, 1), (0, 4)])
+  tab.reload()
+  expect first_score(tab) == "★ Solved in 2"
+  tab.click("Towns")
+  expect tab.count(css(".tile .wall:not([fill='#b0b2b6ff'])")) == 3
+}
+
+test "each town keeps its own gutters" {
+  tab = open_tab("/")
+  draw(tab, [(0, 1), (0, 4)])
+  tab.click("Towns")
+  tab.click(css(".tile", showing: "5. Kiln Hill"))
+  expect tab.texts(css("h2")) == ["Kiln Hill"] and supply(tab) == "0 of 8 lengths used"
+  tab.click("Towns")
+  tab.click(css(".tile", showing: "1. First Drops"))
+  expect supply(tab) == "3 of 22 lengths used"
+}
