@@ -1,4 +1,5 @@
 // The state of the town that's being played.
+import extra/undo { History }
 import widgets/toasts
 import ./atlas { TownNumber }
 import ./grid { Gutter, Peg }
@@ -15,6 +16,7 @@ pub var number: TownNumber = progress.last_town()
 pub live puzzle = atlas.puzzle_at(@number)
 pub var plan = Plan.from(@puzzle.town, progress.gutters_in(@number))
 pub var stroke: Stroke? = none
+pub var history = History<Plan>.new()
 
 // The plan as it would be if the stroke ended now. This is the one that's drawn.
 pub live draft = with_stroke(@plan, @stroke)
@@ -35,7 +37,10 @@ task follow_other_tabs {
   if @saved_gutters != @plan.gutters { load_plan() }
 }
 
-fn load_plan() { @plan = Plan.from(@puzzle.town, @saved_gutters) }
+fn load_plan() {
+  @plan = Plan.from(@puzzle.town, @saved_gutters)
+  @history.clear()
+}
 
 pub fn travel_to(destination: TownNumber) {
   weather.stop()
@@ -68,15 +73,38 @@ pub fn aim_stroke(peg: Peg) {
 pub fn cancel_stroke() { @stroke = none }
 
 pub fn finish_stroke() {
-  finished = @stroke.take() else return
-  if finished.hang_on(edit @plan) is some(mishap) {
+  if @stroke.take() is some(finished) { hang(finished) }
+}
+
+fn hang(finished: Stroke) {
+  var changed = @plan
+  if finished.hang_on(edit changed) is some(mishap) {
     toasts.show(wording.explain(mishap), kind: :warning)
   }
 
-  save_plan()
+  adopt(changed)
 }
 
 pub fn take_down(gutter: Gutter) {
-  @plan.take_down(gutter)
+  var changed = @plan
+  changed.take_down(gutter)
+  adopt(changed)
+}
+
+pub fn clear() { adopt(Plan(@puzzle.town)) }
+
+// Makes the change as one step for Undo.
+fn adopt(take changed: Plan) {
+  if changed == @plan { return }
+  @history.record(@plan)
+  @plan = changed
   save_plan()
+}
+
+pub fn step_back() {
+  if @history.undo(edit @plan) { save_plan() }
+}
+
+pub fn step_forward() {
+  if @history.redo(edit @plan) { save_plan() }
 }

@@ -3,6 +3,9 @@
 [role=status]:empty { position: absolute }
 .main-button { min-height: 3rem; font-size: 1.1rem }
 
+.tools { display: flex; gap: 0.35rem }
+.tools button { flex: 1; padding-inline: 0.4rem }
+
 .supply p { display: flex; justify-content: space-between; margin: 0 0 0.3rem }
 .lengths { display: flex; gap: 3px }
 .lengths span { flex: 1; height: 10px; border-radius: 3px; box-shadow: inset 0 0 0 1.5px var(--length); --length: #8a8e96 }

@@ -8,6 +8,7 @@ import ./victory { Victory }
 pub view Panel() {
   <section class="panel" aria-label="Orders and controls">
     <RainButton/>
+    <Tools/>
     <Supply/>
     <div role="status">
       if game.is_won { <Victory/> }
@@ -26,6 +27,20 @@ view RainButton() {
       "Start the rain"
     }
   </button>
+}
+
+view Tools() {
+  <div class="tools">
+    <button disabled={not game.history.can_undo()} on.click={game.step_back()}>
+      <Icon name={icons.undo_2}/>"Undo"
+    </button>
+    <button disabled={not game.history.can_redo()} on.click={game.step_forward()}>
+      <Icon name={icons.redo_2}/>"Redo"
+    </button>
+    <button disabled={game.plan.gutters.is_empty()} on.click={game.clear()}>
+      <Icon name={icons.eraser}/>"Clear"
+    </button>
+  </div>
 }
 
 view Supply() {
