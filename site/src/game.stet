@@ -17,11 +17,13 @@ pub live puzzle = atlas.puzzle_at(@number)
 pub var plan = Plan.from(@puzzle.town, progress.gutters_in(@number))
 pub var stroke: Stroke? = none
 pub var history = History<Plan>.new()
+pub var hints: List<Gutter> = []
 
 // The plan as it would be if the stroke ended now. This is the one that's drawn.
 pub live draft = with_stroke(@plan, @stroke)
 pub live rainfall = rain.pour(@draft)
 pub live is_won = weather.has_reached_street and is_solved(@plan)
+pub live next_hint = @puzzle.next_hint(@plan.gutters + @hints)
 
 live saved_gutters = progress.gutters_in(@number)
 
@@ -46,6 +48,7 @@ pub fn travel_to(destination: TownNumber) {
   weather.stop()
   cancel_stroke()
   @number = destination
+  @hints.clear()
   load_plan()
   progress.save_last_town(destination)
 }
@@ -107,4 +110,8 @@ pub fn step_back() {
 
 pub fn step_forward() {
   if @history.redo(edit @plan) { save_plan() }
+}
+
+pub fn show_hint() {
+  if @next_hint is some(gutter) { @hints.push(gutter) }
 }

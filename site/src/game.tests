@@ -42,3 +42,17 @@ test "Undo can't erase another tab's work" {
   draw(second, [(8, 0), (8, 1)])
   expect first.is_disabled("Undo")
 }
+
+test "hints outline the lengths that are missing, until they're hung" {
+  tab = open_tab("/")
+  expect tab.count(css(".finger")) == 1
+  draw(tab, [(7, 0), (6, 1)])
+  expect tab.count(css(".finger")) == 0
+  tab.click("Hint")
+  expect tab.attribute(css(".hint"), "d") == "M140 262L220 316" and tab.is_disabled("Hint")
+  draw(tab, [(1, 3), (2, 4)])
+  expect tab.count(css(".hint")) == 0
+  let_it_rain(tab)
+  tab.click("Next town")
+  expect tab.count(css(".hint")) == 0 and tab.is_enabled("Hint")
+}

@@ -7,6 +7,7 @@ import ./buildings { Chimney, Cloud, Drain, House }
 import ../game
 import ../pointer
 import ./gutters { Gutters, PointerMarks }
+import ./hints { Hints }
 import ./scenery { Scenery }
 import ./water { Water }
 
@@ -26,6 +27,7 @@ pub view Board() {
   >
     <Scenery is_sunny={game.is_won}/>
     for i, chimney in @town.chimneys key i { <Chimney chimney={chimney}/> }
+    <Hints/>
     <Gutters/>
     <Pegs town={@town}/>
     <Water/>

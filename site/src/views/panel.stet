@@ -40,6 +40,9 @@ view Tools() {
     <button disabled={game.plan.gutters.is_empty()} on.click={game.clear()}>
       <Icon name={icons.eraser}/>"Clear"
     </button>
+    <button disabled={game.next_hint is none} on.click={game.show_hint()}>
+      <Icon name={icons.lightbulb}/>"Hint"
+    </button>
   </div>
 }
 

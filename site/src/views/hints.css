@@ -1,0 +1,17 @@
+.outline { fill: none; stroke: #30343f59; stroke-width: 13; stroke-dasharray: 7 5 }
+.hint { stroke: #c98a00 }
+
+.finger { fill: #fffc; stroke: var(--ink); stroke-width: 2 }
+text { fill: var(--ink); font: italic 700 22px var(--font-heading); text-anchor: end }
+
+@media (prefers-reduced-motion: no-preference) {
+  .finger { animation: first-stroke 3s ease-in-out infinite }
+}
+
+@keyframes first-stroke {
+  0% { opacity: 0; scale: 1.6 }
+  15% { opacity: 1; scale: 1; translate: 0 0 }
+  35% { translate: 80px 54px }
+  80% { opacity: 1; translate: 80px 270px }
+  100% { opacity: 0; translate: 80px 270px }
+}
