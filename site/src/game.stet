@@ -6,8 +6,9 @@ import ./grid { Gutter, Peg }
 import ./mix { Mix }
 import ./plan { Plan }
 import ./progress
-import ./puzzle as puzzles { is_solved }
+import ./puzzle { is_solved }
 import ./rain
+import ./streams { streams_of }
 import ./stroke { Stroke }
 import ./weather
 import ./wording
@@ -22,6 +23,7 @@ pub var hints: List<Gutter> = []
 // The plan as it would be if the stroke ended now. This is the one that's drawn.
 pub live draft = with_stroke(@plan, @stroke)
 pub live rainfall = rain.pour(@draft)
+pub live streams = streams_of(@draft, @rainfall)
 pub live is_won = weather.has_reached_street and is_solved(@plan)
 pub live next_hint = @puzzle.next_hint(@plan.gutters + @hints)
 

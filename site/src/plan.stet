@@ -33,6 +33,13 @@ pub fn Plan.has_arm(self, peg: Peg, slope: Slope) -> Bool { has_arm(@gutters, pe
 // How many gutters lead away from the peg.
 pub fn Plan.arms(self, peg: Peg) -> Int { Slope.all.count(slope => @has_arm(peg, slope)) }
 
+// The gutters that slope left across one that slopes right.
+pub fn Plan.crossings(self) -> List<Gutter> {
+  @gutters.filter(
+    gutter => gutter.slope == :left and @has_arm(Peg(gutter.to().column, gutter.from.row), :right)
+  )
+}
+
 pub fn Plan.spare_lengths(self) -> Size { @town.gutter_limit - @gutters.size }
 
 fn Plan.refusal(self, gutter: Gutter) -> Refusal? {

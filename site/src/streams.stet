@@ -1,5 +1,5 @@
 // The water between the pegs, as the picture needs it.
-import ./grid { Gutter, Slope, all_pegs }
+import ./grid { Gutter, Peg, Slope, all_pegs }
 import ./mix { Mix }
 import ./plan { Plan }
 import ./rain { Rainfall }
@@ -31,4 +31,14 @@ fn carried(plan: Plan, course: Gutter, source: Mix) -> Mix {
     yellow: outflow(plan, course.from, source.yellow).along(course.slope),
     blue: outflow(plan, course.from, source.blue).along(course.slope),
   }
+}
+
+// The pegs at which a new stream begins, which are the junctions and the ends of each fork.
+pub fn changes_in(streams: [Stream]) -> List<Peg> {
+  courses = streams.map(stream => stream.course)
+  all_pegs.filter(peg => match courses.filter(course => course.to() == peg) {
+    [] => false
+    [only] => courses.count(course => course.from == only.from) > 1
+    else => true
+  })
 }

@@ -47,3 +47,22 @@ test "streams follow the gutters and then fall, and a fork narrows them" {
   expect tab.count(css(".falling[stroke='{red}'][stroke-width^='7.3']")) == 14
   expect tab.count(css(".falling[stroke='{yellow}'][stroke-width='9.5']")) == 8
 }
+
+test "gauges show the buckets after each fork and junction" {
+  tab = open_tab("/")
+  draw(tab, [(7, 0), (4, 3)])
+  draw(tab, [(7, 0), (8, 1)])
+  expect tab.count(css(".gauge")) == 0
+  let_it_rain(tab)
+  expect tab.texts(css(".gauge .blue")) == ["4", "4", "4"]
+  expect tab.texts(css(".gauge[transform^='translate(380 262)'] text")) == ["8", "4"]
+}
+
+test "a crossing has a bridge, and a junction doesn't" {
+  tab = open_tab("/")
+  draw(tab, [(1, 0), (2, 1)])
+  draw(tab, [(3, 0), (2, 1)])
+  expect tab.count(css(".bridge")) == 0
+  draw(tab, [(2, 0), (1, 1)])
+  expect tab.attribute(css(".bridge"), "d") == "M220 100L140 154"
+}

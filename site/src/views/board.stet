@@ -6,6 +6,7 @@ import ../town { Town }
 import ./buildings { Chimney, Cloud, Drain, House }
 import ../game
 import ../pointer
+import ./gauges { Gauges }
 import ./gutters { Gutters, PointerMarks }
 import ./hints { Hints }
 import ./scenery { Scenery }
@@ -35,6 +36,7 @@ pub view Board() {
     for pigment in Pigment.all {
       <Cloud pigment={pigment} peg={Peg(@town.clouds.column(pigment), 0)}/>
     }
+    <Gauges/>
     <PointerMarks/>
   </svg>
 }

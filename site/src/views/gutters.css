@@ -1,8 +1,10 @@
 path, circle { fill: none; stroke-linecap: round }
 
 .shadow { stroke: #0002; stroke-width: 19; translate: 2px 5px }
-.rim { stroke: var(--ink); stroke-width: 19 }
-.trough { stroke: #fbfbfa; stroke-width: 15 }
+.rim, .bridge-rim { stroke: var(--ink); stroke-width: 19 }
+.trough, .bridge { stroke: #fbfbfa; stroke-width: 15 }
+.bridge-rim { stroke-linecap: butt; stroke-dasharray: 0 2.5 5 10 }
+.bridge { stroke-linecap: butt; stroke-dasharray: 0 2 6 10 }
 
 .ring { stroke: var(--ink); stroke-width: 2; fill: #fff6 }
 .string { stroke: var(--ink); stroke-width: 2; stroke-dasharray: 1 6 }

@@ -12,6 +12,15 @@ pub view Gutters() {
   <path class="trough" d={@outline}/>
 }
 
+// Draws the middle of a gutter again, so that a crossing doesn't look like a junction.
+pub view Bridges() {
+  for i, gutter in game.draft.crossings() key i {
+    line = line_between(gutter.from, gutter.to())
+    <path class="bridge-rim" d={line} pathLength="10"/>
+    <path class="bridge" d={line} pathLength="10"/>
+  }
+}
+
 pub view PointerMarks() {
   position = pointer.position else return
 

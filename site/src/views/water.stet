@@ -3,24 +3,30 @@ import ../game
 import ../geometry { line_between }
 import ../mix { Mix, drops_per_cloud }
 import ../paint { color_of }
-import ../streams { Stream, streams_of }
+import ../streams { Stream }
 import ../weather
+import ./gutters { Bridges }
 
+// Where two gutters cross, the one that slopes left goes over the other.
 pub view Water() {
-  live streams = streams_of(game.draft, game.rainfall)
+  live running = game.streams.filter(stream => weather.has_reached(stream.course.from))
 
-  for stream in @streams key line_of(stream) {
-    if weather.has_reached(stream.course.from) {
-      <g
-        class="stream"
-        class.falling={stream.is_falling}
-        stroke="{color_of(stream.water)}"
-        stroke-width="{width_of(stream.water)}"
-      >
-        <path class="body" d={line_of(stream)} pathLength="1"/>
-        <path class="ripples" d={line_of(stream)} pathLength="54"/>
-      </g>
-    }
+  <Streams streams={@running.filter(stream => stream.course.slope != :left)}/>
+  <Bridges/>
+  <Streams streams={@running.filter(stream => stream.course.slope == :left)}/>
+}
+
+view Streams(streams: [Stream]) {
+  for stream in streams key line_of(stream) {
+    <g
+      class="stream"
+      class.falling={stream.is_falling}
+      stroke="{color_of(stream.water)}"
+      stroke-width="{width_of(stream.water)}"
+    >
+      <path class="body" d={line_of(stream)} pathLength="1"/>
+      <path class="ripples" d={line_of(stream)} pathLength="54"/>
+    </g>
   }
 }
 
