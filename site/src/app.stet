@@ -1,6 +1,7 @@
 import icons { Icon }
 import widgets/toasts
 import ./game
+import ./keyboard
 import ./views/board { Board }
 import ./views/panel { Panel }
 import ./views/town_map { TownMap }
@@ -8,7 +9,11 @@ import ./views/town_map { TownMap }
 view Page() {
   var shows_map = false
 
-  <main class="game" on.keydown.escape={game.cancel_stroke()}>
+  <main
+    class="game"
+    on.keydown={keyboard.press(event, keyboard.page_commands)}
+    on.keydown.escape={game.cancel_stroke()}
+  >
     <header>
       <div class="masthead">
         <h1>"Gutters for a Gray Town"</h1>

@@ -81,7 +81,7 @@ pub fn finish_stroke() {
   if @stroke.take() is some(finished) { hang(finished) }
 }
 
-fn hang(finished: Stroke) {
+pub fn hang(finished: Stroke) {
   var changed = @plan
   if finished.hang_on(edit changed) is some(mishap) {
     toasts.show(wording.explain(mishap), kind: :warning)

@@ -1,7 +1,10 @@
 // The sentences that the page uses for what the rules decide.
+import ./grid { Peg, Slope }
 import ./mix { Mix, Pigment, drops_per_bucket }
 import ./order { Order }
+import ./plan { Plan }
 import ./stroke { Mishap }
+import ./town { Town }
 
 const eighths: List<Text> = ["", "⅛", "¼", "⅜", "½", "⅝", "¾", "⅞"]
 
@@ -68,4 +71,25 @@ pub fn explain(mishap: Mishap) -> Str {
     :refused(:crowded_fork) => "A fork has only two arms."
     :refused(:out_of_gutter) => "You're out of gutter. Click a length to take it down."
   }
+}
+
+// What a screen reader says of the peg under the keyboard's cursor.
+pub fn describe(plan: Plan, peg: Peg, water: Mix) -> Text {
+  var report = "Column {peg.column + 1}, row {peg.row + 1}: {place_name(plan.town, peg)}."
+  arms = Slope.all.filter(slope => plan.has_arm(peg, slope)).map(slope => slope.name)
+  if not arms.is_empty() { report += " Gutters lead {arms.join(" and ")}." }
+  if not water.is_empty() { report += " {gets(water)}." }
+  report
+}
+
+fn place_name(town: Town, peg: Peg) -> Text {
+  for house in town.houses {
+    if house.roof == peg { return "{house.name}'s roof" }
+  }
+
+  for pigment in Pigment.all {
+    if peg == Peg(town.clouds.column(pigment), 0) { return "under the {pigment.name} cloud" }
+  }
+
+  if town.site(peg) == :open { "a peg" } else { "a {town.site(peg).name}" }
 }

@@ -12,3 +12,7 @@ svg {
 svg > :global(*) { pointer-events: none }
 
 .peg { fill: #7d828c }
+
+.cursor { visibility: hidden; fill: none; stroke: #111; stroke-width: 4; stroke-dasharray: 20 10 }
+svg:focus-visible .cursor, svg:focus .cursor.in-use { visibility: visible }
+svg:focus:not(:focus-visible) { outline: none }

@@ -1,11 +1,13 @@
 // The picture of the town.
-import ../geometry { height, point_of, width }
-import ../grid { Peg, all_pegs }
-import ../mix { Pigment }
-import ../town { Town }
-import ./buildings { Chimney, Cloud, Drain, House }
 import ../game
+import ../geometry { height, placed_at, point_of, width }
+import ../grid { Peg, all_pegs }
+import ../keyboard
+import ../mix { Pigment }
 import ../pointer
+import ../town { Town }
+import ../wording
+import ./buildings { Chimney, Cloud, Drain, House }
 import ./gauges { Gauges }
 import ./gutters { Gutters, PointerMarks }
 import ./hints { Hints }
@@ -18,9 +20,14 @@ pub view Board() {
   <svg
     id="board"
     viewBox="0 0 {width} {height}"
-    role="img"
-    aria-label="The hillside"
-    on.pointerdown={pointer.down(event)}
+    role="application"
+    tabindex="0"
+    aria-label="The hillside. The arrow keys move between pegs, and A, S and D hang gutters."
+    on.keydown={keyboard.press(event, keyboard.board_commands)}
+    on.pointerdown={
+      keyboard.put_away()
+      pointer.down(event)
+    }
     on.pointermove={pointer.move(event)}
     on.pointerup={pointer.up(event)}
     on.pointercancel={pointer.cancel(event)}
@@ -38,7 +45,18 @@ pub view Board() {
     }
     <Gauges/>
     <PointerMarks/>
+    <circle
+      class="cursor"
+      class.in-use={keyboard.is_in_use}
+      transform={placed_at(keyboard.cursor)}
+      r="19"
+    />
   </svg>
+  <p id="cursor-report" class="sr-only" role="status">
+    if keyboard.is_in_use {
+      {wording.describe(game.draft, keyboard.cursor, game.water_at(keyboard.cursor))}
+    }
+  </p>
 }
 
 view Pegs(town: Town) {
