@@ -3,11 +3,13 @@ import widgets/toasts
 import ./game
 import ./keyboard
 import ./views/board { Board }
+import ./views/help { Help }
 import ./views/panel { Panel }
 import ./views/town_map { TownMap }
 
 view Page() {
   var shows_map = false
+  var shows_help = false
 
   <main
     class="game"
@@ -18,6 +20,9 @@ view Page() {
       <div class="masthead">
         <h1>"Gutters for a Gray Town"</h1>
         <button class="ghost" on.click={@shows_map = true}><Icon name={icons.map}/>"Towns"</button>
+        <button class="ghost icon" aria-label="How to play" on.click={@shows_help = true}>
+          <Icon name={icons.circle_question_mark}/>
+        </button>
       </div>
       <h2>{game.puzzle.name}</h2>
       <p>{game.puzzle.advice}</p>
@@ -25,6 +30,7 @@ view Page() {
     <div class="stage"><Board/></div>
     <Panel/>
     if @shows_map { <TownMap on.close={@shows_map = false}/> }
+    if @shows_help { <Help on.close={@shows_help = false}/> }
     <toasts.ToastList/>
   </main>
 }

@@ -9,3 +9,12 @@ test "each house shows its recipe and its minimum" {
   expect tab.texts(css(".sign .yellow")) == ["2", "1", "1"]
   expect tab.count(css(".chimney")) == 2 and tab.count(css(".drain")) == 11
 }
+
+test "the help opens, keeps the keys from the game, and closes with Escape" {
+  tab = open_town(1)
+  tab.click("How to play")
+  expect tab.is_visible("A fork halves a stream.")
+  tab.press("r")
+  tab.press("escape")
+  expect not tab.is_visible("A fork halves a stream.") and tab.is_visible("Start the rain")
+}

@@ -1,0 +1,14 @@
+.rules { display: grid; grid-template-columns: repeat(auto-fit, minmax(8.5rem, 1fr)); gap: 0.8rem }
+
+figure { margin: 0 }
+figcaption { margin-top: 0.3rem; color: inherit; font-size: 0.85rem; text-align: center }
+
+svg {
+  width: 100%;
+  padding: 0.8rem;
+  border-radius: var(--radius);
+  background: #dcdddf;
+  fill: none;
+  stroke-linecap: round;
+  stroke-linejoin: round;
+}

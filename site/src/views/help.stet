@@ -1,0 +1,70 @@
+// The rules, each with a small picture, and the keys.
+import widgets/dialog
+import widgets/shortcuts
+import ../keyboard
+import ../mix { Mix, buckets_per_cloud }
+import ../paint { color_of }
+
+pub view Help(on.close) {
+  <dialog.Dialog class="wide-dialog" aria-label="How to play" on.close={on.close()}>
+    <header class="dialog-header">
+      <h2>"How to play"</h2>
+      <button on.click={on.close()}>"Close"</button>
+    </header>
+    <p>
+      "Each cloud rains {buckets_per_cloud} buckets. A house wants exactly the proportions on its "
+      "sign, and at least as many buckets as its roof says. Its door is the color that it hopes for."
+    </p>
+    <p>
+      "Drag downhill to hang gutters, and click one to take it down. You can do both while it rains. "
+      "Keep clear of the chimneys, and meet par to earn a star."
+    </p>
+    <Rules/>
+    <details>
+      <summary>"Keys"</summary>
+      <p>"Press Tab until the hillside has the focus, and a cursor appears on it."</p>
+      <shortcuts.Sheet commands={keyboard.board_commands + keyboard.page_commands}/>
+    </details>
+  </dialog.Dialog>
+}
+
+view Rules() {
+  <div class="rules">
+    <Rule gutters="M35 12L80 40" caption="Off the end of a gutter, water falls for free.">
+      <Flow path="M35 12L80 40M80 54v3M80 69v3" water={Mix { blue: 8 }}/>
+    </Rule>
+    <Rule gutters="M15 65L60 35L105 65" caption="A fork halves a stream.">
+      <Flow path="M60 6v3M60 21v3" water={Mix { red: 8 }}/>
+      <Flow path="M15 65L60 35L105 65" water={Mix { red: 4 }}/>
+    </Rule>
+    <Rule gutters="M15 12L60 40L105 12" caption="Streams that meet at a peg blend.">
+      <Flow path="M15 12L60 40" water={Mix { yellow: 4 }}/>
+      <Flow path="M105 12L60 40" water={Mix { blue: 4 }}/>
+      <Flow path="M60 40v2M60 54v3M60 69v3" water={Mix { yellow: 4, blue: 4 }}/>
+    </Rule>
+    <Rule gutters="M20 14L100 66" caption="Between pegs, gutters cross without blending.">
+      <Flow path="M20 14L100 66" water={Mix { red: 8 }}/>
+      <Trough path="M100 14L20 66"/>
+      <Flow path="M100 14L20 66" water={Mix { yellow: 8 }}/>
+    </Rule>
+  </div>
+}
+
+view Rule(gutters: Str, caption: Str, children: view()) {
+  <figure>
+    <svg viewBox="0 0 120 80" aria-hidden="true">
+      <Trough path={gutters}/>
+      children()
+    </svg>
+    <figcaption>{caption}</figcaption>
+  </figure>
+}
+
+view Trough(path: Str) {
+  <path d={path} stroke="#30343f" stroke-width="15"/>
+  <path d={path} stroke="#fbfbfa" stroke-width="12"/>
+}
+
+view Flow(path: Str, water: Mix) {
+  <path d={path} stroke="{color_of(water)}" stroke-width={water.total()}/>
+}
