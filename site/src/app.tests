@@ -6,7 +6,9 @@ with test_tabs
 test "each house shows its recipe and its minimum" {
   tab = open_town(12)
   expect tab.texts(css(".minimum")) == ["2+", "6+", "2+", "6+", "8+"]
-  expect tab.texts(css(".sign .yellow")) == ["2", "1", "1"]
+  expect tab.texts(css(".sign .yellow")) == ["2", "1"]
+  expect tab.texts(css(".sign .red, .sign .blue")) == ["1", "2", "1", "1"]
+  expect tab.count(css(".pure.red")) == 1 and tab.count(css(".pure.yellow")) == 1
   expect tab.count(css(".chimney")) == 2 and tab.count(css(".drain")) == 11
 }
 

@@ -115,5 +115,10 @@ pub fn step_forward() {
 }
 
 pub fn show_hint() {
-  if @next_hint is some(gutter) { @hints.push(gutter) }
+  gutter = @next_hint else return
+  if @hints.is_empty() {
+    toasts.show("Hints outline one way to meet par, which may differ from yours.")
+  }
+
+  @hints.push(gutter)
 }

@@ -153,7 +153,7 @@ const amber_steps = Puzzle {
 
 const mudlark_lane = Puzzle {
   name: "Mudlark Lane",
-  advice: "For once, somebody has ordered mud. A blend can be forked too, and both halves keep its recipe.",
+  advice: "The Pottery wants clay, which takes all three colors. A blend can be forked too, and both halves keep its recipe.",
   town: Town {
     clouds: Clouds { red: 6, yellow: 1, blue: 4 },
     houses: [

@@ -22,7 +22,7 @@ text { font-weight: 700; text-anchor: middle; dominant-baseline: central }
 .funnel { fill: #f4f5f6 }
 .minimum { fill: #fff; font-size: 18px }
 .sign rect { fill: #fffdf7 }
-.sign circle { fill: var(--pigment) }
+.sign circle, .sign.pure rect { fill: var(--pigment) }
 .sign text { fill: var(--on-pigment); font-size: 19px }
 
 .mark circle { fill: var(--ink); stroke: #fff; stroke-width: 2 }

@@ -28,7 +28,10 @@ pub view House(house: town.House, water: Mix) {
     <path class="roof" d="M-36 33L-24 9H24L36 33Z"/>
     <path class="funnel" d="M-14-5H14L5 9H-5Z"/>
     <text class="minimum" y="22">"{house.order.minimum}+"</text>
-    <Sign recipe={house.order.recipe}/>
+    match house.order.recipe.pigments() {
+      [only] => <PureSign pigment={only}/>
+      else => <BlendSign recipe={house.order.recipe}/>
+    }
     if mark_for(@verdict) is some(mark) {
       <g transform="translate(31 7)">
         <g class="mark" key={@verdict.name}><circle r="12"/><path d={mark}/></g>
@@ -45,7 +48,14 @@ table mark_for(verdict: Verdict) -> Str? {
   :satisfied  => "M-5 0l3.5 4l6.5-8"
 }
 
-view Sign(recipe: Recipe) {
+view PureSign(pigment: Pigment) {
+  <g class="sign pure {pigment.name}" transform="translate(0 86)">
+    <rect x="-29" y="-14" width="58" height="28" rx="14"/>
+    <text y="-2">"pure"</text>
+  </g>
+}
+
+view BlendSign(recipe: Recipe) {
   live pigments = recipe.pigments()
   live width = 28 * @pigments.size + 2
 

@@ -5,6 +5,8 @@ import ../keyboard
 import ../mix { Mix, buckets_per_cloud }
 import ../paint { color_of }
 
+const all_commands = keyboard.board_commands + keyboard.page_commands
+
 pub view Help(on.close) {
   <dialog.Dialog class="wide-dialog" aria-label="How to play" on.close={on.close()}>
     <header class="dialog-header">
@@ -23,7 +25,7 @@ pub view Help(on.close) {
     <details>
       <summary>"Keys"</summary>
       <p>"Press Tab until the hillside has the focus, and a cursor appears on it."</p>
-      <shortcuts.Sheet commands={keyboard.board_commands + keyboard.page_commands}/>
+      <shortcuts.Sheet commands={all_commands}/>
     </details>
   </dialog.Dialog>
 }
