@@ -1,6 +1,6 @@
 @import "stet/look";
 
-@palette { color: #2a6ee0; gray: warm }
+@palette { color: #2a6ee0; gray: neutral }
 
 :root {
   --ink: #30343f;
@@ -25,7 +25,7 @@ body { background: light-dark(#f6f4ef, #1b1c21) }
   padding: 1rem;
 }
 
-.stage { grid-area: stage }
+.stage { grid-area: stage; position: sticky; top: 1rem; align-self: start }
 
 .game > header { grid-area: header; display: grid; gap: 0.4rem }
 .game > header > * { margin: 0 }
@@ -45,5 +45,5 @@ h1 { flex: 1; margin: 0; font-size: 1.15rem; font-style: italic; color: var(--mu
     padding: 0.75rem;
   }
 
-  .stage { margin-inline: -0.5rem }
+  .stage { position: static; margin-inline: -0.5rem }
 }

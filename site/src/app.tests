@@ -1,5 +1,5 @@
 import test_tabs { css }
-import ./playing { open_town }
+import ./playing { let_it_rain, open_town, solve_first_town }
 
 with test_tabs
 
@@ -19,4 +19,19 @@ test "the help opens, keeps the keys from the game, and closes with Escape" {
   tab.press("r")
   tab.press("escape")
   expect not tab.is_visible("A fork halves a stream.") and tab.is_visible("Start the rain")
+}
+
+test "the page fits a small phone, and a win is in sight there" {
+  tab = open_town(1)
+  tab.resize(340, 640)
+  solve_first_town(tab)
+  let_it_rain(tab)
+  expect not tab.overflows_horizontally(css("html"))
+  banner = tab.bounding_box(css(".victory"))
+  expect banner.y + banner.height <= 640.0
+}
+
+test "clicking about at random breaks nothing" {
+  set_time_limit(120s)
+  open_town(7).run_random_steps(80)
 }

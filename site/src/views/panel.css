@@ -1,6 +1,10 @@
 .panel { grid-area: panel; display: flex; flex-direction: column; gap: 0.75rem }
 .panel > * { margin: 0 }
+
+/* The news of a win stays in sight, even if its place is below the bottom of a phone. */
+[role=status] { position: sticky; bottom: 0.5rem }
 [role=status]:empty { position: absolute }
+
 .main-button { min-height: 3rem; font-size: 1.1rem }
 
 .tools { display: flex; gap: 0.35rem }
