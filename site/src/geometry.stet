@@ -47,6 +47,12 @@ pub fn Point.is_over(self, peg: Peg) -> Bool {
   ((@x - center.x) / column_width).hypot((@y - center.y) / row_height) < 0.44
 }
 
+// A cloud is wider than a column, so its edges are nearer to the pegs on either side of its own.
+pub fn Point.is_on_cloud_above(self, peg: Peg) -> Bool {
+  center = point_of(peg)
+  (@x - center.x).abs() < 56.0 and @y < center.y - 20.0
+}
+
 pub fn Point.gutter_under(self, gutters: [Gutter]) -> Gutter? {
   nearest = try gutters.min_by(gutter => @distance_to_gutter(gutter))
   if @distance_to_gutter(nearest) <= gutter_reach { nearest } else { none }

@@ -3,7 +3,8 @@
 import widgets/toasts
 import ./game
 import ./geometry { Point }
-import ./grid { Gutter }
+import ./grid { Gutter, Peg }
+import ./mix { Pigment }
 
 // A press that never strays further than this is a click.
 const click_slack = 14.0
@@ -36,7 +37,12 @@ pub fn down(event: PointerEvent) {
   if event.button != 0 or is_another_pointer(event) { return }
   origin = point_of(event)
   @press = Press { pointer_id: event.id, origin }
-  game.begin_stroke(origin.nearest_peg())
+  game.begin_stroke(starting_peg(origin))
+}
+
+fn starting_peg(point: Point) -> Peg {
+  sources = Pigment.all.map(pigment => game.puzzle.town.clouds.peg(pigment))
+  sources.first_where(peg => point.is_on_cloud_above(peg)) else point.nearest_peg()
 }
 
 pub fn move(event: PointerEvent) {
@@ -72,7 +78,18 @@ fn click(point: Point) {
 }
 
 pub fn cancel(event: PointerEvent) {
-  if is_another_pointer(event) { return }
+  if not is_another_pointer(event) { abandon_press() }
+}
+
+// A button that's let go in another window may never be reported.
+task abandon_on_blur {
+  loop {
+    await Window.wait_for(["blur"])
+    abandon_press()
+  }
+}
+
+fn abandon_press() {
   @press = none
   game.cancel_stroke()
 }

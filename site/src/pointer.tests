@@ -75,3 +75,20 @@ test "a drag stops at a chimney, and when the gutter runs out" {
   expect supply(tab) == "8 of 8 lengths used"
   expect tab.is_visible("You're out of gutter. Click a length to take it down.")
 }
+
+test "a drag from the edge of a cloud starts under that cloud" {
+  tab = open_tab("/")
+  playing.point(tab, 1.6, -1.0)
+  tab.pointer_down()
+  playing.point(tab, 2.0, 1.0)
+  tab.pointer_up()
+  expect gutter_path(tab) == "M140 100L220 154"
+}
+
+test "leaving the window abandons a drag" {
+  tab = open_tab("/")
+  drag_through(tab, [(1, 0), (1, 2)])
+  tab.hide()
+  tab.show()
+  expect gutter_path(tab) == ""
+}

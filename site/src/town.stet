@@ -28,6 +28,8 @@ pub fn Clouds.column(self, pigment: Pigment) -> Column {
   }
 }
 
+pub fn Clouds.peg(self, pigment: Pigment) -> Peg { Peg(@column(pigment), 0) }
+
 pub fn Chimney.drain(self) -> Peg { Peg(@column, @foot) }
 
 fn Chimney.covers(self, peg: Peg) -> Bool { peg.column == @column and @top <= peg.row < @foot }

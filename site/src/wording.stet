@@ -88,7 +88,7 @@ fn place_name(town: Town, peg: Peg) -> Text {
   }
 
   for pigment in Pigment.all {
-    if peg == Peg(town.clouds.column(pigment), 0) { return "under the {pigment.name} cloud" }
+    if peg == town.clouds.peg(pigment) { return "under the {pigment.name} cloud" }
   }
 
   if town.site(peg) == :open { "a peg" } else { "a {town.site(peg).name}" }

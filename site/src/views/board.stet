@@ -1,7 +1,7 @@
 // The picture of the town.
 import ../game
 import ../geometry { height, placed_at, point_of, width }
-import ../grid { Peg, all_pegs }
+import ../grid { all_pegs }
 import ../keyboard
 import ../mix { Pigment }
 import ../pointer
@@ -41,7 +41,7 @@ pub view Board() {
     <Water/>
     for i, house in @town.houses key i { <House house={house} water={game.water_at(house.roof)}/> }
     for pigment in Pigment.all {
-      <Cloud pigment={pigment} peg={Peg(@town.clouds.column(pigment), 0)}/>
+      <Cloud pigment={pigment} peg={@town.clouds.peg(pigment)}/>
     }
     <Gauges/>
     <PointerMarks/>
