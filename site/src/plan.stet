@@ -53,6 +53,12 @@ fn Plan.refusal(self, gutter: Gutter) -> Refusal? {
 
 // Returns the reason if the gutter can't be hung. Going over one that's there already is free.
 pub fn Plan.hang(edit self, gutter: Gutter) -> Refusal? {
+  spec place = old @town
+  spec is_clear =
+    place.site(gutter.from) == :open and place.site(gutter.to()) is not :wall | :chimney
+  spec has_room = old @arms(gutter.from) < 2 and old @gutters.size < place.gutter_limit
+  claim (result is none) == (old @gutters.has(gutter) or (is_clear and has_room))
+
   spec is_added = result is none and not old @gutters.has(gutter)
   claim @gutters == if is_added { old @gutters + [gutter] } else { old @gutters }
   claim identical(@town, old @town)

@@ -23,6 +23,9 @@ pub fn pour(plan: Plan) -> Rainfall {
   // All the rain reaches a house or a drain.
   claim every pigment: Pigment { collected(plan, result.lines(pigment)) == drops_per_cloud }
 
+  // No fork ever has to round.
+  claim every pigment: Pigment { is_even_above(street_row, result.lines(pigment)) }
+
   clouds = plan.town.clouds
   Rainfall {
     red: follow_cloud(plan, clouds.red),
@@ -43,14 +46,14 @@ pub fn Rainfall.at(self, peg: Peg) -> Mix {
 
 fn follow_cloud(plan: Plan, cloud: Column) -> List<Line> {
   claim result.size == rows and starts_at(cloud, result) and follows_gutters(plan, result)
-  claim collected(plan, result) == drops_per_cloud
+  claim collected(plan, result) == drops_per_cloud and is_even_above(street_row, result)
 
   var first: Line = List.filled(columns, 0)
   first[cloud] = drops_per_cloud
   var lines: List<Line> = [first]
   for row in 0..street_row {
     invariant lines.size == row + 1 and starts_at(cloud, lines) and follows_gutters(plan, lines)
-    invariant can_be_halved(lines[row], street_row - row)
+    invariant can_be_halved(lines[row], street_row - row) and is_even_above(row, lines)
     invariant collected(plan, lines[..row]) + lines[row].sum() == drops_per_cloud
 
     next = next_line(plan, row, lines[row])
@@ -113,6 +116,12 @@ spec fn inflow(plan: Plan, row: Row, line: Line, column: Column) -> Int {
   outflow_at(plan, row, line, column - 1).right
     + outflow_at(plan, row, line, column).down
     + outflow_at(plan, row, line, column + 1).left
+}
+
+spec fn is_even_above(row: Row, lines: [Line]) -> Bool {
+  row <= lines.size and every higher in 0..row {
+    every drops in lines[higher] { drops % 2 == 0 }
+  }
 }
 
 spec fn collected(plan: Plan, lines: [Line]) -> Int {

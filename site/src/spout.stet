@@ -21,6 +21,11 @@ pub fn outflow(plan: Plan, peg: Peg, drops: Int) -> Outflow {
     if plan.has_arm(peg, slope) and drops % 2 == 0 { result.along(slope) * plan.arms(peg) == drops }
   }
 
+  // With no gutter to carry it, water falls straight down.
+  claim if every slope: Slope { not plan.has_arm(peg, slope) } {
+    result.down + result.kept == drops
+  }
+
   // Water only moves sideways in a gutter.
   claim plan.has_arm(peg, :left) or result.left == 0
   claim plan.has_arm(peg, :right) or result.right == 0
