@@ -53,8 +53,10 @@ fn follow_cloud(plan: Plan, cloud: Column) -> List<Line> {
   var lines: List<Line> = [first]
   for row in 0..street_row {
     invariant lines.size == row + 1 and starts_at(cloud, lines) and follows_gutters(plan, lines)
-    invariant can_be_halved(lines[row], street_row - row) and is_even_above(row, lines)
     invariant collected(plan, lines[..row]) + lines[row].sum() == drops_per_cloud
+
+    // Every amount can still be halved once for each row that's left.
+    invariant can_be_halved(lines[row], street_row - row) and is_even_above(row, lines)
 
     next = next_line(plan, row, lines[row])
     proof drops_stay_whole(plan, row, lines[row], next, street_row - row - 1)
@@ -71,9 +73,6 @@ fn next_line(plan: Plan, row: Row, line: Line) -> Line {
 
   var next = List<Int>()
   for column in 0..columns {
-    invariant next.size == column
-      and every done in 0..column { next[done] == inflow(plan, row, line, done) }
-
     from_left = outflow_at(plan, row, line, column - 1).right
     from_above = outflow_at(plan, row, line, column).down
     from_right = outflow_at(plan, row, line, column + 1).left

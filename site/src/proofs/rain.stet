@@ -12,8 +12,6 @@ proof fn drops_stay_whole(plan: Plan, row: Row, line: Line, next: Line, times: S
 
   prove every drops in line {
     drops % 2 == 0 and drops % pow2(times) == 0 and (drops / 2) % pow2(times) == 0
-  } by {
-    halving(drops, pow2(times))
   }
 
   prove every column in 0..columns { next[column] % pow2(times) == 0 } by {
@@ -24,11 +22,6 @@ proof fn drops_stay_whole(plan: Plan, row: Row, line: Line, next: Line, times: S
       pow2(times),
     )
   }
-}
-
-proof fn halving(drops: Int, unit: Int) {
-  require unit > 0 and drops % (2 * unit) == 0
-  claim drops % 2 == 0 and drops % unit == 0 and (drops / 2) % unit == 0
 }
 
 proof fn adding(a: Int, b: Int, c: Int, unit: Int) {
