@@ -12,6 +12,21 @@ test "each house shows its recipe and its minimum" {
   expect tab.count(css(".chimney")) == 2 and tab.count(css(".drain")) == 11
 }
 
+test "everything is drawn where the town has it" {
+  tab = open_town(8)
+  for (selector, place) in [
+    (".cloud.red", "540 100"), (".cloud.yellow", "140 100"), (".cloud.blue", "380 100"),
+    (".house[data-name=Grocer]", "140 532"), (".chimney", "300 370"), (".drain", "300 478"),
+  ] {
+    expect tab.count(css("{selector}[transform='translate({place})']")) == 1
+  }
+
+  // The Grocer has ordered green.
+  expect tab.attribute(css(".house[data-name=Grocer] .door"), "fill") == "#36ac54ff"
+  expect tab.is_visible("★ Par 10")
+  expect tab.count(css(".lengths span")) == 13 and tab.count(css(".within-par")) == 10
+}
+
 test "the help opens, keeps the keys from the game, and closes with Escape" {
   tab = open_town(1)
   tab.click("How to play")

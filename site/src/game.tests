@@ -56,3 +56,21 @@ test "hints outline the lengths that are missing, until they're hung" {
   tab.click("Next town")
   expect tab.count(css(".hint")) == 0 and tab.is_enabled("Hint")
 }
+
+test "what's undone stays undone after a reload" {
+  tab = open_tab("/")
+  solve_first_town(tab)
+  tab.click("Undo")
+  tab.reload()
+  expect gutter_path(tab) == "M140 100L220 154"
+}
+
+test "a drag that's under way doesn't carry over to the next town" {
+  tab = open_tab("/")
+  solve_first_town(tab)
+  let_it_rain(tab)
+  drag_through(tab, [(0, 1), (0, 3)])
+  tab.press_in("Next town", "enter")
+  tab.pointer_up()
+  expect supply(tab) == "0 of 20 lengths used"
+}
