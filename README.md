@@ -50,7 +50,8 @@ These hold for every town and every set of gutters, for calls that return.
 - The gutters never exceed the limit, never fork three ways, and keep clear of what rule 7 names.
   A gutter is refused only for one of those reasons (plan.stet).
 
-Working out which pegs are roofs, walls, chimneys and drains is only tested, and the proofs rely on it.
+The claims rely on a few small helpers that are only tested: those that say what stands at a peg,
+which gutters leave it, and how much water a mixture holds.
 
 ## What's only tested
 
