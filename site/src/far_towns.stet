@@ -50,12 +50,15 @@ fn attempt(edit rng: Rng) -> Puzzle? {
   }
 }
 
+// Stet promises that `below` gives the same numbers in later releases, but not that `between` does.
+fn roll(edit rng: Rng, low: Int, high: Int) -> Int { low + rng.below(high - low + 1) }
+
 fn empty_town(edit rng: Rng) -> Town {
-  var sky = [rng.between(1, 2), 4, rng.between(6, 7)]
+  var sky = [roll(edit rng, 1, 2), 4, roll(edit rng, 6, 7)]
   rng.shuffle(edit sky)
   var chimneys = List<Chimney>()
-  for column in [rng.between(0, 3), rng.between(5, 8)] {
-    top = rng.between(3, 4)
+  for column in [roll(edit rng, 0, 3), roll(edit rng, 5, 8)] {
+    top = roll(edit rng, 3, 4)
     chimneys.push(Chimney { column, top, foot: top + 2 })
   }
 
@@ -90,7 +93,7 @@ fn houses_under(edit rng: Rng, plan: Plan) -> List<House> {
     (recipe, minimum) = (water.lowest_terms(), water.total() / drops_per_bucket)
     is_cramped = houses.any(house => house.roof.column == peg.column - 1)
     if is_cramped or recipe.total() > most_parts or minimum < 2 { continue }
-    roof = Peg(peg.column, rng.between(highest_roof, lowest_roof))
+    roof = Peg(peg.column, roll(edit rng, highest_roof, lowest_roof))
     houses.push(House { name: names[peg.column], roof, order: Order { recipe, minimum } })
   }
 
