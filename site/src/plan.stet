@@ -1,6 +1,6 @@
 // The gutters that a player has hung in a town.
 import ./grid { Gutter, Peg, Slope }
-import ./town { Town }
+import ./town { Town, is_on_shaft }
 
 pub type Refusal = chimney | wall | end_of_the_line | crowded_fork | out_of_gutter
 
@@ -9,6 +9,12 @@ pub type Plan { pub readonly town: Town, pub readonly gutters: List<Gutter> }
   // No gutter touches a chimney or a wall, or takes water back from a roof or a drain.
   claim every gutter in @gutters {
     @town.site(gutter.from) == :open and @town.site(gutter.to()) is :open | :roof | :drain
+  }
+  // Whatever `site` says, no gutter is hung through a chimney, however tall that is.
+  claim every gutter in @gutters {
+    every chimney in @town.chimneys {
+      not is_on_shaft(chimney, gutter.from) and not is_on_shaft(chimney, gutter.to())
+    }
   }
   // A fork has two arms, and never three.
   claim every gutter in @gutters {

@@ -1,4 +1,5 @@
 import ./samples { hamlet }
+import ./tour { tour }
 
 test "a gutter can't start or end on a chimney, but may pass over or under it" {
   var plan = Plan(hamlet())
@@ -7,6 +8,14 @@ test "a gutter can't start or end on a chimney, but may pass over or under it" {
   expect plan.hang(Gutter(6, 3, :left)) is none
   expect plan.hang(Gutter(5, 6, :right)) is none
   expect plan.gutters.size == 2
+}
+
+test "Kiln Hill's tall chimney is in the way for its whole height" {
+  var plan = Plan(tour[4].town)
+  for row in 3..=5 {
+    expect plan.hang(Gutter(3, row - 1, :right)) == :chimney
+    expect plan.hang(Gutter(4, row, :right)) == :chimney
+  }
 }
 
 test "a gutter may end at a roof or a drain, but not go on from one" {

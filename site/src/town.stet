@@ -16,7 +16,7 @@ pub data Town {
   houses: List<House>,
   chimneys: List<Chimney> = [],
   gutter_limit: Size,
-}
+} where are_apart(houses, chimneys)
 
 pub type Site = open | roof | wall | chimney | drain
 
@@ -39,6 +39,21 @@ fn House.has_wall_at(self, peg: Peg) -> Bool {
 }
 
 pub fn Town.site(self, peg: Peg) -> Site {
+  // Most other claims rest on this function, so these use coordinates and none of its helpers.
+  spec is_roof = any house in @houses { house.roof == peg }
+  spec is_wall = any house in @houses {
+    house.roof.column == peg.column and house.roof.row == peg.row - 1
+  }
+
+  spec is_drain = peg.row == street_row
+    or any chimney in @chimneys { chimney.column == peg.column and chimney.foot == peg.row }
+  spec is_chimney = any chimney in @chimneys { is_on_shaft(chimney, peg) }
+
+  claim (result == :roof) == is_roof
+  claim (result == :drain) == is_drain
+  claim (result == :wall) == is_wall
+  claim (result == :chimney) == is_chimney
+
   if @houses.any(house => house.roof == peg) { return :roof }
   if peg.row == street_row or @chimneys.any(chimney => chimney.drain() == peg) { return :drain }
   if @houses.any(house => house.has_wall_at(peg)) { return :wall }
@@ -47,3 +62,31 @@ pub fn Town.site(self, peg: Peg) -> Site {
 
 // Water goes no further than a roof or a drain.
 pub fn Town.collects_at(self, peg: Peg) -> Bool { @site(peg) is :roof | :drain }
+
+// A chimney's shaft is every peg from its top down to the one above its drain.
+pub spec fn is_on_shaft(chimney: Chimney, peg: Peg) -> Bool {
+  peg.column == chimney.column and peg.row >= chimney.top and peg.row < chimney.foot
+}
+
+// Nothing is built on anything else. A house takes three pegs, for its roof, its wall and its sign.
+fn are_apart(houses: [House], chimneys: [Chimney]) -> Bool {
+  plots = houses.map(house => house.plot()) + chimneys.map(chimney => chimney.plot())
+  for i, plot in plots {
+    if plot.bottom > street_row or plots[..i].any(other => plot.overlaps(other)) { return false }
+  }
+
+  true
+}
+
+// The pegs that a building takes up.
+data Plot { column: Int, top: Int, bottom: Int }
+
+fn House.plot(self) -> Plot {
+  Plot { column: @roof.column, top: @roof.row, bottom: @roof.row + 2 }
+}
+
+fn Chimney.plot(self) -> Plot { Plot { column: @column, top: @top, bottom: @foot } }
+
+fn Plot.overlaps(self, other: Plot) -> Bool {
+  @column == other.column and @top <= other.bottom and other.top <= @bottom
+}
