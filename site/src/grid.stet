@@ -37,6 +37,11 @@ pub fn Gutter.new(column: Column, row: Row, slope: Slope) -> Gutter {
 
 pub fn Gutter.to(self) -> Peg {
   claim result.row == @from.row + 1
+  claim result.column - @from.column == match @slope {
+    :left => -1
+    :down => 0
+    :right => 1
+  }
 
   Peg(@from.column + @slope.sideways, @from.row + 1)
 }

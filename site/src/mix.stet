@@ -20,7 +20,11 @@ pub fn Mix.amount(self, pigment: Pigment) -> Drops {
   }
 }
 
-pub fn Mix.total(self) -> Int { @red + @yellow + @blue }
+pub fn Mix.total(self) -> Int {
+  claim result == Pigment.all.sum(pigment => @amount(pigment))
+
+  @red + @yellow + @blue
+}
 
 pub fn Mix.is_empty(self) -> Bool { @total() == 0 }
 

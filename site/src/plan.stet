@@ -16,6 +16,10 @@ pub type Plan { pub readonly town: Town, pub readonly gutters: List<Gutter> }
       not is_on_shaft(chimney, gutter.from) and not is_on_shaft(chimney, gutter.to())
     }
   }
+  // No length is paid for twice.
+  claim every later in 0..@gutters.size {
+    every earlier in 0..later { @gutters[earlier] != @gutters[later] }
+  }
   // A fork has two arms, and never three.
   claim every gutter in @gutters {
     any slope: Slope { not has_arm(@gutters, gutter.from, slope) }
@@ -25,6 +29,9 @@ pub fn Plan.new(take town: Town) -> Plan { Plan { town, gutters: [] } }
 
 // Hangs those of the gutters that the town allows, which suits a list that was saved.
 pub fn Plan.from(take town: Town, gutters: [Gutter]) -> Plan {
+  claim identical(result.town, old town)
+  claim every gutter in result.gutters { gutters.has(gutter) }
+
   var plan = Plan(town)
   for gutter in gutters { _ = plan.hang(gutter) }
   plan
@@ -34,10 +41,19 @@ fn has_arm(gutters: [Gutter], peg: Peg, slope: Slope) -> Bool {
   gutters.any(gutter => gutter.from == peg and gutter.slope == slope)
 }
 
-pub fn Plan.has_arm(self, peg: Peg, slope: Slope) -> Bool { has_arm(@gutters, peg, slope) }
+pub fn Plan.has_arm(self, peg: Peg, slope: Slope) -> Bool {
+  claim result == (peg.gutter(slope) is some(gutter) and @gutters.has(gutter))
+
+  has_arm(@gutters, peg, slope)
+}
 
 // How many gutters lead away from the peg.
-pub fn Plan.arms(self, peg: Peg) -> Int { Slope.all.count(slope => @has_arm(peg, slope)) }
+pub fn Plan.arms(self, peg: Peg) -> Int {
+  claim result == @gutters.count(gutter => gutter.from == peg)
+  claim result <= 2
+
+  Slope.all.count(slope => @has_arm(peg, slope))
+}
 
 // The gutters that slope left across one that slopes right.
 pub fn Plan.crossings(self) -> List<Gutter> {
@@ -77,6 +93,7 @@ pub fn Plan.hang(edit self, gutter: Gutter) -> Refusal? {
 
 pub fn Plan.take_down(edit self, gutter: Gutter) {
   claim @gutters == (old @gutters).filter(other => other != gutter)
+  claim identical(@town, old @town)
 
   @gutters.retain(other => other != gutter)
 }
