@@ -14,6 +14,8 @@ pub fn Puzzle.next_hint(self, known: [Gutter]) -> Gutter? {
 }
 
 pub fn is_solved(plan: Plan) -> Bool {
+  claim never panics
+  claim terminates
   claim result == every house in plan.town.houses {
     house.order.judge(pour(plan).at(house.roof)) == :satisfied
   }

@@ -12,8 +12,14 @@ type Line = List<Int> where it.size == columns
 
 // Each pigment has a line for each row.
 pub type Rainfall { red: List<Line>, yellow: List<Line>, blue: List<Line> }
+  claim every pigment: Pigment {
+    @lines(pigment).size == rows and is_within_cloud(@lines(pigment))
+  }
 
 pub fn pour(plan: Plan) -> Rainfall {
+  claim never panics
+  claim terminates
+
   claim every pigment: Pigment {
     starts_at(plan.town.clouds.column(pigment), result.lines(pigment))
   }
@@ -36,6 +42,7 @@ pub fn pour(plan: Plan) -> Rainfall {
 
 // The water that reaches the peg.
 pub fn Rainfall.at(self, peg: Peg) -> Mix {
+  claim never panics
   claim every pigment: Pigment {
     result.amount(pigment) == @lines(pigment)[peg.row][peg.column]
   }
@@ -47,6 +54,7 @@ pub fn Rainfall.at(self, peg: Peg) -> Mix {
 fn follow_cloud(plan: Plan, cloud: Column) -> List<Line> {
   claim result.size == rows and starts_at(cloud, result) and follows_gutters(plan, result)
   claim collected(plan, result) == drops_per_cloud and is_even_above(street_row, result)
+  claim is_within_cloud(result)
 
   var first: Line = List.filled(columns, 0)
   first[cloud] = drops_per_cloud
@@ -54,6 +62,7 @@ fn follow_cloud(plan: Plan, cloud: Column) -> List<Line> {
   for row in 0..street_row {
     invariant lines.size == row + 1 and starts_at(cloud, lines) and follows_gutters(plan, lines)
     invariant collected(plan, lines[..row]) + lines[row].sum() == drops_per_cloud
+    invariant is_within_cloud(lines) and collected(plan, lines[..row]) >= 0
 
     // Every amount can still be halved once for each row that's left.
     invariant can_be_halved(lines[row], street_row - row) and is_even_above(row, lines)
@@ -61,6 +70,8 @@ fn follow_cloud(plan: Plan, cloud: Column) -> List<Line> {
     next = next_line(plan, row, lines[row])
     proof drops_stay_whole(plan, row, lines[row], next, street_row - row - 1)
     proof row_loses_nothing(plan, row, lines[row], next, columns)
+    prove kept(plan, row, lines[row], columns) >= 0
+    proof parts_are_within_sum(next)
     lines.push(next)
   }
 
@@ -120,6 +131,13 @@ spec fn inflow(plan: Plan, row: Row, line: Line, column: Column) -> Int {
 spec fn is_even_above(row: Row, lines: [Line]) -> Bool {
   row <= lines.size and every higher in 0..row {
     every drops in lines[higher] { drops % 2 == 0 }
+  }
+}
+
+// No peg gets less than nothing, or more than the whole cloud.
+spec fn is_within_cloud(lines: [Line]) -> Bool {
+  every line in lines {
+    every drops in line { 0 <= drops <= drops_per_cloud }
   }
 }
 

@@ -45,3 +45,8 @@ proof fn row_loses_nothing(plan: Plan, row: Row, line: Line, next: Line, count: 
 proof fn street_collects_all(plan: Plan, line: Line) {
   claim every count in 0..=columns { kept(plan, street_row, line, count) == line[..count].sum() }
 }
+
+proof fn parts_are_within_sum(parts: [Int]) {
+  require every part in parts { part >= 0 }
+  claim every part in parts { part <= parts.sum() }
+}
