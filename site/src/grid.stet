@@ -17,6 +17,11 @@ pub fn Peg.new(column: Column, row: Row) -> Peg { Peg { column, row } }
 
 pub const all_pegs: List<Peg> = List.filled_by(rows * columns, i => Peg(i % columns, i / columns))
 
+pub proof fn pegs_are_in_order() {
+  claim all_pegs.size == rows * columns
+  claim every i, peg in all_pegs { i == peg.row * columns + peg.column }
+}
+
 pub table Slope | sideways: Int {
   left          | -1
   down          | 0

@@ -1,9 +1,10 @@
 // Works out where the rain goes. Pigments don't affect each other's paths, so each cloud's rain is
 // followed down the hill by itself, a row at a time.
-import ./grid { Column, Peg, Row, Slope, columns, rows, street_row }
+import ./grid { Column, Peg, Row, Slope, all_pegs, columns, rows, street_row }
 import ./mix { Mix, Pigment, drops_per_cloud }
 import ./plan { Plan }
 import ./spout { Outflow, outflow }
+import ./town { Town }
 
 part proofs/rain
 
@@ -49,6 +50,19 @@ pub fn Rainfall.at(self, peg: Peg) -> Mix {
 
   (row, column) = (peg.row, peg.column)
   Mix { red: @red[row][column], yellow: @yellow[row][column], blue: @blue[row][column] }
+}
+
+// The water that stays at the peg, if that's a roof or a drain.
+pub spec fn Rainfall.kept_at(self, town: Town, peg: Peg) -> Int {
+  if town.site(peg) is :roof | :drain { @at(peg).total() } else { 0 }
+}
+
+// All the rain is collected, in terms that other modules can use.
+pub proof fn pegs_keep_all(plan: Plan, rainfall: Rainfall) {
+  require identical(rainfall, pour(plan))
+  claim all_pegs.sum(peg => rainfall.kept_at(plan.town, peg)) == 3 * drops_per_cloud
+
+  rows_of_pegs(plan, rainfall, rows)
 }
 
 fn follow_cloud(plan: Plan, cloud: Column) -> List<Line> {

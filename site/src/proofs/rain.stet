@@ -50,3 +50,31 @@ proof fn parts_are_within_sum(parts: [Int]) {
   require every part in parts { part >= 0 }
   claim every part in parts { part <= parts.sum() }
 }
+
+// Adding up peg by peg comes to the same as adding up each pigment row by row.
+proof fn rows_of_pegs(plan: Plan, rainfall: Rainfall, count: Size) {
+  require count <= rows
+  claim all_pegs[..count * columns].sum(peg => rainfall.kept_at(plan.town, peg))
+    == collected(plan, rainfall.red[..count])
+      + collected(plan, rainfall.yellow[..count])
+      + collected(plan, rainfall.blue[..count])
+
+  if count > 0 {
+    rows_of_pegs(plan, rainfall, count - 1)
+    pegs_of_row(plan, rainfall, count - 1, columns)
+  }
+}
+
+proof fn pegs_of_row(plan: Plan, rainfall: Rainfall, row: Row, count: Size) {
+  require count <= columns
+  claim all_pegs[..row * columns + count].sum(peg => rainfall.kept_at(plan.town, peg))
+    == all_pegs[..row * columns].sum(peg => rainfall.kept_at(plan.town, peg))
+      + kept(plan, row, rainfall.red[row], count)
+      + kept(plan, row, rainfall.yellow[row], count)
+      + kept(plan, row, rainfall.blue[row], count)
+
+  if count > 0 {
+    pegs_of_row(plan, rainfall, row, count - 1)
+    prove all_pegs[row * columns + count - 1] == Peg(count - 1, row) by { grid.pegs_are_in_order() }
+  }
+}

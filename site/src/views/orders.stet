@@ -1,7 +1,7 @@
 // What each house has ordered, beside what it's getting.
 import ../game
-import ../grid { all_pegs }
 import ../paint { color_of }
+import ../tally { tally_of }
 import ../town { House }
 import ../weather
 import ../wording
@@ -37,12 +37,10 @@ view OrderCard(house: House) {
 }
 
 view Tally() {
-  live town = game.puzzle.town
-  live drains = all_pegs.filter(peg => @town.site(peg) == :drain)
-  live delivered = @town.houses.sum(house => game.rainfall.at(house.roof).total())
-  live drained = @drains.sum(peg => game.rainfall.at(peg).total())
+  live tally = tally_of(game.draft)
 
   <p class="tally">
-    "Buckets to houses: {wording.buckets(@delivered)}. Down the drains: {wording.buckets(@drained)}."
+    "Buckets to houses: {wording.buckets(@tally.delivered)}. "
+    "Down the drains: {wording.buckets(@tally.drained)}."
   </p>
 }

@@ -1,5 +1,5 @@
 import test_tabs { css, open_tab }
-import ../playing { draw, let_it_rain }
+import ../playing { drag_through, draw, let_it_rain, open_town }
 
 test "the orders say what each house wants and gets, and where the rest goes" with test_tabs {
   tab = open_tab("/")
@@ -18,4 +18,17 @@ test "the orders say what each house wants and gets, and where the rest goes" wi
   expect tab.texts(css(".tally")) == ["Buckets to houses: 14. Down the drains: 10."]
   expect tab.attribute(css(".order.dry .ordered"), "fill") == "#2a6ee0ff"
   expect tab.attribute(css(".order.dry .received"), "fill") == "#b0b2b6ff"
+}
+
+test "the totals count the drain at a chimney's foot, and follow a drag" with test_tabs {
+  // In Kiln Hill, each cloud is over a chimney.
+  tab = open_town(5)
+  let_it_rain(tab)
+  expect tab.texts(css(".tally")) == ["Buckets to houses: 0. Down the drains: 24."]
+
+  // Yellow goes to the street, and red around its chimney to the Pottery.
+  draw(tab, [(4, 0), (5, 1)])
+  draw(tab, [(1, 0), (2, 1)])
+  drag_through(tab, [(2, 6), (1, 7)])
+  expect tab.texts(css(".tally")) == ["Buckets to houses: 8. Down the drains: 16."]
 }
