@@ -5,7 +5,13 @@ import ./tour { tour }
 
 pub type TownNumber = Int where it >= 1
 
+// The build works this out by playing each solution, which would take a proof too long.
+const is_tour_solvable: Bool = tour.all(puzzle => puzzle.is_solvable_at_par())
+
 pub fn puzzle_at(number: TownNumber) -> Puzzle {
+  claim if number <= tour.size { identical(result, tour[number - 1]) and is_tour_solvable }
+  claim if number > tour.size { result.is_solvable_at_par() }
+
   if number <= tour.size { tour[number - 1] } else { far_towns.invent(number) }
 }
 

@@ -27,13 +27,18 @@ const trades: List<Text> = [
 
 // A seed always gives the same town.
 pub fn invent(seed: Int) -> Puzzle {
+  claim result.is_solvable_at_par()
+
+  // A town with no houses would be solvable too.
+  claim result.town.houses.size >= 2
+
   var rng = random.new(seed)
   loop {
     if attempt(edit rng) is some(found) { return found }
   }
 }
 
-// Returns none if the town would be dull.
+// Returns none if the town would be dull, or couldn't be solved.
 fn attempt(edit rng: Rng) -> Puzzle? {
   sketch = random_gutters(edit rng, empty_town(edit rng))
   houses = houses_under(edit rng, sketch)
@@ -42,12 +47,16 @@ fn attempt(edit rng: Rng) -> Puzzle? {
 
   solution = pruned(Plan.from(Town { ..sketch.town, houses }, sketch.gutters))
   if solution.gutters.size < least_par { return none }
-  Puzzle {
+  invented = Puzzle {
     name: "{first_names[rng.below(first_names.size)]} {last_names[rng.below(last_names.size)]}",
     advice: "The roofers out here aren't as thrifty, so you may well beat their par.",
     town: Town { ..solution.town, gutter_limit: solution.gutters.size + spare_lengths },
     solution: solution.gutters,
   }
+
+  // Working backward should always pass this. It's what `invent`'s claim rests on, so the steps
+  // above need no proof.
+  if invented.is_solvable_at_par() { invented } else { none }
 }
 
 // Stet promises that `below` gives the same numbers in later releases, but not that `between` does.

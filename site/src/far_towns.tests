@@ -12,6 +12,9 @@ test "the first hundred towns beyond the tour are fair, and all different" {
   expect towns.size == 100
 }
 
+// The proof is only about the towns that `invent` returns, and this shows that it does return.
+test "a town of any number is found, and is fair" (number: Int) { expect_fair(invent(number)) }
+
 // Saved gutters are kept by a town's number, so the town mustn't change.
 test "town 13 stays as it is" {
   invented = invent(13)
