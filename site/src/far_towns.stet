@@ -27,6 +27,7 @@ const trades: List<Text> = [
 
 // A seed always gives the same town.
 pub fn invent(seed: Int) -> Puzzle {
+  claim never panics
   claim result.is_solvable_at_par()
 
   // A town with no houses would be solvable too.
@@ -63,6 +64,8 @@ fn attempt(edit rng: Rng) -> Puzzle? {
 fn roll(edit rng: Rng, low: Int, high: Int) -> Int { low + rng.below(high - low + 1) }
 
 fn empty_town(edit rng: Rng) -> Town {
+  claim every chimney in result.chimneys { chimney.foot < highest_roof }
+
   var sky = [roll(edit rng, 1, 2), 4, roll(edit rng, 6, 7)]
   rng.shuffle(edit sky)
   var chimneys = List<Chimney>()
@@ -76,6 +79,8 @@ fn empty_town(edit rng: Rng) -> Town {
 }
 
 fn random_gutters(edit rng: Rng, take town: Town) -> Plan {
+  claim identical(result.town, old town)
+
   var plan = Plan(town)
   for row in 0..highest_roof {
     for (peg, _) in wet_pegs(plan, row) {
@@ -89,6 +94,11 @@ fn random_gutters(edit rng: Rng, take town: Town) -> Plan {
 }
 
 fn wet_pegs(plan: Plan, row: Row) -> List<(Peg, Mix)> {
+  claim result.size <= columns
+  claim every later in 0..result.size {
+    every earlier in 0..later { result[earlier].0.column < result[later].0.column }
+  }
+
   rainfall = pour(plan)
   pegs = List.filled_by(columns, column => Peg(column, row))
   pegs.map(peg => (peg, rainfall.at(peg))).filter(((_, water)) => not water.is_empty())
@@ -96,6 +106,11 @@ fn wet_pegs(plan: Plan, row: Row) -> List<(Peg, Mix)> {
 
 // Below the last gutter the water only falls, so a house gets the same at any height.
 fn houses_under(edit rng: Rng, plan: Plan) -> List<House> {
+  claim every house in result { highest_roof <= house.roof.row <= lowest_roof }
+  claim every later in 0..result.size {
+    every earlier in 0..later { result[earlier].roof.column < result[later].roof.column }
+  }
+
   names = rng.sample(trades, columns)
   var houses = List<House>()
   for (peg, water) in wet_pegs(plan, highest_roof) {

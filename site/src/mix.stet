@@ -32,6 +32,11 @@ pub fn Mix.pigments(self) -> List<Pigment> { Pigment.all.filter(pigment => @amou
 
 // The same proportions in the smallest whole numbers.
 pub fn Mix.lowest_terms(self) -> Mix {
+  claim result.is_empty() == @is_empty()
+  claim every pigment: Pigment {
+    result.amount(pigment) * @total() == @amount(pigment) * result.total()
+  }
+
   if @is_empty() { return self }
   divisor = @red.gcd(@yellow).gcd(@blue)
   Mix { red: @red / divisor, yellow: @yellow / divisor, blue: @blue / divisor }

@@ -70,9 +70,15 @@ pub spec fn is_on_shaft(chimney: Chimney, peg: Peg) -> Bool {
 
 // Nothing is built on anything else. A house takes three pegs, for its roof, its wall and its sign.
 fn are_apart(houses: [House], chimneys: [Chimney]) -> Bool {
-  plots = houses.map(house => house.plot()) + chimneys.map(chimney => chimney.plot())
-  for i, plot in plots {
-    if plot.bottom > street_row or plots[..i].any(other => plot.overlaps(other)) { return false }
+  for i, house in houses {
+    plot = house.plot()
+    if plot.bottom > street_row { return false }
+    if houses[..i].any(other => plot.overlaps(other.plot())) { return false }
+    if chimneys.any(chimney => plot.overlaps(chimney.plot())) { return false }
+  }
+
+  for i, chimney in chimneys {
+    if chimneys[..i].any(other => chimney.plot().overlaps(other.plot())) { return false }
   }
 
   true
