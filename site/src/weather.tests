@@ -7,6 +7,8 @@ const gray = "#b0b2b6ff"
 const red = "#e23838ff"
 const yellow = "#ffd62eff"
 const orange = "#fa8a1eff"
+const green = "#36ac54ff"
+const purple = "#8e40b8ff"
 const mud = "#6e523aff"
 
 test "a wall is gray until the rain reaches it, and again when the rain stops" {
@@ -32,6 +34,17 @@ test "a muddy mistake shows on the wall, and can be mended while it rains" {
   expect tab.count(css(".house.wrong_mix")) == 1 and tab.count(css(".house.dry")) == 2
   click_at(tab, 6.5, 0.5)
   expect wall_color(tab, "Dairy") == orange
+}
+
+test "red and blue paint a wall purple, and yellow and blue green, whatever it ordered" {
+  tab = open_tab("/")
+  let_it_rain(tab)
+  draw(tab, [(7, 0), (4, 3)])
+  expect wall_color(tab, "Dairy") == green
+  draw(tab, [(4, 0), (3, 1), (2, 2)])
+  draw(tab, [(1, 0), (4, 3)])
+  expect wall_color(tab, "Dairy") == purple and wall_color(tab, "Bakery") == yellow
+  expect tab.count(css(".order .received[fill='{purple}']")) == 1
 }
 
 test "streams follow the gutters and then fall, and a fork narrows them" {
