@@ -31,10 +31,22 @@ pub fn Plan.new(take town: Town) -> Plan { Plan { town, gutters: [] } }
 pub fn Plan.from(take town: Town, gutters: [Gutter]) -> Plan {
   claim identical(result.town, old town)
   claim every gutter in result.gutters { gutters.has(gutter) }
+  claim if are_allowed(old town, gutters) { result.gutters == gutters }
 
   var plan = Plan(town)
-  for gutter in gutters { _ = plan.hang(gutter) }
+  for i, gutter in gutters {
+    invariant identical(plan.town, old town)
+    invariant if are_allowed(plan.town, gutters) { plan.gutters == gutters[..i] }
+
+    _ = plan.hang(gutter)
+  }
+
   plan
+}
+
+// A plan that's saved and loaded again has lost nothing.
+pub proof fn loads_as_saved(plan: Plan) {
+  claim Plan.from(plan.town, plan.gutters).gutters == plan.gutters
 }
 
 fn has_arm(gutters: [Gutter], peg: Peg, slope: Slope) -> Bool {
@@ -81,6 +93,17 @@ pub fn Plan.hang(edit self, gutter: Gutter) -> Refusal? {
   spec has_room = old @arms(gutter.from) < 2 and old @gutters.size < place.gutter_limit
   claim (result is none) == (old @gutters.has(gutter) or (is_clear and has_room))
 
+  // The reason that's given is true.
+  spec ends = [place.site(gutter.from), place.site(gutter.to())]
+  claim match result {
+    none => true
+    some(:chimney) => ends.has(:chimney)
+    some(:wall) => ends.has(:wall)
+    some(:end_of_the_line) => ends[0] is :roof | :drain
+    some(:crowded_fork) => old @arms(gutter.from) == 2
+    some(:out_of_gutter) => old @gutters.size == place.gutter_limit
+  }
+
   spec is_added = result is none and not old @gutters.has(gutter)
   claim @gutters == if is_added { old @gutters + [gutter] } else { old @gutters }
   claim identical(@town, old @town)
@@ -96,4 +119,14 @@ pub fn Plan.take_down(edit self, gutter: Gutter) {
   claim identical(@town, old @town)
 
   @gutters.retain(other => other != gutter)
+}
+
+// Whether the gutters could all be up at once.
+spec fn are_allowed(town: Town, gutters: [Gutter]) -> Bool {
+  gutters.size <= town.gutter_limit and every i, gutter in gutters {
+    town.site(gutter.from) == :open
+      and town.site(gutter.to()) is :open | :roof | :drain
+      and not gutters[..i].has(gutter)
+      and any slope: Slope { not has_arm(gutters, gutter.from, slope) }
+  }
 }

@@ -3,6 +3,11 @@ import ./grid { Gutter, Peg, Slope }
 import ./plan { Plan, Refusal }
 
 pub type Stroke { start: Peg, aim: Peg, gutters: List<Gutter> }
+  // Each gutter begins where the one before it ends.
+  claim every i, gutter in @gutters {
+    gutter.from == if i == 0 { @start } else { @gutters[i - 1].to() }
+  }
+  claim every i, gutter in @gutters { gutter.from.row == @start.row + i }
 
 // Why a stroke stopped short of where it was aimed.
 pub type Mishap = uphill | too_flat | refused(Refusal)
@@ -13,6 +18,10 @@ pub fn Stroke.tip(self) -> Peg { @gutters.last().map(gutter => gutter.to()) else
 
 // Leads the stroke as near to the peg as it can go. Aiming back up the hill shortens it.
 pub fn Stroke.aim_at(edit self, peg: Peg) {
+  claim never panics
+  claim terminates
+  claim @tip().row == max(peg.row, @start.row)
+
   @aim = peg
   @gutters.retain(gutter => gutter.to().row < peg.row)
   while @tip().row < peg.row {
@@ -27,6 +36,16 @@ fn slope_toward(from: Peg, to: Peg) -> Slope {
 
 // Hangs the stroke's gutters from the top down, as far as the first that's refused.
 pub fn Stroke.hang_on(self, edit plan: Plan) -> ignorable Mishap? {
+  // A stroke never costs the player a gutter, or hangs one that wasn't drawn.
+  claim every gutter in old plan.gutters { plan.gutters.has(gutter) }
+  claim every gutter in plan.gutters { old plan.gutters.has(gutter) or @gutters.has(gutter) }
+  claim identical(plan.town, old plan.town)
+
+  // It never stops short without a reason.
+  claim if result is none {
+    @tip() == @aim and every gutter in @gutters { plan.gutters.has(gutter) }
+  }
+
   for gutter in @gutters {
     if plan.hang(gutter) is some(reason) { return :refused(reason) }
   }
