@@ -1,6 +1,5 @@
-import random
 import ./grid { Gutter, all_pegs }
-import ./samples { hamlet }
+import ./samples { hamlet, scattered_gutters }
 
 fn rain_on(gutters: [Gutter]) -> Rainfall { pour(Plan.from(hamlet(), gutters)) }
 
@@ -50,12 +49,7 @@ fn trickle(plan: Plan, peg: Peg, drops: Int, edit reached: Map<Peg, Int>) {
 }
 
 test "a hill full of gutters matches the plain model" (seed: u32) {
-  var rng = random.new(seed), plan = Plan(hamlet())
-  for _ in 0..rng.below(250) {
-    peg = all_pegs[rng.below(all_pegs.size)]
-    if peg.gutter(Slope.all[rng.below(3)]) is some(gutter) { _ = plan.hang(gutter) }
-  }
-
+  plan = scattered_gutters(hamlet(), seed)
   rainfall = pour(plan)
   for pigment in Pigment.all {
     var reached = Map<Peg, Int>()

@@ -1,5 +1,6 @@
 // What the tests of the rules share.
-import ./grid { Peg, street_row }
+import random
+import ./grid { Peg, Slope, all_pegs, street_row }
 import ./mix { Mix }
 import ./order { Order }
 import ./plan { Plan }
@@ -14,6 +15,17 @@ pub fn hamlet(gutter_limit: Size = 300) -> Town {
     chimneys: [Chimney { column: 6, top: 4, foot: 6 }],
     gutter_limit,
   }
+}
+
+// Gutters all over the town, with its limit lifted so that streams fork and blend many times.
+pub fn scattered_gutters(town: Town, seed: u32) -> Plan {
+  var rng = random.new(seed), plan = Plan(Town { ..town, gutter_limit: 300 })
+  for _ in 0..rng.below(250) {
+    peg = all_pegs[rng.below(all_pegs.size)]
+    if peg.gutter(Slope.all[rng.below(3)]) is some(gutter) { _ = plan.hang(gutter) }
+  }
+
+  plan
 }
 
 // A fair puzzle needs some gutter, can be solved at par, and has nothing built on anything else.

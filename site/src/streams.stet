@@ -9,6 +9,15 @@ import ./spout { outflow }
 pub data Stream { course: Gutter, water: Mix, is_falling: Bool }
 
 pub fn streams_of(plan: Plan, rainfall: Rainfall) -> List<Stream> {
+  // Water is only shown going sideways in a gutter, and only shown falling where there's none.
+  claim every stream in result {
+    if stream.is_falling {
+      stream.course.slope == :down and plan.arms(stream.course.from) == 0
+    } else {
+      plan.gutters.has(stream.course)
+    }
+  }
+
   var streams = List<Stream>()
   for peg in all_pegs {
     source = rainfall.at(peg)
