@@ -27,6 +27,17 @@ test "everything is drawn where the town has it" {
   expect tab.count(css(".lengths span")) == 13 and tab.count(css(".within-par")) == 10
 }
 
+test "a chimney is drawn as tall as it is, with a drain at its foot and no pegs on it" {
+  tab = open_town(5)
+  for (place, base) in [("140 262", 104), ("380 262", 158)] {
+    shaft = css(".chimney[transform='translate({place})'] .shaft")
+    expect tab.attribute(shaft, "d") == "M-14-4H14L19 {base}H-19Z"
+  }
+
+  expect tab.count(css(".drain[transform='translate(380 424)']")) == 1
+  expect tab.count(css(".peg[cx='380']")) == 7
+}
+
 test "the help opens, keeps the keys from the game, and closes with Escape" {
   tab = open_town(1)
   tab.click("How to play")

@@ -29,6 +29,9 @@ pub live next_hint = @puzzle.next_hint(@plan.gutters + @hints)
 
 live saved_gutters = progress.gutters_in(@number)
 
+// The rules are proved of a plan's own town, so that has to be the one that's drawn.
+tested claim @plan.town == @puzzle.town
+
 task record_win {
   restart on @is_won, @plan
 

@@ -26,6 +26,15 @@ test "the same key takes a gutter down again, and Undo has its usual keys" {
   }
 }
 
+test "H shows each hint once, and then does nothing" {
+  tab = open_tab("/")
+  tab.focus(board)
+  for shown in [1, 2, 2] {
+    tab.press("h")
+    expect tab.count(css(".hint")) == shown
+  }
+}
+
 test "the cursor stays on the hill, and doesn't follow a gutter that's refused" {
   tab = open_town(5)
   tab.focus(board)

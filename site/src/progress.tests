@@ -48,6 +48,40 @@ test "every town of the tour can be won with the pointer" {
   expect tab.texts(css("h2")) == ["Dove Bank"]
 }
 
+// The solution comes from the tests' native code, and the page invents the town again in
+// JavaScript.
+test "gutters that were saved in an invented town still win it" {
+  number = each(26, 1000, 1_000_000_000_000)
+  puzzle = atlas.puzzle_at(number)
+  var progress = Progress { last_town: number }
+  progress.visits[number] = Visit { gutters: puzzle.solution }
+  tab = open_tab("/")
+  tab.store(:local, "progress", json.encode(progress))
+  tab.reload()
+  let_it_rain(tab)
+  expect tab.texts(css("h2")) == [puzzle.name]
+  expect tab.texts(css(".victory p")) == ["★ {puzzle.par()} lengths, right on par."]
+  tab.click("Next town")
+  expect tab.texts(css("h2")) == [atlas.puzzle_at(number + 1).name]
+}
+
+test "tabs in different towns keep each other's gutters and scores" {
+  (first, second) = (open_tab("/"), open_tab("/"))
+  second.click("Towns")
+  second.click(css(".tile", showing: "5. Kiln Hill"))
+  solve_first_town(first)
+  first.click("Start the rain")
+  draw(second, [(4, 0), (3, 1)])
+  wait(2s)
+  draw(second, [(3, 1), (3, 2)])
+  first.reload()
+  expect first.texts(css("h2")) == ["Kiln Hill"] and supply(first) == "2 of 8 lengths used"
+  second.click("Towns")
+  expect second.texts(css(".tile.solved strong")) == ["1. First Drops"]
+  second.click(css(".tile.solved"))
+  expect gutter_path(second) == "M140 100L220 154M620 100L540 154"
+}
+
 test "the town and its gutters outlast a reload" {
   tab = open_town(3)
   draw(tab, [(1, 0), (2, 1)])

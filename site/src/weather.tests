@@ -1,5 +1,5 @@
-import test_tabs { css, open_tab, wait }
-import ./playing { click_at, draw, let_it_rain, wall_color }
+import test_tabs { BrowserTab, css, open_tab, wait }
+import ./playing { click_at, draw, let_it_rain, solve_first_town, wall_color }
 
 with test_tabs
 
@@ -10,6 +10,14 @@ const orange = "#fa8a1eff"
 const green = "#36ac54ff"
 const purple = "#8e40b8ff"
 const mud = "#6e523aff"
+
+const tick = "M-5 0l3.5 4l6.5-8"
+const exclamation = "M0-6v6M0 5.5v.1"
+const cross = "M-4-4l8 8m0-8l-8 8"
+
+fn mark_on(tab: BrowserTab, house: Str) -> Text? {
+  tab.attribute(css(".house[data-name='{house}'] .mark path"), "d")
+}
 
 test "a wall is gray until the rain reaches it, and again when the rain stops" {
   tab = open_tab("/")
@@ -45,6 +53,19 @@ test "red and blue paint a wall purple, and yellow and blue green, whatever it o
   draw(tab, [(1, 0), (4, 3)])
   expect wall_color(tab, "Dairy") == purple and wall_color(tab, "Bakery") == yellow
   expect tab.count(css(".order .received[fill='{purple}']")) == 1
+}
+
+test "too little of the right color paints the wall, but doesn't win the town" {
+  tab = open_tab("/")
+  solve_first_town(tab)
+  draw(tab, [(1, 0), (0, 1)])
+  let_it_rain(tab)
+  expect wall_color(tab, "Bakery") == red and tab.count(css(".victory")) == 0
+  expect mark_on(tab, "Bakery") == exclamation and mark_on(tab, "Inn") == tick
+  draw(tab, [(4, 0), (6, 2)])
+  expect mark_on(tab, "Inn") == cross and tab.count(css(".mark")) == 2
+  tab.click("Towns")
+  expect tab.texts(css(".tile small"))[0] == "Still gray"
 }
 
 test "streams follow the gutters and then fall, and a fork narrows them" {
