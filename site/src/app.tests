@@ -21,6 +21,8 @@ test "everything is drawn where the town has it" {
     expect tab.count(css("{selector}[transform='translate({place})']")) == 1
   }
 
+  expect tab.texts(css(".cloud text")) == ["8", "8", "8"]
+
   // The Grocer has ordered green.
   expect tab.attribute(css(".house[data-name=Grocer] .door"), "fill") == "#36ac54ff"
   expect tab.is_visible("★ Par 10")

@@ -65,6 +65,14 @@ test "what's undone stays undone after a reload" {
   expect gutter_path(tab) == "M140 100L220 154"
 }
 
+test "what's cleared stays cleared after a reload" {
+  tab = open_tab("/")
+  solve_first_town(tab)
+  tab.click("Clear")
+  tab.reload()
+  expect supply(tab) == "0 of 22 lengths used"
+}
+
 test "a drag that's under way doesn't carry over to the next town" {
   tab = open_tab("/")
   solve_first_town(tab)

@@ -92,3 +92,25 @@ test "leaving the window abandons a drag" {
   tab.show()
   expect gutter_path(tab) == ""
 }
+
+test "a second finger that moves doesn't steer the first one's stroke" {
+  tab = open_blank_tab()
+  tab.add_touch_screen()
+  tab.visit("/")
+  (start, end) = (pixel(4.0, 0.0), pixel(4.0, 1.0))
+  (other_start, other_end) = (pixel(7.0, 2.0), pixel(7.0, 4.0))
+  tab.finger_down(board, start.0, start.1)
+  tab.finger_move(board, end.0, end.1)
+  tab.finger_down(board, other_start.0, other_start.1, finger: 2)
+  tab.finger_move(board, other_end.0, other_end.1, finger: 2)
+  expect gutter_path(tab) == "M380 100L380 154"
+}
+
+test "a right click takes no gutter down" {
+  tab = open_tab("/")
+  draw(tab, [(4, 4), (4, 5)])  // This is at the middle of the board.
+  tab.right_click(board)
+  expect supply(tab) == "1 of 22 lengths used"
+  tab.click(board)
+  expect supply(tab) == "0 of 22 lengths used"
+}

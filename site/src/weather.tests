@@ -92,6 +92,16 @@ test "gauges show the buckets after each fork and junction" {
   expect tab.texts(css(".gauge[transform^='translate(380 262)'] text")) == ["8", "4"]
 }
 
+test "streams keep their own colors until they meet, and no gauge covers a roof" {
+  tab = open_tab("/")
+  draw(tab, [(1, 4), (2, 5)])
+  draw(tab, [(4, 3), (2, 5)])
+  let_it_rain(tab)
+  expect tab.count(css(".stream[stroke='{red}'] .body[d='M140 316L220 370']")) == 1
+  expect tab.count(css(".stream[stroke='{yellow}'] .body[d='M300 316L220 370']")) == 1
+  expect wall_color(tab, "Bakery") == orange and tab.count(css(".gauge")) == 0
+}
+
 test "a crossing has a bridge, and a junction doesn't" {
   tab = open_tab("/")
   draw(tab, [(1, 0), (2, 1)])

@@ -36,3 +36,18 @@ test "each town keeps its own gutters" {
   tab.click(css(".tile", showing: "1. First Drops"))
   expect supply(tab) == "3 of 22 lengths used"
 }
+
+test "beating par earns a star, and only a solved town puts the next on the map" {
+  tab = open_tab("/")
+  tab.store(:local, "progress", `{"visits":[[13,{"best":11}],[14,{}]]}`)
+  tab.click("Towns")
+  expect tab.texts(css(".tile small"))[12..] == ["★ Solved in 11", "Still gray"]
+}
+
+test "choosing the town that you're in keeps its Undo" {
+  tab = open_tab("/")
+  draw(tab, [(0, 1), (0, 2)])
+  tab.click("Towns")
+  tab.click(css(".tile", showing: "1. First Drops"))
+  expect tab.is_enabled("Undo")
+}
