@@ -31,7 +31,6 @@ proof fn each_roof_counts_once(town: Town, rainfall: Rainfall, count: Size) {
   if count > 0 {
     each_roof_counts_once(town, rainfall, count - 1)
     roof = town.houses[count - 1].roof
-    prove every house in town.houses[..count - 1] { house.roof != roof }
     grid.pegs_are_in_order()
     sum_differs_at(
       all_pegs,
