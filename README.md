@@ -35,30 +35,63 @@ It's written in Stet, whose pages are experimental, and has only been tried in C
 6. A house is satisfied only by exactly its proportions, and at least its minimum flow.
 7. No gutter touches a chimney or a wall, or leads on from a roof or a drain. A town has a limited
    number of lengths, and each gutter is one length, whatever its slope.
+8. Every town can be solved at par, within its limit. A town's number always gives the same town, since
+   gutters and scores are saved by that number.
 
 ## What's proved
 
-These hold for every town and every set of gutters, for calls that return.
+These hold for every town and every set of gutters. Pouring the rain and judging a town are proved to
+finish without a panic. The other claims are about calls that return.
 
-- Every gutter ends one row below its start (grid.stet).
+- Every gutter ends one row below its start, on the side that it slopes to (grid.stet).
+- A peg counts as a roof, a wall, a drain or a chimney if and only if one stands there, for the
+  chimney's whole height (town.stet).
 - Each peg gets just what the row above sends it. One gutter takes a whole stream, each arm of a fork
   takes half with no rounding, and water only moves sideways in a gutter (spout.stet, rain.stet).
 - For each color, what reaches the roofs and drains adds up to exactly what its cloud rained (rain.stet).
+- The total for the houses is what reaches their roofs, and the total for the drains is all the rest of
+  the three clouds' rain (tally.stet). Writing those on the page is only tested.
 - An order is satisfied if and only if each color is the right fraction of the water and there's at
   least the minimum (order.stet). A town is solved if and only if the water at every roof satisfies
   that house (puzzle.stet).
-- The gutters never exceed the limit, never fork three ways, and keep clear of what rule 7 names.
-  A gutter is refused only for one of those reasons (plan.stet).
+- The gutters never exceed the limit, never fork three ways, and keep clear of what rule 7 names. None
+  is counted twice. A gutter is refused only for one of those reasons, and the reason given is true
+  (plan.stet).
+- A stroke is unbroken, takes no gutter down, hangs none that wasn't drawn, and reports a mishap if it
+  stops short (stroke.stet). Which way it bends is only tested.
+- Hanging a player's list of gutters again in the same town gives them all back (plan.stet). Keeping
+  that list in the browser is only tested.
+- A stream in the picture is either in a gutter, or falls straight from a peg that has none
+  (streams.stet). That no stream is left out, and how much each holds, are only tested.
+- A hint is a length of the solution that isn't among those already known, and there's one for as long
+  as any is missing (puzzle.stet).
+- Inventing a town never panics, so it never builds one thing on another (far_towns.stet).
 
-The claims rely on a few small helpers that are only tested: those that say what stands at a peg,
-which gutters leave it, and how much water a mixture holds.
+The claims share a few small helpers with the code, and those are only tested: `Mix.amount`,
+`Outflow.along`, `Clouds.column`, `Peg.new`, `Peg.gutter` and `outflow_at`. So are the constants, such
+as a cloud's 8 buckets.
+
+## What's checked as it's built or run
+
+- **Every town can be solved at par, within its limit.** An invented town is checked on every call, by
+  hanging its solution and pouring the rain, and one that failed would be thrown away. The tour is
+  checked by the build. It's proved that this check means what it says, and that no town of any number
+  gets around it (puzzle.stet, far_towns.stet, atlas.stet).
+- A town's buildings don't overlap. That's a condition on its type, which the build checks for the
+  tour. The condition itself is only tested (town.stet).
 
 ## What's only tested
 
-- That each of the twelve towns, and the first hundred invented ones, can be solved at par. Nothing
-  here shows that par is the shortest solution.
+- That the search for an invented town ends, for the first thousand towns and for generated numbers.
+  Nothing here shows that par is the shortest solution.
+- That towns don't change (rule 8). atlas.tests has fingerprints of the first thousand, and of twenty
+  very far ones.
+- That the gutters in play belong to the town on show, which is tested after each event of every page
+  test (game.stet).
 - Everything that's drawn or said: the colors, the streams and their labels, the orders and the totals.
-- Dragging, touch, the keyboard, Undo, hints, saving, and two tabs at once.
+  The colors are tried on every recipe of up to eight parts of each pigment, and the fractions on every
+  possible amount.
+- Dragging, touch, the keyboard, Undo, showing hints, scores, saving, and two tabs at once.
 
 ## The code
 
@@ -66,7 +99,7 @@ It's all in site/src.
 
 | Part | Files |
 |-|-|
-| The rules | mix, order, grid, town, plan, spout, rain and puzzle, with lemmas in proofs/ |
+| The rules | mix, order, grid, town, plan, spout, rain, tally and puzzle, with lemmas in proofs/ |
 | The towns | tour, far_towns and atlas |
 | Plain functions for the page | stroke, streams, geometry, paint and wording |
 | The state | game, weather, progress, pointer and keyboard |
