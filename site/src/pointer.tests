@@ -24,6 +24,22 @@ test "a drag from the middle of a cloud to the middle of a house ends at its roo
   expect supply(tab) == "5 of 22 lengths used" and tab.count(css(".toast")) == 0
 }
 
+test "a slow, straight drag to the middle of a distant house ends at its roof" {
+  // The Bakery's roof is at (2, 5), so the pointer passes below the only gutters that reach it.
+  tab = open_tab("/")
+  drag_through(tab, [(7, 0)])
+  for step in 1..=20 { playing.point(tab, 7.0 - 0.25 * F64(step), 0.3 * F64(step)) }
+  tab.pointer_up()
+  expect gutter_path(tab).ends_with("M300 316L220 370")
+  expect supply(tab) == "5 of 22 lengths used" and tab.count(css(".toast")) == 0
+}
+
+test "a drag into a wall from beside its roof is told of the wall" {
+  tab = open_tab("/")
+  draw(tab, [(1, 5), (2, 6)])
+  expect tab.is_visible("A wall is in the way. A house takes water at its roof.")
+}
+
 test "a wobbly diagonal doesn't catch on the pegs beside it" {
   tab = open_tab("/")
   drag_through(tab, [(4, 0), (4, 1)])
