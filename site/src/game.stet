@@ -73,9 +73,7 @@ fn with_stroke(take base: Plan, pending: Stroke?) -> Plan {
 pub fn begin_stroke(peg: Peg) { @stroke = Stroke(peg) }
 
 pub fn aim_stroke(peg: Peg) {
-  // People drag to the middle of a house, and mean its roof.
-  aim = if @puzzle.town.site(peg) == :wall { Peg(peg.column, peg.row - 1) } else { peg }
-  if edit @stroke is some(stroke) { stroke.aim_at(aim) }
+  if edit @stroke is some(stroke) { stroke.drag_to(@puzzle.town, peg) }
 }
 
 pub fn cancel_stroke() { @stroke = none }

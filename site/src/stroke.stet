@@ -1,6 +1,7 @@
 // One drag of the pointer, as a run of gutters from the peg where it began.
 import ./grid { Gutter, Peg, Slope }
 import ./plan { Plan, Refusal }
+import ./town { Town }
 
 pub type Stroke { start: Peg, aim: Peg, gutters: List<Gutter> }
   // Each gutter begins where the one before it ends.
@@ -28,6 +29,23 @@ pub fn Stroke.aim_at(edit self, peg: Peg) {
     from = @tip()
     @gutters.push(Gutter { from, slope: slope_toward(from, peg) })
   }
+}
+
+// People drag to the middle of a house, and mean its roof.
+pub fn Stroke.drag_to(edit self, town: Town, peg: Peg) {
+  // Whichever way the pointer came, a drag to a house ends at its roof, unless that's too flat.
+  claim every house in town.houses {
+    roof = house.roof
+    is_on_house = peg.column == roof.column and roof.row <= peg.row <= roof.row + 1
+    is_steep_enough = (roof.column - @start.column).abs() <= roof.row - @start.row
+    if is_on_house and is_steep_enough { @tip() == roof and @aim == roof }
+  }
+
+  // A stroke that falls short is judged by where the pointer really is.
+  claim @tip() == @aim or @aim == peg
+  claim @start == old @start
+
+  @aim_at(if town.site(peg) == :wall { Peg(peg.column, peg.row - 1) } else { peg })
 }
 
 fn slope_toward(from: Peg, to: Peg) -> Slope {
