@@ -22,10 +22,13 @@ pub fn Stroke.aim_at(edit self, peg: Peg) {
   claim never panics
   claim terminates
   claim @tip().row == max(peg.row, @start.row)
+  claim if can_reach(old @tip(), peg) { @tip() == peg }
 
   @aim = peg
   @gutters.retain(gutter => gutter.to().row < peg.row)
   while @tip().row < peg.row {
+    invariant if can_reach(old @tip(), peg) { can_reach(@tip(), peg) }
+
     from = @tip()
     @gutters.push(Gutter { from, slope: slope_toward(from, peg) })
   }
@@ -45,8 +48,17 @@ pub fn Stroke.drag_to(edit self, town: Town, peg: Peg) {
   claim @tip() == @aim or @aim == peg
   claim @start == old @start
 
-  @aim_at(if town.site(peg) == :wall { Peg(peg.column, peg.row - 1) } else { peg })
+  meant = if town.site(peg) == :wall { Peg(peg.column, peg.row - 1) } else { peg }
+  if town.site(meant) == :roof and can_reach(@start, meant) {
+    // On its way to a wall, the pointer passes below the gutters that would reach the roof.
+    while not can_reach(@tip(), meant) { _ = @gutters.pop() }
+    @aim_at(meant)
+  } else {
+    @aim_at(peg)
+  }
 }
+
+fn can_reach(from: Peg, to: Peg) -> Bool { (to.column - from.column).abs() <= to.row - from.row }
 
 fn slope_toward(from: Peg, to: Peg) -> Slope {
   if to.column < from.column { :left } else if to.column > from.column { :right } else { :down }
