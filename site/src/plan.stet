@@ -76,7 +76,7 @@ pub fn Plan.crossings(self) -> List<Gutter> {
 
 pub fn Plan.spare_lengths(self) -> Size { @town.gutter_limit - @gutters.size }
 
-fn Plan.refusal(self, gutter: Gutter) -> Refusal? {
+pub fn Plan.refusal(self, gutter: Gutter) -> Refusal? {
   (start, end) = (@town.site(gutter.from), @town.site(gutter.to()))
   if start is :roof | :drain { return :end_of_the_line }
   if start == :chimney or end == :chimney { return :chimney }

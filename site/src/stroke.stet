@@ -76,6 +76,16 @@ pub fn Stroke.hang_on(self, edit plan: Plan) -> ignorable Mishap? {
     @tip() == @aim and every gutter in @gutters { plan.gutters.has(gutter) }
   }
 
+  // The reason is true, so it can't refuse a gutter that the plan would take.
+  claim match result {
+    none => true
+    some(:uphill) => @aim.row < @start.row
+    some(:too_flat) => @tip() != @aim and every gutter in @gutters { plan.gutters.has(gutter) }
+    some(:refused(reason)) => any gutter in @gutters {
+      not plan.gutters.has(gutter) and plan.refusal(gutter) == reason
+    }
+  }
+
   for gutter in @gutters {
     if plan.hang(gutter) is some(reason) { return :refused(reason) }
   }
