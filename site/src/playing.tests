@@ -1,5 +1,7 @@
 // Steps and questions that the page's tests share. A peg is written as (column, row).
+import json
 import test_tabs { BrowserTab, css, open_blank_tab, wait }
+import ./grid { Gutter }
 
 pub const board = css("#board")
 
@@ -48,6 +50,11 @@ pub fn open_town(number: Int) -> BrowserTab {
   tab.store(:local, "progress", "\{\"last_town\":{number}}")
   tab.visit("/")
   tab
+}
+
+// Replaces the save with one that has only these gutters, as another tab might.
+pub fn store_gutters(tab: BrowserTab, town: Int, gutters: List<Gutter>) {
+  tab.store(:local, "progress", "\{\"visits\":[[{town},\{\"gutters\":{json.encode(gutters)}}]]}")
 }
 
 pub fn solve_first_town(tab: BrowserTab) {
