@@ -6,7 +6,7 @@ pub const height = 730.0
 
 const left_margin = 60.0
 const top_margin = 100.0
-const column_width = 80.0
+pub const column_width = 80.0
 const row_height = 54.0
 
 // A click this close to the middle line of a gutter is on it.
