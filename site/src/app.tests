@@ -1,4 +1,4 @@
-import test_tabs { css }
+import test_tabs { BrowserTab, css, open_blank_tab, wait }
 import ./playing { let_it_rain, open_town, solve_first_town }
 
 with test_tabs
@@ -57,6 +57,30 @@ test "the page fits a small phone, and a win is in sight there" {
   expect not tab.overflows_horizontally(css("html"))
   banner = tab.bounding_box(css(".victory"))
   expect banner.y + banner.height <= 640.0
+}
+
+fn open_phone(width: Int, height: Int) -> BrowserTab {
+  tab = open_blank_tab()
+  tab.add_touch_screen()
+  tab.resize(width, height)
+  tab.visit("/")
+  tab
+}
+
+test "on a phone that's on its side, a thumb can scroll past the board to the buttons" {
+  set_time_limit(120s)
+  tab = open_phone(667, 375)
+  page = css("main")
+  for _ in 0..3 {
+    scrolled = -tab.bounding_box(page).y
+    tab.finger_down(page, 40.0, scrolled + 350.0)
+    tab.finger_move(page, 40.0, scrolled + 150.0)
+    tab.finger_up()
+    wait(1s)
+  }
+
+  button = tab.bounding_box("Start the rain")
+  expect button.y + button.height <= 375.0
 }
 
 test "clicking about at random breaks nothing" {
