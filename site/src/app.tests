@@ -83,6 +83,21 @@ test "on a phone that's on its side, a thumb can scroll past the board to the bu
   expect button.y + button.height <= 375.0
 }
 
+test "on a touch screen of any shape, the board leaves a finger room to scroll" {
+  set_time_limit(120s)
+  finger = 44.0
+  tab = open_phone(320, 568)
+  for width in [320, 390, 568, 667, 740, 832, 844, 1024, 1366] {
+    for height in [280, 360, 430, 568, 667, 740, 1024] {
+      tab.resize(width, height)
+      picture = tab.bounding_box(playing.board)
+      expect picture.height + finger <= F64(height)
+        or picture.x + picture.width + finger <= F64(width)
+      expect not tab.overflows_horizontally(css("html"))
+    }
+  }
+}
+
 test "clicking about at random breaks nothing" {
   set_time_limit(120s)
   open_town(7).run_random_steps(80)
