@@ -47,3 +47,8 @@ h1 { flex: 1; margin: 0; font-size: 1.15rem; font-style: italic; color: var(--mu
 
   .stage { position: static; margin-inline: -0.5rem }
 }
+
+/* A finger on the board draws, so a board that filled the screen would leave no way to scroll. */
+@media (max-width: 52rem) and (any-pointer: coarse) {
+  .stage { justify-self: center; width: min(100% + 1rem, (100svh - 3rem) * 760 / 730) }
+}
