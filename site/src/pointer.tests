@@ -130,3 +130,11 @@ test "a right click takes no gutter down" {
   tab.click(board)
   expect supply(tab) == "0 of 22 lengths used"
 }
+
+test "a double click takes down the gutter under it, and not its neighbor too" {
+  tab = open_tab("/")
+  draw(tab, [(3, 0), (3, 2)])
+  playing.point(tab, 3.0, 1.3)
+  tab.double_click(board)
+  expect gutter_path(tab) == "M300 100L300 154"
+}

@@ -51,3 +51,13 @@ test "choosing the town that you're in keeps its Undo" {
   tab.click(css(".tile", showing: "1. First Drops"))
   expect tab.is_enabled("Undo")
 }
+
+test "a double click on a town doesn't take down the gutter behind its tile" {
+  tab = open_tab("/")
+  tab.resize(1280, 800)
+  draw(tab, [(3, 3), (2, 4)])
+  tab.click("Towns")
+  tab.double_click(css(".tile", showing: "1. First Drops"))
+  tab.reload()
+  expect supply(tab) == "1 of 22 lengths used"
+}
