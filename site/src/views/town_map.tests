@@ -1,5 +1,6 @@
 import test_tabs { BrowserTab, css, open_tab }
-import ../playing { click_at, draw, let_it_rain, solve_first_town, supply }
+import ../playing { click_at, draw, let_it_rain, solve_first_town, store_gutters, supply }
+import ../tour { tour }
 
 with test_tabs
 
@@ -60,4 +61,25 @@ test "a double click on a town doesn't take down the gutter behind its tile" {
   tab.double_click(css(".tile", showing: "1. First Drops"))
   tab.reload()
   expect supply(tab) == "1 of 22 lengths used"
+}
+
+test "a double click on any town reaches neither the board nor Clear" {
+  set_time_limit(120s)
+  tab = open_tab("/")
+  tab.resize(each(1280, 900, 500), 900)
+  for i, puzzle in tour {
+    tile = css(".tile", showing: "{i + 1}. {puzzle.name}")
+    store_gutters(tab, i + 1, puzzle.solution)
+    clear = tab.bounding_box("Clear")
+    tab.click("Towns")
+
+    // This is the part of the tile that's nearest to Clear.
+    place = tab.bounding_box(tile)
+    x = (clear.x + clear.width / 2.0 - place.x).clamp(10.0, place.width - 10.0)
+    y = (clear.y + clear.height / 2.0 - place.y).clamp(10.0, place.height - 10.0)
+    tab.point_at(tile, x, y)
+    tab.double_click(tile)
+    expect tab.texts(css("h2")) == [puzzle.name] and supply(tab).starts_with("{puzzle.par()} of ")
+    expect not tab.is_visible("To hang a gutter, drag downhill from a peg.")
+  }
 }
