@@ -12,6 +12,10 @@ const click_slack = 14.0
 data Press { pointer_id: Int, origin: Point, is_drag: Bool = false }
 
 var press: Press? = none
+
+// Where the latest press began, if it ended without a drag.
+var clicked: Point? = none
+
 pub var position: Point? = none
 
 pub live is_dragging = game.stroke is not none and (@press?.is_drag else false)
@@ -58,6 +62,7 @@ pub fn move(event: PointerEvent) {
 
 pub fn up(event: PointerEvent) {
   if is_another_pointer(event) { return }
+  @clicked = none
   released = @press.take() else return
   if game.stroke is none { return }
   if released.is_drag {
@@ -65,11 +70,17 @@ pub fn up(event: PointerEvent) {
     game.finish_stroke()
   } else {
     game.cancel_stroke()
-    click(released.origin)
+    @clicked = released.origin
   }
 }
 
-fn click(point: Point) {
+// The first half of a double click may remove what was aimed at, and the second mustn't take down
+// what lay behind that. If it was a button, such as a town's tile, Stet drops the second click.
+pub fn click(event: PointerEvent) {
+  point = @clicked.take() else return
+
+  // A phone may count quick taps on neighboring gutters as a double click.
+  if event.click_count > 1 and not event.touch { return }
   if point.gutter_under(game.draft.gutters) is some(gutter) {
     game.take_down(gutter)
   } else {

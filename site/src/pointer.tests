@@ -138,3 +138,17 @@ test "a double click takes down the gutter under it, and not its neighbor too" {
   tab.double_click(board)
   expect gutter_path(tab) == "M300 100L300 154"
 }
+
+test "quick taps on neighboring gutters take down each of them" {
+  tab = open_blank_tab()
+  tab.add_touch_screen()
+  tab.visit("/")
+  draw(tab, [(3, 0), (3, 3)])
+  for row in [0.8, 1.2] {
+    (x, y) = pixel(3.0, row)
+    tab.finger_down(board, x, y)
+    tab.finger_up()
+  }
+
+  expect gutter_path(tab) == "M300 208L300 262"
+}

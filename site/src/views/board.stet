@@ -14,6 +14,7 @@ import ./hints { Hints }
 import ./scenery { Scenery }
 import ./water { Water }
 
+// allow(a11y): what a click does, A, S and D do too.
 pub view Board() {
   live town = game.puzzle.town
 
@@ -30,6 +31,7 @@ pub view Board() {
     }
     on.pointermove={pointer.move(event)}
     on.pointerup={pointer.up(event)}
+    on.click={pointer.click(event)}
     on.pointercancel={pointer.cancel(event)}
     on.pointerleave={pointer.leave()}
   >
