@@ -43,3 +43,11 @@ test "the cursor stays on the hill, and doesn't follow a gutter that's refused" 
   tab.press("down")
   expect tab.texts(css("#cursor-report")) == ["Column 2, row 4: a chimney."]
 }
+
+test "a key that's held against a chimney is told so once" {
+  tab = open_town(5)
+  tab.focus(board)
+  tab.key_down("s")
+  for _ in 0..12 { tab.key_repeat("s") }
+  expect tab.count(css(".toast")) == 1 and tab.is_visible("A chimney is in the way.")
+}
