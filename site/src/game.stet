@@ -1,9 +1,9 @@
 // The state of the town that's being played.
 import extra/undo { History }
-import widgets/toasts
 import ./atlas { TownNumber }
 import ./grid { Gutter, Peg }
 import ./mix { Mix }
+import ./notice
 import ./plan { Plan }
 import ./progress
 import ./puzzle { is_solved }
@@ -85,7 +85,7 @@ pub fn finish_stroke() {
 pub fn hang(finished: Stroke) {
   var changed = @plan
   if finished.hang_on(edit changed) is some(mishap) {
-    toasts.show(wording.explain(mishap), kind: :warning)
+    notice.show(wording.explain(mishap), kind: :warning)
   }
 
   adopt(changed)
@@ -118,7 +118,7 @@ pub fn step_forward() {
 pub fn show_hint() {
   gutter = @next_hint else return
   if @hints.is_empty() {
-    toasts.show("Hints outline one way to meet par, which may differ from yours.")
+    notice.show("Hints outline one way to meet par, which may differ from yours.")
   }
 
   @hints.push(gutter)

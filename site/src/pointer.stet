@@ -1,10 +1,10 @@
 // Turns the pointer's events on the board into moves. A drag hangs gutters, and a click takes one
 // down.
-import widgets/toasts
 import ./game
 import ./geometry { Point }
 import ./grid { Gutter, Peg }
 import ./mix { Pigment }
+import ./notice
 
 // A press that never strays further than this is a click.
 const click_slack = 14.0
@@ -84,7 +84,7 @@ pub fn click(event: PointerEvent) {
   if point.gutter_under(game.draft.gutters) is some(gutter) {
     game.take_down(gutter)
   } else {
-    toasts.show("To hang a gutter, drag downhill from a peg.")
+    notice.show("To hang a gutter, drag downhill from a peg.")
   }
 }
 
