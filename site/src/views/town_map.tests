@@ -83,3 +83,20 @@ test "a double click on any town reaches neither the board nor Clear" {
     expect not tab.is_visible("To hang a gutter, drag downhill from a peg.")
   }
 }
+
+fn open_map(solved: Int, current: Int) -> BrowserTab {
+  visits = List.filled_by(solved, i => "[{i + 1},\{\"best\":9}]").join(",")
+  tab = test_tabs.open_blank_tab()
+  tab.store(:local, "progress", "\{\"last_town\":{current},\"visits\":[{visits}]}")
+  tab.visit("/")
+  tab.click("Towns")
+  tab
+}
+
+// Each tile has to invent its town, so their number is how long the map takes to open.
+test "after a hundred towns, the map opens with just a few around the player" {
+  set_time_limit(120s)
+  tab = open_map(100, 90)
+  expect tab.count(css(".tile")) <= 20
+  expect tab.has_text(css(".tile[aria-current=true]"), "90. ")
+}
