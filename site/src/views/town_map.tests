@@ -100,3 +100,26 @@ test "after a hundred towns, the map opens with just a few around the player" {
   expect tab.count(css(".tile")) <= 20
   expect tab.has_text(css(".tile[aria-current=true]"), "90. ")
 }
+
+test "the map draws at most twenty towns at once, and leads to each of the rest" {
+  set_time_limit(120s)
+  known = each(13, 20, 21, 41)
+  tab = open_map(known - 1, known)
+  var seen = List<Int>()
+  loop {
+    shown = tab.texts(css(".tile strong")).filter_map(title => title.cut('.').0.to_int())
+    expect 1 <= shown.size <= 20
+    seen = shown + seen
+    if shown[0] == 1 { break }
+    tab.click("Earlier towns")
+  }
+
+  expect seen == List.filled_by(known, i => i + 1)
+  expect tab.is_visible("Later towns") == (known > 20)
+  if known > 20 {
+    expect tab.is_disabled("Earlier towns")
+    tab.click("Later towns")
+    expect tab.texts(css(".tile strong"))[0].starts_with("21. ")
+    expect tab.is_disabled("Later towns") == (known <= 40)
+  }
+}
