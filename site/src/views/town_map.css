@@ -1,4 +1,8 @@
+.sheets { display: flex; justify-content: space-between }
 .tiles { display: grid; grid-template-columns: repeat(auto-fill, minmax(8.6rem, 1fr)); gap: 0.6rem }
+
+/* The last sheet may be short, and the buttons shouldn't jump from under the pointer. */
+.sheets + .tiles { min-height: 29rem; align-content: start }
 
 .tile {
   display: flex;

@@ -6,14 +6,28 @@ import ../mix { Mix }
 import ../paint { color_of }
 import ../progress
 
+// A tile has to invent its town, so a map of hundreds would take seconds to open.
+const towns_per_sheet = 20
+
 pub view TownMap(on.close) {
+  live towns = atlas.known_towns(progress.visited() + [game.number], progress.solved())
+  live last_sheet = (@towns.size - 1) / towns_per_sheet
+  var sheet = @towns.count(number => number < game.number) / towns_per_sheet
+
   <dialog.Dialog class="wide-dialog" aria-label="Towns" on.close={on.close()}>
     <header class="dialog-header">
       <h2>"Towns"</h2>
       <button on.click={on.close()}>"Close"</button>
     </header>
+    if @last_sheet > 0 {
+      <div class="sheets">
+        <button disabled={@sheet == 0} on.click={@sheet -= 1}>"Earlier towns"</button>
+        <button disabled={@sheet >= @last_sheet} on.click={@sheet += 1}>"Later towns"</button>
+      </div>
+    }
     <div class="tiles">
-      for number in atlas.known_towns(progress.visited() + [game.number], progress.solved()) {
+      for i, number in @towns key number {
+        if i / towns_per_sheet != @sheet { continue }
         <Tile
           number={number}
           on.choose={
