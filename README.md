@@ -11,13 +11,29 @@ It's written in Stet, whose pages are experimental, and has only been tried in C
     stet test           # runs the tests (needs Chromium)
     stet release        # writes the site to site/dist
 
+## Open questions
+
+The spec doesn't settle these. Each says what the page does today.
+
+- **Should a winning set of gutters be kept?** Only its score is. After Clear and a reload or a change
+  of town, the solution is gone for good.
+- **Should a damaged save be reported?** If any part can't be read, every town starts over without a
+  word. The old text stays in the browser as `progress.unread`, but the page can't restore it.
+- **Should each tab remember its own town?** A reload opens the town that any tab chose last.
+- **Should hints say more?** They don't point out a gutter that's in the way, so Hint can run out in an
+  unsolved town. Nor is a screen reader told where they are.
+- **Should an invented town's par be the shortest?** It can be well above that: town 13 has a par of 12,
+  and can be solved in 9. Lowering it would take away stars that players have earned.
+
 ## Playing
 
 - **Drag downhill** to hang gutters, **click** one to take it down, and press **Start the rain**. You
-  can go on building while it rains.
+  can go on building while it rains. A drag to a house bends to reach its roof, and a double click with
+  a mouse takes down just one gutter.
 - A house's sign gives its recipe in parts, and its roof gives the fewest buckets that it will accept.
 - There are twelve towns made by hand, and then invented ones without end. Meeting par earns a star.
-  Par is the length of a known solution, which **Hint** outlines a piece at a time.
+  Par is the length of a known solution, which **Hint** outlines a piece at a time. **Towns** shows
+  twenty at once.
 - With the focus on the hillside, the arrows move a cursor, and A, S and D hang or take down a gutter.
   R starts and stops the rain, H gives a hint, and Ctrl+Z or ⌘Z undoes.
 - Each town's gutters and best score are kept in the browser. Undo starts afresh when you change
@@ -57,8 +73,10 @@ finish without a panic. The other claims are about calls that return.
 - The gutters never exceed the limit, never fork three ways, and keep clear of what rule 7 names. None
   is counted twice. A gutter is refused only for one of those reasons, and the reason given is true
   (plan.stet).
-- A stroke is unbroken, takes no gutter down, hangs none that wasn't drawn, and reports a mishap if it
-  stops short (stroke.stet). Which way it bends is only tested.
+- A drag is unbroken, takes no gutter down, hangs none that wasn't drawn, and gives a true reason if it
+  stops short. One that ends on a house is led to its roof, unless that's too flat from where it began
+  (stroke.stet). It doesn't steer around what's in the way. Finding the peg under the pointer, and
+  which pegs a drag passes on the way, are only tested.
 - Hanging a player's list of gutters again in the same town gives them all back (plan.stet). Keeping
   that list in the browser is only tested.
 - A stream in the picture is either in a gutter, or falls straight from a peg that has none
@@ -91,6 +109,7 @@ as a cloud's 8 buckets.
 - Everything that's drawn or said: the colors, the streams and their labels, the orders and the totals.
   The colors are tried on every recipe of up to eight parts of each pigment, and the fractions on every
   possible amount.
+- That no stream's label covers another, and that a touch screen always has room to scroll.
 - Dragging, touch, the keyboard, Undo, showing hints, scores, saving, and two tabs at once.
 
 ## The code
@@ -102,7 +121,7 @@ It's all in site/src.
 | The rules | mix, order, grid, town, plan, spout, rain, tally and puzzle, with lemmas in proofs/ |
 | The towns | tour, far_towns and atlas |
 | Plain functions for the page | stroke, streams, geometry, paint and wording |
-| The state | game, weather, progress, pointer and keyboard |
+| The state | game, weather, progress, notice, pointer and keyboard |
 | The views | app and views/ |
 
 The page uses Stet's look, icons, dialog, toasts, shortcuts and extra/undo. It leaves out
