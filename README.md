@@ -11,33 +11,22 @@ It's written in Stet, whose pages are experimental, and has only been tried in C
     stet test           # runs the tests (needs Chromium)
     stet release        # writes the site to site/dist
 
-## Open questions
-
-The spec doesn't settle these. Each says what the page does today.
-
-- **Should a winning set of gutters be kept?** Only its score is. After Clear and a reload or a change
-  of town, the solution is gone for good.
-- **Should a damaged save be reported?** If any part can't be read, every town starts over without a
-  word. The old text stays in the browser as `progress.unread`, but the page can't restore it.
-- **Should each tab remember its own town?** A reload opens the town that any tab chose last.
-- **Should hints say more?** They don't point out a gutter that's in the way, so Hint can run out in an
-  unsolved town. Nor is a screen reader told where they are.
-- **Should an invented town's par be the shortest?** It can be well above that: town 13 has a par of 12,
-  and can be solved in 9. Lowering it would take away stars that players have earned.
-
 ## Playing
 
 - **Drag downhill** to hang gutters, **click** one to take it down, and press **Start the rain**. You
   can go on building while it rains. A drag to a house bends to reach its roof, and a double click with
   a mouse takes down just one gutter.
 - A house's sign gives its recipe in parts, and its roof gives the fewest buckets that it will accept.
+- Each pigment has a shape as well as a color, on clouds, signs and labels alike.
+- **Point at a stream's label, or tap it,** to read it at full size. That never changes a gutter.
 - There are twelve towns made by hand, and then invented ones without end. Meeting par earns a star.
-  Par is the length of a known solution, which **Hint** outlines a piece at a time. **Towns** shows
+  Par is the length of a known solution, which **Hint** leads to a piece at a time. **Towns** shows
   twenty at once.
 - With the focus on the hillside, the arrows move a cursor, and A, S and D hang or take down a gutter.
   R starts and stops the rain, H gives a hint, and Ctrl+Z or ⌘Z undoes.
 - Each town's gutters and best score are kept in the browser. Undo starts afresh when you change
-  towns or reload, or when another tab changes the town that you're in.
+  towns or reload, or when another tab changes the town that you're in. A reload opens the town that
+  any tab chose last.
 
 ## The rules
 
@@ -52,7 +41,18 @@ The spec doesn't settle these. Each says what the page does today.
 7. No gutter touches a chimney or a wall, or leads on from a roof or a drain. A town has a limited
    number of lengths, and each gutter is one length, whatever its slope.
 8. Every town can be solved at par, within its limit. A town's number always gives the same town, since
-   gutters and scores are saved by that number.
+   gutters and scores are saved by that number. An invented town's par needn't be the shortest.
+9. **A damaged save** loses only the piece that can't be read, such as a gutter, a score or the last
+   town. Damage to one town's part never costs anything in another town. If nothing can be read, the
+   game starts over. Either way the player is told once, and the damaged text stays in the browser as
+   `progress.unread`. A sound save brings no message.
+10. **Hint** outlines a length to hang or, when none is left, marks a gutter to take down, one for each
+    press. It tells a screen reader too, and never changes a gutter. A mark goes when its gutter does.
+    Hint is disabled only when the gutters solve the town at par or better, or when all that must be
+    hung or taken down is on show. Doing all that it then shows solves the town at par or better.
+11. **My best** hangs the gutters of the town's shortest win, the latest among equals, as one step for
+    Undo. They always solve the town, and a longer win never replaces them. A town whose save has a
+    score but no such gutters gains them at its next win, however long, and the better score stands.
 
 ## What's proved
 
