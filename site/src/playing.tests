@@ -45,11 +45,25 @@ pub fn wall_color(tab: BrowserTab, house: Str) -> Text {
   tab.attribute(css(".house[data-name='{house}'] .paint"), "fill") else ""
 }
 
-pub fn open_town(number: Int) -> BrowserTab {
+pub fn open_save(text: Str) -> BrowserTab {
   tab = open_blank_tab()
-  tab.store(:local, "progress", "\{\"last_town\":{number}}")
+  tab.store(:local, "progress", text)
   tab.visit("/")
   tab
+}
+
+pub fn open_town(number: Int) -> BrowserTab { open_save("\{\"last_town\":{number}}") }
+
+pub fn travel(tab: BrowserTab, town: Str) {
+  tab.click("Towns")
+  tab.click(css(".tile", showing: town))
+}
+
+pub fn first_score(tab: BrowserTab) -> Text {
+  tab.click("Towns")
+  scores = tab.texts(css(".tile small"))
+  tab.click("Close")
+  scores[0]
 }
 
 // Replaces the save with one that has only these gutters, as another tab might.

@@ -1,6 +1,7 @@
 import test_tabs { css, open_tab, wait }
 import ./playing {
-  click_at, drag_through, draw, gutter_path, let_it_rain, open_town, solve_first_town, supply,
+  click_at, drag_through, draw, first_score, gutter_path, let_it_rain, open_save, open_town,
+  solve_first_town, supply, travel,
 }
 import ./tour { tour }
 
@@ -124,4 +125,48 @@ test "the game can be played when storage is full" {
   let_it_rain(tab)
   tab.click("Next town")
   expect tab.texts(css("h2")) == ["Marmalade Row"]
+}
+
+const red_aside = `{"from":{"column":1,"row":0},"slope":"right"}`
+const blue_aside = `{"from":{"column":7,"row":0},"slope":"left"}`
+const off_the_hill = `{"from":{"column":0,"row":0},"slope":"left"}`
+
+const partly_read = "Part of your saved game couldn't be read, but the rest has been kept."
+const not_read = "Your saved game couldn't be read, so you're starting over."
+
+test "one bad gutter in a save costs only that gutter, and the player is told once" {
+  set_time_limit(120s)
+  damaged = `{"last_town":1,"visits":[`
+    + `[1,{"gutters":[`
+    + "{red_aside},{blue_aside}"
+    + `],"best":2}],`
+    + `[2,{"gutters":[`
+    + "{off_the_hill},{red_aside}"
+    + `]}],`
+    + `[3,{"gutters":[`
+    + red_aside
+    + `]}]]}`
+  tab = open_save(damaged)
+  expect supply(tab) == "2 of 22 lengths used"
+  expect tab.count(css(".toast")) == 1 and tab.is_visible(partly_read)
+
+  draw(tab, [(0, 1), (0, 2)])
+  tab.reload()
+  expect supply(tab) == "3 of 22 lengths used" and tab.count(css(".toast")) == 0
+  expect first_score(tab) == "★ Solved in 2"
+  for town in ["2. Marmalade Row", "3. Two Forks"] {
+    travel(tab, town)
+    expect gutter_path(tab) == "M140 100L220 154" and tab.count(css(".toast")) == 0
+  }
+
+  expect tab.stored(:local, "progress.unread") == damaged
+}
+
+test "a save with nothing to read starts the game over, and the player is told once" {
+  damaged = `{"last_town":3,"vis`
+  tab = open_save(damaged)
+  expect tab.texts(css("h2")) == ["First Drops"] and supply(tab) == "0 of 22 lengths used"
+  expect tab.count(css(".toast")) == 1 and tab.is_visible(not_read)
+  tab.reload()
+  expect tab.count(css(".toast")) == 0 and tab.stored(:local, "progress.unread") == damaged
 }

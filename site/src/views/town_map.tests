@@ -1,15 +1,10 @@
 import test_tabs { BrowserTab, css, open_tab }
-import ../playing { click_at, draw, let_it_rain, solve_first_town, store_gutters, supply }
+import ../playing {
+  click_at, draw, first_score, let_it_rain, solve_first_town, store_gutters, supply,
+}
 import ../tour { tour }
 
 with test_tabs
-
-fn first_score(tab: BrowserTab) -> Text {
-  tab.click("Towns")
-  scores = tab.texts(css(".tile small"))
-  tab.click("Close")
-  scores[0]
-}
 
 test "the map keeps the best score, and only from gutters that were rained on" {
   tab = open_tab("/")
