@@ -1,3 +1,4 @@
+import random
 import test_tabs { css, open_tab, wait }
 import ./playing {
   click_at, drag_through, draw, first_score, gutter_path, let_it_rain, open_save, open_town,
@@ -169,4 +170,29 @@ test "a save with nothing to read starts the game over, and the player is told o
   expect tab.count(css(".toast")) == 1 and tab.is_visible(not_read)
   tab.reload()
   expect tab.count(css(".toast")) == 0 and tab.stored(:local, "progress.unread") == damaged
+}
+
+test "whatever damages one town's part of a save, the other towns open as they were" {
+  set_time_limit(120s)
+  scraps = ["x", `"`, "\{", "}", "[", "]", ",", ":", "null", "-1", "[]", "}]"]
+  tab = open_tab("/")
+  for seed in 0..24 {
+    var rng = random.new(seed), parts = List<Text>()
+    for i, puzzle in tour[..3] {
+      parts.push(json.encode((i + 1, Visit { gutters: puzzle.solution, best: puzzle.par() })))
+    }
+
+    (hurt, spared) = (seed % 3, (seed + 1 + rng.below(2)) % 3)
+    part = copy parts[hurt]
+    from = rng.below(part.size)
+    to = min(from + 1 + rng.below(30), part.size)
+    parts[hurt] = "{part[..from]}{scraps[rng.below(scraps.size)]}{part[to..]}"
+    damaged = "\{\"last_town\":{spared + 1},\"visits\":[{parts.join(",")}]}"
+    tab.store(:local, "progress", damaged, is_heard: false)
+    tab.reload()
+    expect supply(tab).starts_with("{tour[spared].par()} of ") and tab.is_visible(partly_read)
+    expect tab.stored(:local, "progress.unread") == damaged
+    mended = tab.stored(:local, "progress") else ""
+    for i, sound in parts { expect i == hurt or mended.contains(sound) }
+  }
 }
