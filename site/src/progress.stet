@@ -1,17 +1,33 @@
 // What the browser remembers between visits.
-import json { Json }
+import json
 import storage
 import ./atlas { TownNumber }
 import ./grid { Gutter }
+import ./notice
+import ./salvage { salvage }
+import ./save { Progress, Visit, read_whole }
+import ./wording
 
-// `best` is the fewest lengths that the town has been solved with.
-data Visit { gutters: List<Gutter> = [], best: Size? = none }
-Visit is Json
+const key = "progress"
 
-data Progress { last_town: TownNumber = 1, visits: Map<TownNumber, Visit> = Map() }
-Progress is Json
+live saved = storage.slot(key, Progress {}, from_text: read_save, on.outside_change: check_save())
 
-live saved = storage.slot("progress", Progress {})
+fn read_save(text: Str) -> Progress? { read_whole(text) else salvage(text) }
+
+task check_on_opening { check_save() }
+
+// Puts a damaged save aside, and saves what was salvaged, so that the player is only told once.
+fn check_save() {
+  text = Storage.get(:local, key) else return
+  if read_whole(text) is not none { return }
+
+  // The slot wouldn't write a value that it has already.
+  if Storage.set(:local, "{key}.unread", text) {
+    _ = Storage.set(:local, key, json.encode(@saved.value))
+  }
+
+  notice.show(wording.damage(@saved.value == Progress {}), kind: :warning, duration: 0s)
+}
 
 pub fn last_town() -> TownNumber { @saved.value.last_town }
 

@@ -1,3 +1,4 @@
+import json
 import random
 import test_tabs { css, open_tab, wait }
 import ./playing {
@@ -193,6 +194,34 @@ test "whatever damages one town's part of a save, the other towns open as they w
     expect supply(tab).starts_with("{tour[spared].par()} of ") and tab.is_visible(partly_read)
     expect tab.stored(:local, "progress.unread") == damaged
     mended = tab.stored(:local, "progress") else ""
+    expect read_whole(mended) is not none
     for i, sound in parts { expect i == hurt or mended.contains(sound) }
   }
+}
+
+test "a sound save brings no message, and damage that comes during play is mended at once" {
+  tab = open_town(1)
+  solve_first_town(tab)
+  tab.reload()
+  expect tab.count(css(".toast")) == 0 and tab.stored(:local, "progress.unread") is none
+  draw(tab, [(0, 1), (0, 2)])
+  damaged = (tab.stored(:local, "progress") else "").replace(`"last_town":1`, `"last_town":0`)
+  tab.store(:local, "progress", damaged)
+
+  // The message waits for a player who has looked away.
+  wait(1m)
+  expect supply(tab) == "3 of 22 lengths used" and tab.is_enabled("Undo")
+  expect tab.is_visible(partly_read) and tab.stored(:local, "progress.unread") == damaged
+  tab.click("OK")
+  expect tab.count(css(".toast")) == 0
+}
+
+test "a move that's made before the page hears of damage keeps the other towns" {
+  tab = open_town(1)
+  damaged = `{"visits":[[2,{"gutters":[` + "{off_the_hill},{red_aside}" + `]}]]}`
+  tab.store(:local, "progress", damaged, is_heard: false)
+  draw(tab, [(0, 1), (0, 2)])
+  expect tab.is_visible(partly_read) and tab.stored(:local, "progress.unread") == damaged
+  travel(tab, "2. Marmalade Row")
+  expect gutter_path(tab) == "M140 100L220 154"
 }

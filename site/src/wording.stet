@@ -73,6 +73,11 @@ pub fn explain(mishap: Mishap) -> Str {
   }
 }
 
+pub table damage(is_all_lost: Bool) -> Str {
+  true  => "Your saved game couldn't be read, so you're starting over."
+  false => "Part of your saved game couldn't be read, but the rest has been kept."
+}
+
 // What a screen reader says of the peg under the keyboard's cursor.
 pub fn describe(plan: Plan, peg: Peg, water: Mix) -> Text {
   var report = "Column {peg.column + 1}, row {peg.row + 1}: {place_name(plan.town, peg)}."

@@ -1,0 +1,97 @@
+// Reads what it can of a damaged save. One stray character would stop a JSON parser for good, so
+// this looks for each town by itself, and then for each piece of that town. A save looks like
+//
+//     {"last_town":1,"visits":[[1,{"gutters":[{…},{…}],"best":2}],[2,{"gutters":[]}]]}
+import json { Json }
+import ./atlas { TownNumber }
+import ./grid { Gutter }
+import ./save { Progress, Visit }
+
+const digits = ascii_set("0123456789")
+
+const gutters_name = `"gutters":`
+const best_name = `"best":`
+
+pub fn salvage(damaged: Str) -> Progress {
+  text = damaged.words().list().join("")
+  var progress = Progress { last_town: number_after<TownNumber>(text, `"last_town":`) else 1 }
+  for (town, part) in town_parts(text) {
+    // Damage to a town's number can make it another's, which mustn't lose what it has.
+    edit visit = progress.visits.get_or_insert(town, Visit {})
+    visit.gutters.extend(gutters_after(part, gutters_name))
+    if number_after<Size>(part, best_name) is some(score) {
+      visit.best = min(score, visit.best else score)
+    }
+  }
+
+  // A save that breaks off before anything that the player built or won has no game left in it.
+  is_cut_off = not text.ends_with("}")
+  if is_cut_off and progress.visits.all((_, visit) => visit == Visit {}) {
+    Progress {}
+  } else {
+    progress
+  }
+}
+
+// A part never runs past the start of the next, so a town is found whatever is around it.
+fn town_parts(text: Str) -> List<(TownNumber, Str)> {
+  var parts = List<(TownNumber, Str)>(), end = text.size
+  for start in reverse 0..text.size {
+    town = town_starting_at(text, start) else continue
+    parts.push((town, until_closed(text[start..end])))
+    end = start
+  }
+
+  parts.reversed()
+}
+
+// A part begins as `[2,{`, and so does a list of gutters whose first has turned into a number.
+fn town_starting_at(text: Str, start: Size) -> TownNumber? {
+  if text[start] != '[' { return none }
+  end = text.bytes.skip(start + 1, digits)
+  rest = try text[end..].strip_prefix(",\{")
+  if rest.starts_with(`"from"`) or rest.starts_with(`"slope"`) { return none }
+  TownNumber.of(try text[start + 1..end].to_int())
+}
+
+// Both kinds of bracket have to be closed, so that one stray bracket doesn't end a part early.
+fn until_closed(part: Str) -> Str {
+  var lists = 0, objects = 0
+  for i, byte in part.bytes {
+    match byte {
+      '[' => lists += 1
+      ']' => lists -= 1
+      '{' => objects += 1
+      '}' => objects -= 1
+      else => continue
+    }
+
+    if lists <= 0 and objects <= 0 { return part[..i + 1] }
+  }
+
+  part
+}
+
+// A number has to be seen to end, or a score of 12 that was cut short would be read as 1.
+fn number_after<T: Json>(text: Str, name: Str) -> T? {
+  rest = try text.cut_text(name).1
+  end = rest.bytes.skip(0, digits)
+  if rest.bytes.get(end) is not some(',' | '}') { return none }
+  json.try_decode<T>(rest[..end])
+}
+
+// Tries each pair of braces between this name and the next as a gutter.
+fn gutters_after(part: Str, name: Str) -> List<Gutter> {
+  var list = part.cut_text(name).1 else return []
+  for next in [gutters_name, best_name] { list = list.cut_text(next).0 }
+
+  var gutters = List<Gutter>(), openings = List<Size>()
+  for i, byte in list.bytes {
+    if byte == '{' { openings.push(i) }
+    if byte == '}' and openings.pop() is some(start) {
+      gutters.push(json.decode_strict<Gutter>(list[start..i + 1]) catch _ { continue })
+    }
+  }
+
+  gutters
+}

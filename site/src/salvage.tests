@@ -1,0 +1,105 @@
+import ./save { read_whole }
+import ./tour { tour }
+
+const red = Gutter(1, 0, :right)
+const blue = Gutter(7, 0, :left)
+
+fn visit_to(town: TownNumber) -> Visit {
+  puzzle = tour[town - 1]
+  Visit { gutters: puzzle.solution, best: puzzle.par() }
+}
+
+fn save_of(parts: [Text]) -> Text { "\{\"last_town\":3,\"visits\":[{parts.join(",")}]}" }
+
+fn sound_parts() -> List<Text> { [1, 2, 3].map(town => json.encode((town, visit_to(town)))) }
+
+test "a sound save has nothing that salvage leaves out, however it's spaced" (progress: Progress) {
+  text = json.encode(progress)
+  expect read_whole(text) == progress
+  expect salvage(text) == progress and salvage(json.pretty(text)) == progress
+}
+
+test "damage at any place in a town's part changes no other town, nor the last town" {
+  set_time_limit(120s)
+  hurt = each(0..3)
+  part = sound_parts()[hurt]
+  for from in 0..part.size {
+    for scrap in ["", "x", "é", `"`, "\{", "}", "[", "]", ",", "0", "}]", "[9,\{", `"best":1,`] {
+      for width in [0, 1, 25, part.size] {
+        var parts = sound_parts()
+        parts[hurt] = "{part[..from]}{scrap}{part[min(from + width, part.size)..]}"
+        kept = salvage(save_of(parts))
+        expect kept.last_town == 3
+        for town in 1..=3 {
+          expect town == hurt + 1 or kept.visits.get(town) == visit_to(town)
+        }
+      }
+    }
+  }
+}
+
+test "whatever takes the place of a gutter, only that gutter is lost" {
+  junk = each(
+    `{"from":{"column":0,"row":0},"slope":"left"}`,
+    `{"from":{"column":9,"row":0},"slope":"down"}`,
+    `{"from":{"column":1,"row":0},"slope":"up"}`,
+    `{"from":{"column":1,"row":0,"slope":"down"}`,
+    `{"from":"column":1,"row":0},"slope":"down"}`,
+    `{"from":{"column":1,"row":0},"slope":"down}`,
+    "7",
+    "null",
+    "[]",
+    "]",
+    "",
+  )
+  var gutters: List<Text> = [json.encode(red), json.encode(blue)]
+  gutters.insert(each(0..=2), junk)
+  text = save_of(["[1,\{\"gutters\":[{gutters.join(",")}],\"best\":2}]"])
+  expect read_whole(text) is none
+  expect salvage(text).visits.values() == [Visit { gutters: [red, blue], best: 2 }]
+}
+
+test "a score or a last town that can't be read is all that's lost" {
+  junk = each("-1", "2.5", `"2"`, "2x", "[2]", "", "99999999999999999999")
+  gutters = "\"gutters\":{json.encode([red])}"
+  expect salvage(save_of(["[1,\{\"best\":{junk},{gutters}}]"])).visits.get(1)
+    == Visit { gutters: [red] }
+  sound = save_of(sound_parts())
+  expect salvage(sound.replace(`"last_town":3`, "\"last_town\":{junk}"))
+    == Progress { ..salvage(sound), last_town: 1 }
+}
+
+test "a damaged name is noticed, and doesn't take the towns with it" {
+  sound = save_of(sound_parts())
+  text = sound.replace("visits", "visitz")
+  expect read_whole(text) is none and salvage(text) == read_whole(sound)
+}
+
+test "a town whose number turns into another's takes nothing from that town" {
+  var parts = sound_parts()
+  parts.insert(each(0..=3), json.encode((2, Visit { gutters: [red], best: 9 })))
+  visit = salvage(save_of(parts)).visits.get(2) else Visit {}
+  expect visit.best == 5 and tour[1].solution.all(gutter => visit.gutters.has(gutter))
+}
+
+test "a save that's cut off anywhere keeps the towns before that, and invents no score" {
+  parts = [12, 1].map(town => json.encode((town, visit_to(town))))
+  whole = save_of(parts)
+  for size in 0..whole.size {
+    kept = salvage(whole[..size])
+    if whole[..size].contains(parts[0]) {
+      expect kept.last_town == 3 and kept.visits.get(12) == visit_to(12)
+    }
+
+    for town, visit in kept.visits {
+      expect visit.best is none or visit.best == visit_to(town).best
+    }
+  }
+}
+
+expect salvage(`{"last_town":3,"vis`) == Progress {}
+expect salvage(`{"last_town":3,"visits":7}`) == Progress { last_town: 3 }
+
+test "no text makes salvage panic" (pieces: List<(Text, Bool)>) {
+  _ = salvage(pieces.map(((text, is_town)) => if is_town { "[1,\{{text}" } else { text }).join(""))
+}
