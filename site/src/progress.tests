@@ -100,17 +100,17 @@ test "two tabs in one town build on each other's gutters" {
   expect gutter_path(second) == gutter_path(first)
 }
 
-test "a saved gutter that runs into a chimney is left out" {
-  tab = open_tab("/")
+test "a saved gutter that runs into a chimney is left out, and the player is told once" {
+  set_time_limit(120s)
   blocked = `{"from":{"column":1,"row":2},"slope":"down"}`
-  clear = `{"from":{"column":1,"row":0},"slope":"right"}`
-  tab.store(
-    :local,
-    "progress",
-    `{"last_town":5,"visits":[[5,{"gutters":[` + "{blocked},{clear}" + `]}]]}`,
-  )
+  last_town = each(5, 1)
+  damaged = "\{\"last_town\":{last_town},\"visits\":[[5,\{\"gutters\":[{blocked},{red_aside}]}]]}"
+  tab = open_save(damaged)
+  if last_town != 5 { travel(tab, "5. Kiln Hill") }
+  expect gutter_path(tab) == "M140 100L220 154" and tab.is_visible(partly_read)
   tab.reload()
-  expect gutter_path(tab) == "M140 100L220 154"
+  expect gutter_path(tab) == "M140 100L220 154" and tab.count(css(".toast")) == 0
+  expect tab.stored(:local, "progress.unread") == damaged
 }
 
 test "a save that makes no sense starts the game over" {
