@@ -10,23 +10,24 @@ import ./wording
 
 const key = "progress"
 
-live saved = storage.slot(key, Progress {}, from_text: read_save, on.outside_change: check_save())
+live saved =
+  storage.slot(key, Progress {}, from_text: read_save, on.outside_change: check_save(last_town()))
 
 fn read_save(text: Str) -> Progress? { read_whole(text) else salvage(text) }
 
-task check_on_opening { check_save() }
+task check_on_opening { check_save(last_town()) }
 
-// Puts a damaged save aside, and saves what was salvaged, so that the player is only told once.
-fn check_save() {
+// Puts a damaged save aside, and saves what's left of it, so that the player is only told once.
+fn check_save(opened: TownNumber) {
   text = Storage.get(:local, key) else return
-  if read_whole(text) is not none { return }
+  whole = read_whole(text)
+  var kept = copy whole else salvage(text)
+  kept.check_town(opened)
+  if whole == kept { return }
 
   // The slot wouldn't write a value that it has already.
-  if Storage.set(:local, "{key}.unread", text) {
-    _ = Storage.set(:local, key, json.encode(@saved.value))
-  }
-
-  notice.show(wording.damage(@saved.value == Progress {}), kind: :warning, duration: 0s)
+  if Storage.set(:local, "{key}.unread", text) { _ = Storage.set(:local, key, json.encode(kept)) }
+  notice.show(wording.damage(kept == Progress {}), kind: :warning, duration: 0s)
 }
 
 pub fn last_town() -> TownNumber { @saved.value.last_town }
@@ -41,7 +42,10 @@ pub fn visited() -> List<TownNumber> { @saved.value.visits.keys() }
 
 pub fn solved() -> List<TownNumber> { visited().filter(town => best_in(town) is not none) }
 
-pub fn save_last_town(town: TownNumber) { @saved.change(it => it.last_town = town) }
+pub fn save_last_town(town: TownNumber) {
+  check_save(town)
+  @saved.change(it => it.last_town = town)
+}
 
 pub fn save_gutters(town: TownNumber, gutters: [Gutter]) {
   @saved.change(it => it.visits.get_or_insert(town, Visit {}).gutters = gutters)
