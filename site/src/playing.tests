@@ -71,6 +71,11 @@ pub fn store_gutters(tab: BrowserTab, town: Int, gutters: List<Gutter>) {
   tab.store(:local, "progress", "\{\"visits\":[[{town},\{\"gutters\":{json.encode(gutters)}}]]}")
 }
 
+pub fn open_with(town: Int, gutters: List<Gutter>) -> BrowserTab {
+  visit = "[{town},\{\"gutters\":{json.encode(gutters)}}]"
+  open_save("\{\"last_town\":{town},\"visits\":[{visit}]}")
+}
+
 pub fn solve_first_town(tab: BrowserTab) {
   draw(tab, [(1, 0), (2, 1)])
   draw(tab, [(7, 0), (6, 1)])

@@ -1,0 +1,77 @@
+import test_tabs { BrowserTab, css }
+import ../grid { Gutter, Slope, all_pegs }
+import ../playing { click_at, draw, let_it_rain, open_with, pixel, supply }
+
+with test_tabs
+
+const dry_dairy: List<Gutter> = [Gutter(7, 0, :left), Gutter(1, 3, :right), Gutter(4, 0, :right)]
+
+const outlines = ".hint"
+const marks = ".unwanted .length"
+
+fn line_of(gutter: Gutter) -> Text {
+  ends = [gutter.from, gutter.to()].map(peg => {
+    (x, y) = pixel(F64(peg.column), F64(peg.row))
+    "{x.to_fixed(0)} {y.to_fixed(0)}"
+  })
+
+  "M{ends.join("L")}"
+}
+
+// Reads gutters back from the picture. Halving the candidates saves asking the browser about each.
+fn drawn_among(tab: BrowserTab, selector: Str, candidates: [Gutter]) -> List<Gutter> {
+  lines = candidates.map(gutter => "[d='{line_of(gutter)}']").join(",")
+  if tab.count(css("{selector}:is({lines})")) == 0 { return [] }
+  if candidates.size == 1 { return candidates }
+  half = candidates.size / 2
+  drawn_among(tab, selector, candidates[..half]) + drawn_among(tab, selector, candidates[half..])
+}
+
+fn drawn(tab: BrowserTab, selector: Str) -> List<Gutter> {
+  every_gutter = all_pegs.flat_map(peg => Slope.all.filter_map(slope => peg.gutter(slope)))
+  drawn_among(tab, selector, every_gutter)
+}
+
+fn take_down(tab: BrowserTab, gutter: Gutter) {
+  column = F64(gutter.from.column) + 0.5 * F64(gutter.slope.sideways)
+  click_at(tab, column, F64(gutter.from.row) + 0.5)
+}
+
+fn hang(tab: BrowserTab, gutter: Gutter) {
+  draw(tab, [(gutter.from.column, gutter.from.row), (gutter.to().column, gutter.to().row)])
+}
+
+fn report(tab: BrowserTab) -> Text { tab.texts(css("#hint-report[role=status]")).join("") }
+
+test "with nothing left to outline, Hint marks the gutter that's in the way" {
+  tab = open_with(1, dry_dairy)
+  expect tab.is_enabled("Hint")
+  tab.click("Hint")
+  expect drawn(tab, marks) == [Gutter(4, 0, :right)] and tab.count(css(outlines)) == 0
+  expect report(tab) == "Hint: take down the gutter that leads right from column 5, row 1."
+  expect supply(tab) == "3 of 22 lengths used"
+  take_down(tab, Gutter(4, 0, :right))
+  expect tab.count(css(marks)) == 0 and tab.is_disabled("Hint")
+  let_it_rain(tab)
+  expect tab.texts(css(".victory p")) == ["★ 2 lengths, right on par."]
+}
+
+test "Hint has nothing to add to another way of meeting par" {
+  expect open_with(1, [Gutter(1, 0, :right), Gutter(7, 0, :left)]).is_disabled("Hint")
+}
+
+test "hints lead to par when every length has been spent in the wrong place" {
+  set_time_limit(120s)
+  tab = open_with(5, List.filled_by(8, row => Gutter(0, row, :down)))
+  for presses in 1..=14 {
+    tab.click("Hint")
+    expect tab.count(css(outlines)) == min(presses, 6)
+    expect tab.count(css(marks)) == max(presses - 6, 0)
+  }
+
+  expect tab.is_disabled("Hint") and supply(tab) == "8 of 8 lengths used"
+  for gutter in drawn(tab, marks) { take_down(tab, gutter) }
+  for gutter in drawn(tab, outlines) { hang(tab, gutter) }
+  let_it_rain(tab)
+  expect tab.texts(css(".victory p")) == ["★ 6 lengths, right on par."]
+}
