@@ -1,6 +1,10 @@
+import random
 import test_tabs { BrowserTab, css }
+import ../atlas
 import ../grid { Gutter, Slope, all_pegs }
+import ../plan { Plan }
 import ../playing { click_at, draw, let_it_rain, open_with, pixel, supply }
+import ../puzzle { is_solved }
 
 with test_tabs
 
@@ -74,4 +78,22 @@ test "hints lead to par when every length has been spent in the wrong place" {
   for gutter in drawn(tab, outlines) { hang(tab, gutter) }
   let_it_rain(tab)
   expect tab.texts(css(".victory p")) == ["★ 6 lengths, right on par."]
+}
+
+test "whatever is hanging, doing all that Hint shows solves the town at par" {
+  set_time_limit(120s)
+  town = each(1, 4, 7, 12, 13)
+  puzzle = atlas.puzzle_at(town)
+  var rng = random.new(town)
+  var plan = Plan.from(puzzle.town, rng.sample(puzzle.solution, puzzle.par() - rng.below(3)))
+  while plan.gutters.size < puzzle.par() + 2 {
+    gutter = all_pegs[rng.below(all_pegs.size)].gutter(Slope.all[rng.below(3)]) else continue
+    _ = plan.hang(gutter)
+  }
+
+  tab = open_with(town, plan.gutters)
+  while tab.is_enabled("Hint") { tab.click("Hint") }
+  for gutter in drawn(tab, marks) { plan.take_down(gutter) }
+  for gutter in drawn(tab, outlines) { expect plan.hang(gutter) is none }
+  expect is_solved(plan) and plan.gutters.size <= puzzle.par()
 }
