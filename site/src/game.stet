@@ -2,6 +2,7 @@
 import extra/undo { History }
 import ./atlas { TownNumber }
 import ./grid { Gutter, Peg }
+import ./hint { Hint, hints_for }
 import ./mix { Mix }
 import ./notice
 import ./plan { Plan }
@@ -18,14 +19,18 @@ pub live puzzle = atlas.puzzle_at(@number)
 pub var plan = Plan.from(@puzzle.town, progress.gutters_in(@number))
 pub var stroke: Stroke? = none
 pub var history = History<Plan>.new()
-pub var hints: List<Gutter> = []
+var given_hints: List<Hint> = []
+pub var latest_hint: Hint? = none
 
 // The plan as it would be if the stroke ended now. This is the one that's drawn.
 pub live draft = with_stroke(@plan, @stroke)
 pub live rainfall = rain.pour(@draft)
 pub live streams = streams_of(@draft, @rainfall)
 pub live is_won = weather.has_reached_street and is_solved(@plan)
-pub live next_hint = @puzzle.next_hint(@plan.gutters + @hints)
+
+live needed_hints = hints_for(@puzzle, @plan)
+pub live hints = @needed_hints.filter(hint => @given_hints.has(hint))
+pub live next_hint = @needed_hints.first_where(hint => not @given_hints.has(hint))
 
 live saved_gutters = progress.gutters_in(@number)
 
@@ -36,6 +41,14 @@ task record_win {
   restart on @is_won, @plan
 
   if @is_won { progress.save_win(@number, @plan.gutters.size) }
+}
+
+// An outline comes back if its gutter is taken down again, but a mark is gone for good.
+task forget_hints {
+  restart on @needed_hints
+
+  @given_hints = @given_hints.filter(hint => hint is :hang(_) or @needed_hints.has(hint))
+  if @latest_hint is some(hint) and not @needed_hints.has(hint) { @latest_hint = none }
 }
 
 task follow_other_tabs {
@@ -53,7 +66,8 @@ pub fn travel_to(destination: TownNumber) {
   weather.stop()
   cancel_stroke()
   @number = destination
-  @hints.clear()
+  @given_hints.clear()
+  @latest_hint = none
   load_plan()
   progress.save_last_town(destination)
 }
@@ -116,10 +130,13 @@ pub fn step_forward() {
 }
 
 pub fn show_hint() {
-  gutter = @next_hint else return
-  if @hints.is_empty() {
+  hint = @next_hint else return
+  if hint is :take_down(_) and not @hints.any(shown => shown is :take_down(_)) {
+    notice.show("A cross marks a gutter to take down.")
+  } else if @given_hints.is_empty() {
     notice.show("Hints outline one way to meet par, which may differ from yours.")
   }
 
-  @hints.push(gutter)
+  @given_hints.push(hint)
+  @latest_hint = hint
 }

@@ -8,14 +8,6 @@ pub data Puzzle { name: Text, advice: Text, town: Town, solution: List<Gutter> }
 
 pub fn Puzzle.par(self) -> Size { @solution.size }
 
-// The first length of the solution that the player doesn't know of yet.
-pub fn Puzzle.next_hint(self, known: [Gutter]) -> Gutter? {
-  claim if result is some(hint) { @solution.has(hint) and not known.has(hint) }
-  claim (result is none) == every gutter in @solution { known.has(gutter) }
-
-  @solution.first_where(gutter => not known.has(gutter))
-}
-
 // Whether all of the solution can be hung in the town, and then satisfies every house.
 pub fn Puzzle.is_solvable_at_par(self) -> Bool {
   spec hung = Plan.from(@town, @solution)

@@ -1,5 +1,6 @@
 // The sentences that the page uses for what the rules decide.
 import ./grid { Peg, Slope }
+import ./hint { Hint }
 import ./mix { Mix, Pigment, drops_per_bucket }
 import ./order { Order }
 import ./plan { Plan }
@@ -76,6 +77,17 @@ pub fn explain(mishap: Mishap) -> Str {
 pub table damage(is_all_lost: Bool) -> Str {
   true  => "Your saved game couldn't be read, so you're starting over."
   false => "Part of your saved game couldn't be read, but the rest has been kept."
+}
+
+// What a screen reader says of a hint. Pegs are counted from 1, as `describe` counts them.
+pub fn advise(hint: Hint) -> Text {
+  (deed, gutter) = match hint {
+    :hang(missing) => ("hang a", missing)
+    :take_down(unwanted) => ("take down the", unwanted)
+  }
+
+  place = "column {gutter.from.column + 1}, row {gutter.from.row + 1}"
+  "Hint: {deed} gutter that leads {gutter.slope.name} from {place}."
 }
 
 // What a screen reader says of the peg under the keyboard's cursor.

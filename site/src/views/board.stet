@@ -10,7 +10,7 @@ import ../wording
 import ./buildings { Chimney, Cloud, Drain, House }
 import ./gauges { Gauges }
 import ./gutters { Gutters, PointerMarks }
-import ./hints { Hints }
+import ./hints { HintMarks, Hints }
 import ./scenery { Scenery }
 import ./water { Water }
 
@@ -45,6 +45,7 @@ pub view Board() {
     for pigment in Pigment.all {
       <Cloud pigment={pigment} peg={@town.clouds.peg(pigment)}/>
     }
+    <HintMarks/>
     <Gauges/>
     <PointerMarks/>
     <circle
@@ -58,6 +59,9 @@ pub view Board() {
     if keyboard.is_in_use {
       {wording.describe(game.draft, keyboard.cursor, game.water_at(keyboard.cursor))}
     }
+  </p>
+  <p id="hint-report" class="sr-only" role="status">
+    if game.latest_hint is some(hint) { {wording.advise(hint)} }
   </p>
 }
 

@@ -19,7 +19,8 @@ pub view Help(on.close) {
     </p>
     <p>
       "Drag downhill to hang gutters, and click one to take it down. You can do both while it rains. "
-      "Keep clear of the chimneys, and meet par to earn a star."
+      "Keep clear of the chimneys, and meet par to earn a star. Hint outlines a gutter to hang, or "
+      "puts a cross on one to take down."
     </p>
     <Rules/>
     <details>

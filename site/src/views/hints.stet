@@ -1,15 +1,31 @@
-// Outlines of gutters for the player to trace.
+// Outlines of gutters for the player to trace, and marks on those to take down.
 import ../game
-import ../geometry { line_between, placed_at }
+import ../geometry { line_between, placed_at, point_of }
 import ../grid { Peg }
 
 pub view Hints() {
-  for i, gutter in game.hints key i {
-    if not game.draft.gutters.has(gutter) {
+  for i, hint in game.hints key i {
+    if hint is :hang(gutter) and not game.draft.gutters.has(gutter) {
       <path class="outline hint" d={line_between(gutter.from, gutter.to())}/>
     }
   }
   if game.number == 1 and game.draft.gutters.is_empty() and game.hints.is_empty() { <FirstStroke/> }
+}
+
+// A mark runs the whole length, since two gutters that cross have the same middle.
+pub view HintMarks() {
+  for i, hint in game.hints key i {
+    if hint is :take_down(gutter) {
+      (start, end) = (point_of(gutter.from), point_of(gutter.to()))
+      <g class="unwanted">
+        <path class="length" d={line_between(gutter.from, gutter.to())}/>
+        <g transform="translate({(start.x + end.x) / 2.0} {(start.y + end.y) / 2.0})">
+          <circle r="13"/>
+          <path class="cross" d="M-5-5l10 10m0-10l-10 10"/>
+        </g>
+      </g>
+    }
+  }
 }
 
 // Acts out a drag from the first town's red cloud to its Bakery.

@@ -97,3 +97,33 @@ test "whatever is hanging, doing all that Hint shows solves the town at par" {
   for gutter in drawn(tab, outlines) { expect plan.hang(gutter) is none }
   expect is_solved(plan) and plan.gutters.size <= puzzle.par()
 }
+
+test "hints that are on show go once par is met in another way, since they'd cost the star" {
+  tab = open_with(1, [Gutter(7, 0, :left)])
+  tab.click("Hint")
+  expect drawn(tab, outlines) == [Gutter(1, 3, :right)]
+  expect report(tab) == "Hint: hang a gutter that leads right from column 2, row 4."
+  hang(tab, Gutter(1, 0, :right))
+  expect tab.count(css(outlines)) == 0 and tab.is_disabled("Hint") and report(tab) == ""
+}
+
+test "a mark goes with its gutter, and is told again if that's put back and Hint is pressed" {
+  tab = open_with(1, dry_dairy)
+  tab.click("Hint")
+  expect tab.is_visible("A cross marks a gutter to take down.") and tab.is_disabled("Undo")
+  tab.click("Clear")
+  tab.click("Undo")
+  expect tab.count(css(marks)) == 0 and report(tab) == ""
+  tab.click("Hint")
+  expect tab.count(css(marks)) == 1 and report(tab).starts_with("Hint: take down")
+}
+
+test "a mark stays in its own town, even if the next has the same gutter" {
+  tab = open_with(1, dry_dairy)
+  playing.travel(tab, "2. Marmalade Row")
+  hang(tab, Gutter(4, 0, :right))
+  playing.travel(tab, "1. First Drops")
+  tab.click("Hint")
+  playing.travel(tab, "2. Marmalade Row")
+  expect tab.count(css(marks)) == 0 and report(tab) == ""
+}
