@@ -7,7 +7,7 @@ import ./mix { Mix }
 import ./notice
 import ./plan { Plan }
 import ./progress
-import ./puzzle { is_solved }
+import ./puzzle { is_solved, winning_plan }
 import ./rain
 import ./streams { streams_of }
 import ./stroke { Stroke }
@@ -33,6 +33,8 @@ pub live hints = @needed_hints.filter(hint => @given_hints.has(hint))
 pub live next_hint = @needed_hints.first_where(hint => not @given_hints.has(hint))
 
 live saved_gutters = progress.gutters_in(@number)
+live best_gutters = progress.best_gutters_in(@number)
+pub live best_plan = winning_plan(@puzzle.town, @best_gutters)
 
 // The rules are proved of a plan's own town, so that has to be the one that's drawn.
 tested claim @plan.town == @puzzle.town
@@ -40,7 +42,7 @@ tested claim @plan.town == @puzzle.town
 task record_win {
   restart on @is_won, @plan
 
-  if @is_won { progress.save_win(@number, @plan.gutters.size) }
+  if @is_won { progress.save_win(@number, @plan) }
 }
 
 // An outline comes back if its gutter is taken down again, but a mark is gone for good.
@@ -112,6 +114,10 @@ pub fn take_down(gutter: Gutter) {
 }
 
 pub fn clear() { adopt(Plan(@puzzle.town)) }
+
+pub fn hang_best() {
+  if @best_plan is some(best) { adopt(best) }
+}
 
 // Makes the change as one step for Undo.
 fn adopt(take changed: Plan) {

@@ -74,6 +74,14 @@ pub fn Plan.crossings(self) -> List<Gutter> {
   )
 }
 
+// The order in which they were hung doesn't matter.
+pub fn Plan.has_same_gutters(self, other: Plan) -> Bool {
+  claim result == every gutter: Gutter { @gutters.has(gutter) == other.gutters.has(gutter) }
+
+  @gutters.all(gutter => other.gutters.has(gutter))
+    and other.gutters.all(gutter => @gutters.has(gutter))
+}
+
 pub fn Plan.spare_lengths(self) -> Size { @town.gutter_limit - @gutters.size }
 
 pub fn Plan.refusal(self, gutter: Gutter) -> Refusal? {

@@ -4,6 +4,7 @@ import storage
 import ./atlas { TownNumber }
 import ./grid { Gutter }
 import ./notice
+import ./plan { Plan }
 import ./salvage { salvage }
 import ./save { Progress, Visit, read_whole }
 import ./wording
@@ -13,14 +14,14 @@ const key = "progress"
 live saved =
   storage.slot(key, Progress {}, from_text: read_save, on.outside_change: check_save(last_town()))
 
-fn read_save(text: Str) -> Progress? { read_whole(text) else salvage(text) }
+fn read_save(text: Str) -> Progress? { read_whole<Progress>(text) else salvage(text) }
 
 task check_on_opening { check_save(last_town()) }
 
 // Puts a damaged save aside, and saves what's left of it, so that the player is only told once.
 fn check_save(opened: TownNumber) {
   text = Storage.get(:local, key) else return
-  whole = read_whole(text)
+  whole = read_whole<Progress>(text)
   var kept = copy whole else salvage(text)
   kept.check_town(opened)
   if whole == kept { return }
@@ -38,6 +39,10 @@ pub fn gutters_in(town: TownNumber) -> List<Gutter> {
 
 pub fn best_in(town: TownNumber) -> Size? { (try @saved.value.visits.get(town)).best }
 
+pub fn best_gutters_in(town: TownNumber) -> List<Gutter> {
+  @saved.value.visits.get(town)?.best_gutters else []
+}
+
 pub fn visited() -> List<TownNumber> { @saved.value.visits.keys() }
 
 pub fn solved() -> List<TownNumber> { visited().filter(town => best_in(town) is not none) }
@@ -51,9 +56,6 @@ pub fn save_gutters(town: TownNumber, gutters: [Gutter]) {
   @saved.change(it => it.visits.get_or_insert(town, Visit {}).gutters = gutters)
 }
 
-pub fn save_win(town: TownNumber, lengths: Size) {
-  @saved.change(it => {
-    edit visit = it.visits.get_or_insert(town, Visit {})
-    visit.best = min(lengths, visit.best else lengths)
-  })
+pub fn save_win(town: TownNumber, won: Plan) {
+  @saved.change(it => it.visits.get_or_insert(town, Visit {}).record_win(won))
 }

@@ -194,7 +194,7 @@ test "whatever damages one town's part of a save, the other towns open as they w
     expect supply(tab).starts_with("{tour[spared].par()} of ") and tab.is_visible(partly_read)
     expect tab.stored(:local, "progress.unread") == damaged
     mended = tab.stored(:local, "progress") else ""
-    expect read_whole(mended) is not none
+    expect read_whole<Progress>(mended) is not none
     for i, sound in parts { expect i == hurt or mended.contains(sound) }
   }
 }

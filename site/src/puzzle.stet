@@ -33,3 +33,13 @@ pub fn is_solved(plan: Plan) -> Bool {
   rainfall = pour(plan)
   plan.town.houses.all(house => house.order.judge(rainfall.at(house.roof)) == :satisfied)
 }
+
+// Hangs gutters that were saved as a win, or returns none if they don't solve the town.
+pub fn winning_plan(town: Town, gutters: [Gutter]) -> Plan? {
+  claim if result is some(plan) { is_solved(plan) and identical(plan.town, town) }
+  claim if result is some(plan) { identical(plan, Plan.from(town, gutters)) }
+  claim (result is none) == not is_solved(Plan.from(town, gutters))
+
+  plan = Plan.from(town, gutters)
+  if is_solved(plan) { plan } else { none }
+}

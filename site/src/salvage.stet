@@ -5,22 +5,29 @@
 import json { Json }
 import ./atlas { TownNumber }
 import ./grid { Gutter }
-import ./save { Progress, Visit }
+import ./plan { Plan }
+import ./puzzle { winning_plan }
+import ./save { Progress, Visit, read_whole }
+import ./town { Town }
 
 const digits = ascii_set("0123456789")
 
 const gutters_name = `"gutters":`
 const best_name = `"best":`
+const best_gutters_name = `"best_gutters":`
 
 pub fn salvage(damaged: Str) -> Progress {
   text = damaged.words().list().join("")
   var progress = Progress { last_town: number_after<TownNumber>(text, `"last_town":`) else 1 }
   for (town, part) in town_parts(text) {
-    // Damage to a town's number can make it another's, which mustn't lose what it has.
-    edit visit = progress.visits.get_or_insert(town, Visit {})
-    visit.gutters.extend(gutters_after(part, gutters_name))
-    if number_after<Size>(part, best_name) is some(score) {
-      visit.best = min(score, visit.best else score)
+    if not progress.visits.has(town) and read_whole<(TownNumber, Visit)>(part) is some((_, visit)) {
+      progress.visits[town] = visit
+    } else {
+      add_pieces(
+        edit progress.visits.get_or_insert(town, Visit {}),
+        atlas.puzzle_at(town).town,
+        part,
+      )
     }
   }
 
@@ -31,6 +38,18 @@ pub fn salvage(damaged: Str) -> Progress {
   } else {
     progress
   }
+}
+
+// Damage to a town's number can make it another's, so this adds to what the visit has already.
+fn add_pieces(edit visit: Visit, town: Town, part: Str) {
+  visit.gutters = Plan.from(town, visit.gutters + gutters_after(part, gutters_name)).gutters
+  if number_after<Size>(part, best_name) is some(score) {
+    visit.best = min(score, visit.best else score)
+  }
+
+  layouts = [visit.best_gutters, gutters_after(part, best_gutters_name)]
+  wins = layouts.filter_map(gutters => winning_plan(town, gutters))
+  visit.best_gutters = wins.min_by(win => win.gutters.size)?.gutters else []
 }
 
 // A part never runs past the start of the next, so a town is found whatever is around it.
@@ -83,7 +102,7 @@ fn number_after<T: Json>(text: Str, name: Str) -> T? {
 // Tries each pair of braces between this name and the next as a gutter.
 fn gutters_after(part: Str, name: Str) -> List<Gutter> {
   var list = part.cut_text(name).1 else return []
-  for next in [gutters_name, best_name] { list = list.cut_text(next).0 }
+  for next in [gutters_name, best_name, best_gutters_name] { list = list.cut_text(next).0 }
 
   var gutters = List<Gutter>(), openings = List<Size>()
   for i, byte in list.bytes {

@@ -1,4 +1,3 @@
-import ./save { read_whole }
 import ./tour { tour }
 
 const red = Gutter(1, 0, :right)
@@ -6,7 +5,7 @@ const blue = Gutter(7, 0, :left)
 
 fn visit_to(town: TownNumber) -> Visit {
   puzzle = tour[town - 1]
-  Visit { gutters: puzzle.solution, best: puzzle.par() }
+  Visit { gutters: puzzle.solution, best: puzzle.par(), best_gutters: puzzle.solution }
 }
 
 fn save_of(parts: [Text]) -> Text { "\{\"last_town\":3,\"visits\":[{parts.join(",")}]}" }
@@ -15,7 +14,7 @@ fn sound_parts() -> List<Text> { [1, 2, 3].map(town => json.encode((town, visit_
 
 test "a sound save has nothing that salvage leaves out, however it's spaced" (progress: Progress) {
   text = json.encode(progress)
-  expect read_whole(text) == progress
+  expect read_whole<Progress>(text) == progress
   expect salvage(text) == progress and salvage(json.pretty(text)) == progress
 }
 
@@ -55,7 +54,7 @@ test "whatever takes the place of a gutter, only that gutter is lost" {
   var gutters: List<Text> = [json.encode(red), json.encode(blue)]
   gutters.insert(each(0..=2), junk)
   text = save_of(["[1,\{\"gutters\":[{gutters.join(",")}],\"best\":2}]"])
-  expect read_whole(text) is none
+  expect read_whole<Progress>(text) is none
   expect salvage(text).visits.values() == [Visit { gutters: [red, blue], best: 2 }]
 }
 
@@ -69,17 +68,29 @@ test "a score or a last town that can't be read is all that's lost" {
     == Progress { ..salvage(sound), last_town: 1 }
 }
 
+test "a win that has lost a gutter is only kept if it still solves the town" {
+  spare = Gutter(6, 1, :down)
+  lost = each(red, blue, spare)
+  part = json.encode((1, Visit { best: 3, best_gutters: [red, blue, spare] }))
+  expect salvage(save_of([part.replace(json.encode(lost), "null")])).visits.get(1)
+    == Visit { best: 3, best_gutters: if lost == spare { [red, blue] } else { [] } }
+}
+
 test "a damaged name is noticed, and doesn't take the towns with it" {
   sound = save_of(sound_parts())
   text = sound.replace("visits", "visitz")
-  expect read_whole(text) is none and salvage(text) == read_whole(sound)
+  expect read_whole<Progress>(text) is none and salvage(text) == read_whole<Progress>(sound)
 }
 
 test "a town whose number turns into another's takes nothing from that town" {
   var parts = sound_parts()
-  parts.insert(each(0..=3), json.encode((2, Visit { gutters: [red], best: 9 })))
+  parts.insert(
+    each(0..=3),
+    json.encode((2, Visit { gutters: [red], best: 9, best_gutters: [red] })),
+  )
   visit = salvage(save_of(parts)).visits.get(2) else Visit {}
   expect visit.best == 5 and tour[1].solution.all(gutter => visit.gutters.has(gutter))
+  expect visit.best_gutters == tour[1].solution
 }
 
 test "a save that's cut off anywhere keeps the towns before that, and invents no score" {

@@ -20,7 +20,7 @@ pub view Help(on.close) {
     <p>
       "Drag downhill to hang gutters, and click one to take it down. You can do both while it rains. "
       "Keep clear of the chimneys, and meet par to earn a star. Hint outlines a gutter to hang, or "
-      "puts a cross on one to take down."
+      "puts a cross on one to take down. Once you've won, My best brings back your shortest win."
     </p>
     <Rules/>
     <details>

@@ -44,6 +44,11 @@ view Tools() {
       <Icon name={icons.lightbulb}/>"Hint"
     </button>
   </div>
+  if game.best_plan is some(best) {
+    <button disabled={game.plan.has_same_gutters(best)} on.click={game.hang_best()}>
+      <Icon name={icons.trophy}/>"My best"
+    </button>
+  }
 }
 
 view Supply() {
