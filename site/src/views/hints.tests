@@ -1,5 +1,5 @@
 import random
-import test_tabs { BrowserTab, css }
+import test_tabs { BoundingBox, BrowserTab, css }
 import ../atlas
 import ../grid { Gutter, Slope, all_pegs }
 import ../plan { Plan }
@@ -126,4 +126,19 @@ test "a mark stays in its own town, even if the next has the same gutter" {
   tab.click("Hint")
   playing.travel(tab, "2. Marmalade Row")
   expect tab.count(css(marks)) == 0 and report(tab) == ""
+}
+
+test "no stream runs over the words that show the first drag" {
+  set_time_limit(120s)
+  tab = playing.open_town(1)
+  tab.resize(each(1280, 390), 800)
+  let_it_rain(tab)
+  words = tab.bounding_box(css("#board text", text: "Drag downhill"))
+  lines = tab.bounding_boxes(css(".stream .body, .outline"))
+  expect lines.size > 20
+
+  // A line's box leaves out its thickness.
+  margin = tab.bounding_box(playing.board).width * 7.0 / 760.0
+  room = BoundingBox { ..words, x: words.x - margin, width: words.width + 2.0 * margin }
+  expect not lines.any(line => line.overlaps(room))
 }
