@@ -7,7 +7,7 @@
 .unwanted .cross { stroke: #fff; stroke-width: 3.5 }
 
 .finger { fill: #fffc; stroke: var(--ink); stroke-width: 2 }
-text { fill: var(--ink); font: italic 700 22px var(--font-heading); text-anchor: end }
+text { fill: var(--ink); font: italic 700 22px var(--font-heading); text-anchor: middle }
 
 @media (prefers-reduced-motion: no-preference) {
   .finger { animation: first-stroke 3s ease-in-out infinite }

@@ -35,6 +35,7 @@ view FirstStroke() {
   <path class="outline" d={line_between(cloud, bend) + line_between(bend, roof)}/>
   <g transform={placed_at(cloud)}>
     <circle class="finger" r="14"/>
-    <text x="60" y="196">"Drag downhill"</text>
+    // In any font, the words fit between the outline and the yellow cloud's rain.
+    <text x="160" y="196" textLength="128" lengthAdjust="spacingAndGlyphs">"Drag downhill"</text>
   </g>
 }
