@@ -34,6 +34,9 @@ body { background: light-dark(#f6f4ef, #1b1c21) }
 .masthead { display: flex; align-items: center }
 h1 { flex: 1; margin: 0; font-size: 1.15rem; font-style: italic; color: var(--muted-foreground) }
 
+/* An enlarged label is as large as the text around the board, which is larger on a touch screen. */
+#enlarged { font: inherit }
+
 .wide-dialog { width: min(50rem, 100vw - 1.5rem); max-width: none }
 .dialog-header { display: flex; align-items: center; justify-content: space-between }
 .dialog-header h2 { margin: 0; font: 700 1.6rem var(--font-heading) }

@@ -9,7 +9,7 @@ import ./plan { Plan }
 import ./progress
 import ./puzzle { is_solved, winning_plan }
 import ./rain
-import ./streams { streams_of }
+import ./streams { changes_in, streams_of }
 import ./stroke { Stroke }
 import ./weather
 import ./wording
@@ -26,6 +26,10 @@ pub var latest_hint: Hint? = none
 pub live draft = with_stroke(@plan, @stroke)
 pub live rainfall = rain.pour(@draft)
 pub live streams = streams_of(@draft, @rainfall)
+
+pub live labeled_pegs =
+  changes_in(@streams).filter(peg => weather.has_reached(peg) and not @puzzle.town.collects_at(peg))
+
 pub live is_won = weather.has_reached_street and is_solved(@plan)
 
 live needed_hints = hints_for(@puzzle, @plan)

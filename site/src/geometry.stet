@@ -12,6 +12,10 @@ const row_height = 54.0
 // A click this close to the middle line of a gutter is on it.
 const gutter_reach = 18.0
 
+// A label is read from this far above or below its peg. That leaves room for a finger to miss it a
+// little, and leaves the middle of every gutter free to be clicked.
+const label_reach = 20.0
+
 pub data Point { x: F64, y: F64 }
 
 pub fn point_of(peg: Peg) -> Point {
@@ -51,6 +55,11 @@ pub fn Point.is_over(self, peg: Peg) -> Bool {
 pub fn Point.is_on_cloud_above(self, peg: Peg) -> Bool {
   center = point_of(peg)
   (@x - center.x).abs() < 56.0 and @y < center.y - 20.0
+}
+
+pub fn Point.is_on_label_at(self, peg: Peg) -> Bool {
+  center = point_of(peg)
+  (@x - center.x).abs() <= column_width / 2.0 and (@y - center.y).abs() <= label_reach
 }
 
 pub fn Point.gutter_under(self, gutters: [Gutter]) -> Gutter? {

@@ -71,9 +71,12 @@ pub fn store_gutters(tab: BrowserTab, town: Int, gutters: List<Gutter>) {
   tab.store(:local, "progress", "\{\"visits\":[[{town},\{\"gutters\":{json.encode(gutters)}}]]}")
 }
 
+pub fn save_with(town: Int, gutters: List<Gutter>) -> Text {
+  "\{\"last_town\":{town},\"visits\":[[{town},\{\"gutters\":{json.encode(gutters)}}]]}"
+}
+
 pub fn open_with(town: Int, gutters: List<Gutter>) -> BrowserTab {
-  visit = "[{town},\{\"gutters\":{json.encode(gutters)}}]"
-  open_save("\{\"last_town\":{town},\"visits\":[{visit}]}")
+  open_save(save_with(town, gutters))
 }
 
 pub fn solve_first_town(tab: BrowserTab) {

@@ -1,5 +1,5 @@
 // Turns the pointer's events on the board into moves. A drag hangs gutters, and a click takes one
-// down.
+// down, unless it's on a stream's label, which is then shown at full size.
 import ./game
 import ./geometry { Point }
 import ./grid { Gutter, Peg }
@@ -18,10 +18,17 @@ var clicked: Point? = none
 
 pub var position: Point? = none
 
+// The label that a mouse is on, or that a finger last touched.
+var pointed_label: Peg? = none
+
 pub live is_dragging = game.stroke is not none and (@press?.is_drag else false)
 
+pub live enlarged_label = game.labeled_pegs.first_where(peg => peg == @pointed_label)
+
 // The gutter that a click would take down.
-pub live hovered_gutter: Gutter? = if @position is some(position) and not @is_dragging {
+pub live hovered_gutter: Gutter? = if @position is some(position)
+    and not @is_dragging
+    and label_under(position) is none {
   position.gutter_under(game.draft.gutters)
 } else {
   none
@@ -30,6 +37,10 @@ pub live hovered_gutter: Gutter? = if @position is some(position) and not @is_dr
 fn point_of(event: PointerEvent) -> Point {
   scale = geometry.width / event.width
   Point { x: event.x * scale, y: event.y * scale }
+}
+
+fn label_under(point: Point) -> Peg? {
+  game.labeled_pegs.first_where(peg => point.is_on_label_at(peg))
 }
 
 // A second finger is ignored while the first is drawing.
@@ -41,6 +52,7 @@ pub fn down(event: PointerEvent) {
   if event.button != 0 or is_another_pointer(event) { return }
   origin = point_of(event)
   @press = Press { pointer_id: event.id, origin }
+  @pointed_label = label_under(origin)
   game.begin_stroke(starting_peg(origin))
 }
 
@@ -56,6 +68,10 @@ pub fn move(event: PointerEvent) {
   if edit @press is some(press) and press.origin.distance_to(point) > click_slack {
     press.is_drag = true
   }
+
+  // A finger that shakes keeps its label, and a drag doesn't enlarge those that it passes.
+  label = label_under(point)
+  @pointed_label = if @press is none or label == @pointed_label { label } else { none }
 
   if @is_dragging and point.is_over(point.nearest_peg()) { game.aim_stroke(point.nearest_peg()) }
 }
@@ -78,6 +94,7 @@ pub fn up(event: PointerEvent) {
 // what lay behind that. If it was a button, such as a town's tile, Stet drops the second click.
 pub fn click(event: PointerEvent) {
   point = @clicked.take() else return
+  if label_under(point) is not none { return }
 
   // A phone may count quick taps on neighboring gutters as a double click.
   if event.click_count > 1 and not event.touch { return }
@@ -105,4 +122,17 @@ fn abandon_press() {
   game.cancel_stroke()
 }
 
-pub fn leave() { @position = none }
+// A finger leaves as soon as it's lifted, which is just when the label can be seen.
+pub fn leave(event: PointerEvent) {
+  @position = none
+  if not (event.touch or event.pen) { close_label() }
+}
+
+pub fn close_label() { @pointed_label = none }
+
+// A label that has gone isn't enlarged when it comes back.
+task forget_label {
+  restart on @enlarged_label
+
+  if @enlarged_label is none { close_label() }
+}

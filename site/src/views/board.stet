@@ -8,7 +8,7 @@ import ../pointer
 import ../town { Town }
 import ../wording
 import ./buildings { Chimney, Cloud, Drain, House }
-import ./gauges { Gauges }
+import ./gauges { EnlargedGauge, Gauges }
 import ./gutters { Gutters, PointerMarks }
 import ./hints { HintMarks, Hints }
 import ./scenery { Scenery }
@@ -33,7 +33,7 @@ pub view Board() {
     on.pointerup={pointer.up(event)}
     on.click={pointer.click(event)}
     on.pointercancel={pointer.cancel(event)}
-    on.pointerleave={pointer.leave()}
+    on.pointerleave={pointer.leave(event)}
   >
     <Scenery is_sunny={game.is_won}/>
     for i, chimney in @town.chimneys key i { <Chimney chimney={chimney}/> }
@@ -55,6 +55,7 @@ pub view Board() {
       r="19"
     />
   </svg>
+  <EnlargedGauge/>
   <p id="cursor-report" class="sr-only" role="status">
     if keyboard.is_in_use {
       {wording.describe(game.draft, keyboard.cursor, game.water_at(keyboard.cursor))}

@@ -1,15 +1,13 @@
 // Labels that say how many buckets of each color a stream holds, wherever that changes.
+import widgets/floating
 import ../game
 import ../geometry { column_width, placed_at }
 import ../grid { Peg }
-import ../streams { changes_in }
-import ../weather
+import ../pointer
 import ../wording
 
 pub view Gauges() {
-  for peg in changes_in(game.streams) key placed_at(peg) {
-    if weather.has_reached(peg) and not game.puzzle.town.collects_at(peg) { <Gauge peg={peg}/> }
-  }
+  for peg in game.labeled_pegs key placed_at(peg) { <Gauge peg={peg}/> }
 }
 
 view Gauge(peg: Peg) {
@@ -22,7 +20,11 @@ view Gauge(peg: Peg) {
   // A long gauge shrinks to fit its column, or it would cover its neighbor's figures.
   live scale = min(1.0, (column_width - 1.0) / F64(@frame_width))
 
-  <g class="gauge" transform="{placed_at(peg)} scale({@scale}) translate({-@width / 2} -11)">
+  <g
+    class="gauge"
+    class.chosen={pointer.enlarged_label == peg}
+    transform="{placed_at(peg)} scale({@scale}) translate({-@width / 2} -11)"
+  >
     <rect class="frame" x="-2" y="-2" width={@frame_width} height="26" rx="7"/>
     for i, (pigment, label) in @cells key i {
       <g class={pigment.name} transform="translate({@cell_width * i} 0)">
@@ -31,4 +33,28 @@ view Gauge(peg: Peg) {
       </g>
     }
   </g>
+}
+
+// The gap keeps it clear of the finger.
+const above_gauge = floating.Placement { side: :top, align: :center, gap: 20 }
+
+pub view EnlargedGauge() {
+  peg = pointer.enlarged_label else return
+  water = game.rainfall.at(peg)
+
+  <floating.Panel
+    id="enlarged"
+    key={placed_at(peg)}
+    anchor={:element(".gauge.chosen")}
+    placement={above_gauge}
+  >
+    // A tap puts it away, and doesn't reach the gutters that it hides.
+    <button class="plain amounts" on.click={pointer.close_label()}>
+      for pigment in water.pigments() {
+        <span class={pigment.name}>
+          <strong>"{wording.buckets(water.amount(pigment))} {pigment.name}"</strong>
+        </span>
+      }
+    </button>
+  </floating.Panel>
 }

@@ -1,8 +1,8 @@
 import random
-import test_tabs { css, open_tab }
-import ../grid { Gutter, Slope }
+import test_tabs { BrowserTab, css, open_blank_tab, open_tab, wait }
+import ../grid { Gutter, Peg, Slope }
 import ../plan { Plan }
-import ../playing { board, draw, let_it_rain, store_gutters }
+import ../playing { board, click_at, drag_through, draw, let_it_rain, pixel, store_gutters, supply }
 import ../tour { tour }
 
 with test_tabs
@@ -55,4 +55,104 @@ test "no gauge is covered or cut off, however fine its fractions" {
   }
 
   expect longest >= "19/16".size
+}
+
+const terrace_forks: List<Gutter> = [
+  Gutter(3, 0, :right), Gutter(5, 0, :left), Gutter(7, 0, :left), Gutter(6, 1, :left),
+  Gutter(4, 1, :down), Gutter(4, 1, :right), Gutter(5, 2, :left), Gutter(5, 2, :down),
+  Gutter(4, 3, :left), Gutter(4, 3, :right), Gutter(5, 3, :left), Gutter(5, 3, :down),
+  Gutter(5, 4, :left), Gutter(5, 4, :down), Gutter(4, 5, :down), Gutter(4, 5, :right),
+]
+
+const amounts = css("#enlarged strong")
+
+fn rain_on_phone(town: Int, gutters: List<Gutter>) -> BrowserTab {
+  tab = open_blank_tab()
+  tab.add_touch_screen()
+  tab.resize(390, 800)
+  tab.store(:local, "progress", playing.save_with(town, gutters))
+  tab.visit("/")
+  let_it_rain(tab)
+  tab
+}
+
+fn tap_at(tab: BrowserTab, column: F64, row: F64) {
+  (x, y) = pixel(column, row)
+  tab.finger_down(board, x, y)
+  tab.finger_up()
+}
+
+test "on a phone, a tap shows a label at the size of ordinary text, and changes no gutter" {
+  set_time_limit(120s)
+  tab = rain_on_phone(12, terrace_forks)
+  tap_at(tab, 4.0, 6.0)
+  expect tab.texts(amounts) == ["1½ red", "1½ yellow", "2 blue"]
+  ordinary = tab.bounding_box(css(".supply strong"))
+  expect tab.bounding_boxes(amounts).all(amount => amount.height >= ordinary.height)
+  expect supply(tab) == "16 of 20 lengths used" and tab.count(css(".toast")) == 0
+
+  // It hides the gutters above the label, and a tap that puts it away mustn't reach those.
+  wait(1s)
+  tab.tap(css("#enlarged button"))
+  expect tab.count(amounts) == 0 and supply(tab) == "16 of 20 lengths used"
+
+  // The middle of a gutter that leads to a label can still be tapped.
+  wait(1s)
+  tap_at(tab, 4.0, 5.5)
+  expect supply(tab) == "15 of 20 lengths used"
+}
+
+test "a tap at either end of any label shows what it says, within the screen" {
+  set_time_limit(120s)
+  gutters = cascade(each(0..3))
+  tab = rain_on_phone(1, gutters)
+  var read = 0
+  for peg in Set.of(gutters.map(gutter => gutter.to())) {
+    (x, y) = pixel(F64(peg.column), F64(peg.row))
+    figures = tab.texts(css(".gauge[transform^='translate({x} {y})'] text"))
+    if figures.is_empty() { continue }
+    corner = if read % 2 == 0 { 1.0 } else { -1.0 }
+    tap_at(tab, F64(peg.column) + 0.45 * corner, F64(peg.row) + 0.3 * corner)
+    expect tab.texts(amounts).map(amount => Text(amount.cut(' ').0)) == figures
+    box = tab.bounding_box(css("#enlarged"))
+    expect 0.0 <= box.x and box.x + box.width <= 390.0
+    tab.tap(css("#enlarged button"))
+    wait(1s)
+    read += 1
+  }
+
+  expect read > 0
+    and read == tab.count(css(".gauge"))
+    and supply(tab) == "{gutters.size} of 22 lengths used"
+}
+
+test "a mouse reads a label by resting on it, and can still drag from there" {
+  set_time_limit(120s)
+  tab = playing.open_with(12, terrace_forks)
+  let_it_rain(tab)
+  playing.point(tab, 4.0, 6.0)
+  expect tab.texts(amounts) == ["1½ red", "1½ yellow", "2 blue"] and tab.count(css(".doomed")) == 0
+  click_at(tab, 4.0, 6.0)
+  expect tab.count(amounts) == 3 and supply(tab) == "16 of 20 lengths used"
+  playing.point(tab, 4.0, 1.0)
+  expect tab.texts(amounts) == ["8 red", "8 yellow"]
+  tab.hover("Undo")
+  expect tab.count(amounts) == 0
+  drag_through(tab, [(4, 6), (3, 7)])
+  expect tab.count(amounts) == 0 and supply(tab) == "17 of 20 lengths used"
+}
+
+test "an enlarged label goes with the rain, and a click there takes a gutter down again" {
+  set_time_limit(120s)
+  tab = rain_on_phone(12, terrace_forks)
+  tap_at(tab, 4.0, 6.0)
+  tab.tap("Stop the rain")
+  expect tab.count(amounts) == 0
+  wait(1s)
+  tab.tap("Start the rain")
+  wait(2s)
+  expect tab.count(amounts) == 0
+  tab.tap("Stop the rain")
+  tap_at(tab, 4.0, 6.0)
+  expect supply(tab) == "15 of 20 lengths used"
 }

@@ -23,6 +23,10 @@ pub view Help(on.close) {
       "puts a cross on one to take down. Once you've won, My best brings back your shortest win."
     </p>
     <Rules/>
+    <p>
+      "Where a stream forks or blends, a label gives its buckets of each color. Point at a label, or "
+      "tap it, to read it at full size."
+    </p>
     <details>
       <summary>"Keys"</summary>
       <p>"Press Tab until the hillside has the focus, and a cursor appears on it."</p>
