@@ -11,9 +11,9 @@
 
 body { background: light-dark(#f6f4ef, #1b1c21) }
 
-.red { --pigment: #e23838; --on-pigment: #fff }
-.yellow { --pigment: #ffd62e; --on-pigment: #30343f }
-.blue { --pigment: #2a6ee0; --on-pigment: #fff }
+.red, [data-pigment=red] { --pigment: #e23838; --on-pigment: #fff }
+.yellow, [data-pigment=yellow] { --pigment: #ffd62e; --on-pigment: #30343f }
+.blue, [data-pigment=blue] { --pigment: #2a6ee0; --on-pigment: #fff }
 
 /* The board is as large as the window's height allows, so that play never needs a scroll. */
 .game {

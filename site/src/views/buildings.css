@@ -22,8 +22,9 @@ text { font-weight: 700; text-anchor: middle; dominant-baseline: central }
 .funnel { fill: #f4f5f6 }
 .minimum { fill: #fff; font-size: 18px }
 .sign rect { fill: #fffdf7 }
-.sign circle, .sign.pure rect { fill: var(--pigment) }
+.sign.pure rect { fill: var(--pigment) }
 .sign text { fill: var(--on-pigment); font-size: 19px }
+.cloud, .sign.pure { --shape-fill: var(--on-pigment); --shape-edge: none }
 
 .mark circle { fill: var(--ink); stroke: #fff; stroke-width: 2 }
 .mark path { fill: none; stroke: #fff; stroke-width: 3 }

@@ -5,13 +5,15 @@ import ../mix { Mix, Pigment, buckets_per_cloud }
 import ../order { Recipe, Verdict }
 import ../paint { color_of }
 import ../town
+import ./shapes { PigmentShape }
 
 pub view Cloud(pigment: Pigment, peg: Peg) {
   <g class="cloud {pigment.name}" transform={placed_at(peg)}>
     <g class="puff">
       <path d="M-36-26a18 18 0 0 1-3-35a22 22 0 0 1 36-17a19 19 0 0 1 33 11a21 21 0 0 1 6 41Z"/>
       <path class="gleam" d="M-30-62a14 14 0 0 1 14-13"/>
-      <text y="-50">"{buckets_per_cloud}"</text>
+      <PigmentShape pigment={pigment} x={14.0} y={-48.0} scale={0.85}/>
+      <text x="-14" y="-50">"{buckets_per_cloud}"</text>
     </g>
     <path class="drips" d="M-16-19v5M0-19v8M16-19v5"/>
   </g>
@@ -50,20 +52,21 @@ table mark_for(verdict: Verdict) -> Str? {
 
 view PureSign(pigment: Pigment) {
   <g class="sign pure {pigment.name}" transform="translate(0 86)">
-    <rect x="-29" y="-14" width="58" height="28" rx="14"/>
-    <text y="-2">"pure"</text>
+    <rect x="-40" y="-14" width="80" height="28" rx="14"/>
+    <PigmentShape pigment={pigment} x={-24.0} y={1.0} scale={0.65}/>
+    <text x="10" y="-2">"pure"</text>
   </g>
 }
 
 view BlendSign(recipe: Recipe) {
   live pigments = recipe.pigments()
-  live width = 28 * @pigments.size + 2
+  live width = 30 * @pigments.size + 8
 
   <g class="sign" transform="translate({-@width / 2} 86)">
-    <rect y="-15" width={@width} height="30" rx="15"/>
+    <rect y="-19" width={@width} height="35" rx="8"/>
     for i, pigment in @pigments key i {
-      <g class={pigment.name} transform="translate({15 + 28 * i} 0)">
-        <circle r="12"/>
+      <g class={pigment.name} transform="translate({19 + 30 * i} 0)">
+        <PigmentShape pigment={pigment}/>
         <text>"{recipe.amount(pigment)}"</text>
       </g>
     }

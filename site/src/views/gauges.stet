@@ -5,6 +5,7 @@ import ../geometry { column_width, placed_at }
 import ../grid { Peg }
 import ../pointer
 import ../wording
+import ./shapes { PigmentIcon, PigmentShape }
 
 pub view Gauges() {
   for peg in game.labeled_pegs key placed_at(peg) { <Gauge peg={peg}/> }
@@ -20,23 +21,26 @@ view Gauge(peg: Peg) {
   // A long gauge shrinks to fit its column, or it would cover its neighbor's figures.
   live scale = min(1.0, (column_width - 1.0) / F64(@frame_width))
 
-  <g
-    class="gauge"
-    class.chosen={pointer.enlarged_label == peg}
-    transform="{placed_at(peg)} scale({@scale}) translate({-@width / 2} -11)"
-  >
-    <rect class="frame" x="-2" y="-2" width={@frame_width} height="26" rx="7"/>
-    for i, (pigment, label) in @cells key i {
-      <g class={pigment.name} transform="translate({@cell_width * i} 0)">
-        <rect width={@cell_width} height="22" rx="5"/>
-        <text x={F64(@cell_width) / 2.0} y="11.5">{label}</text>
-      </g>
+  <g class="gauge" class.chosen={pointer.enlarged_label == peg} transform={placed_at(peg)}>
+    <g transform="translate(0 -7) scale({@scale}) translate({-@width / 2} 2)">
+      <rect class="frame" x="-2" y="-2" width={@frame_width} height="26" rx="7"/>
+      for i, (pigment, label) in @cells key i {
+        <g class={pigment.name} transform="translate({@cell_width * i} 0)">
+          <rect width={@cell_width} height="22" rx="5"/>
+          <text x={F64(@cell_width) / 2.0} y="11.5">{label}</text>
+        </g>
+      }
+    </g>
+    // The shapes sit on top, where they take no room from the figures and needn't shrink with them.
+    for i, (pigment, _) in @cells key i {
+      middle = F64(@cell_width) * (F64(i) + 0.5) - F64(@width) / 2.0
+      <PigmentShape pigment={pigment} x={middle * @scale} y={-10.5} scale={0.55}/>
     }
   </g>
 }
 
 // The gap keeps it clear of the finger.
-const above_gauge = floating.Placement { side: :top, align: :center, gap: 20 }
+const above_gauge = floating.Placement { side: :top, align: :center, gap: 12 }
 
 pub view EnlargedGauge() {
   peg = pointer.enlarged_label else return
@@ -52,6 +56,7 @@ pub view EnlargedGauge() {
     <button class="plain amounts" on.click={pointer.close_label()}>
       for pigment in water.pigments() {
         <span class={pigment.name}>
+          <PigmentIcon pigment={pigment}/>
           <strong>"{wording.buckets(water.amount(pigment))} {pigment.name}"</strong>
         </span>
       }

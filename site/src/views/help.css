@@ -12,3 +12,6 @@ svg {
   stroke-linecap: round;
   stroke-linejoin: round;
 }
+
+.legend { display: flex; flex-wrap: wrap; gap: 0.3rem 1.2rem; padding: 0; list-style: none }
+.legend li { display: flex; gap: 0.35rem; align-items: center; margin: 0 }

@@ -2,8 +2,9 @@
 import widgets/dialog
 import widgets/shortcuts
 import ../keyboard
-import ../mix { Mix, buckets_per_cloud }
+import ../mix { Mix, Pigment, buckets_per_cloud }
 import ../paint { color_of }
+import ./shapes { PigmentIcon, shape_of }
 
 const all_commands = keyboard.board_commands + keyboard.page_commands
 
@@ -17,6 +18,12 @@ pub view Help(on.close) {
       "Each cloud rains {buckets_per_cloud} buckets. A house wants exactly the proportions on its "
       "sign, and at least as many buckets as its roof says. Its door is the color that it hopes for."
     </p>
+    <p>"On clouds, signs and labels, each color also has a shape."</p>
+    <ul class="legend">
+      for pigment in Pigment.all {
+        <li><PigmentIcon pigment={pigment}/>"A {shape_of(pigment).name} is {pigment.name}."</li>
+      }
+    </ul>
     <p>
       "Drag downhill to hang gutters, and click one to take it down. You can do both while it rains. "
       "Keep clear of the chimneys, and meet par to earn a star. Hint outlines a gutter to hang, or "
