@@ -10,7 +10,7 @@ import ../wording
 import ./buildings { Chimney, Cloud, Drain, House }
 import ./gauges { EnlargedGauge, Gauges }
 import ./gutters { Gutters, PointerMarks }
-import ./hints { HintMarks, Hints }
+import ./hints { HintCrosses, Hints }
 import ./scenery { Scenery }
 import ./water { Water }
 
@@ -45,7 +45,7 @@ pub view Board() {
     for pigment in Pigment.all {
       <Cloud pigment={pigment} peg={@town.clouds.peg(pigment)}/>
     }
-    <HintMarks/>
+    <HintCrosses/>
     <Gauges/>
     <PointerMarks/>
     <circle

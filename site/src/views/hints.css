@@ -1,10 +1,9 @@
 .outline { fill: none; stroke: #30343f59; stroke-width: 13; stroke-dasharray: 7 5 }
 .hint { stroke: #c98a00 }
 
-.unwanted path { fill: none; stroke-linecap: round }
-.unwanted .length { stroke: #c4128aa6; stroke-width: 23 }
-.unwanted circle { fill: #9c0c6d; stroke: #fff; stroke-width: 2 }
-.unwanted .cross { stroke: #fff; stroke-width: 3.5 }
+.unwanted { stroke: #e0189e; stroke-width: 31; stroke-linecap: round }
+.strike circle { fill: #9c0c6d; stroke: #fff; stroke-width: 2 }
+.strike path { stroke: #fff; stroke-width: 3.5; stroke-linecap: round }
 
 .finger { fill: #fffc; stroke: var(--ink); stroke-width: 2 }
 text { fill: var(--ink); font: italic 700 22px var(--font-heading); text-anchor: middle }

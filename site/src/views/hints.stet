@@ -3,26 +3,28 @@ import ../game
 import ../geometry { line_between, placed_at, point_of }
 import ../grid { Peg }
 
+// These go under the gutters. A mark is a glow along the whole length, since two gutters that cross
+// have the same middle.
 pub view Hints() {
   for i, hint in game.hints key i {
-    if hint is :hang(gutter) and not game.draft.gutters.has(gutter) {
-      <path class="outline hint" d={line_between(gutter.from, gutter.to())}/>
+    match hint {
+      :hang(gutter) => if not game.draft.gutters.has(gutter) {
+        <path class="outline hint" d={line_between(gutter.from, gutter.to())}/>
+      }
+      :take_down(gutter) => <path class="unwanted" d={line_between(gutter.from, gutter.to())}/>
     }
   }
   if game.number == 1 and game.draft.gutters.is_empty() and game.hints.is_empty() { <FirstStroke/> }
 }
 
-// A mark runs the whole length, since two gutters that cross have the same middle.
-pub view HintMarks() {
+// These go over the gutters and their water.
+pub view HintCrosses() {
   for i, hint in game.hints key i {
     if hint is :take_down(gutter) {
       (start, end) = (point_of(gutter.from), point_of(gutter.to()))
-      <g class="unwanted">
-        <path class="length" d={line_between(gutter.from, gutter.to())}/>
-        <g transform="translate({(start.x + end.x) / 2.0} {(start.y + end.y) / 2.0})">
-          <circle r="13"/>
-          <path class="cross" d="M-5-5l10 10m0-10l-10 10"/>
-        </g>
+      <g class="strike" transform="translate({(start.x + end.x) / 2.0} {(start.y + end.y) / 2.0})">
+        <circle r="13"/>
+        <path d="M-5-5l10 10m0-10l-10 10"/>
       </g>
     }
   }

@@ -11,7 +11,7 @@ with test_tabs
 const dry_dairy: List<Gutter> = [Gutter(7, 0, :left), Gutter(1, 3, :right), Gutter(4, 0, :right)]
 
 const outlines = ".hint"
-const marks = ".unwanted .length"
+const marks = ".unwanted"
 
 fn line_of(gutter: Gutter) -> Text {
   ends = [gutter.from, gutter.to()].map(peg => {
@@ -52,6 +52,7 @@ test "with nothing left to outline, Hint marks the gutter that's in the way" {
   expect tab.is_enabled("Hint")
   tab.click("Hint")
   expect drawn(tab, marks) == [Gutter(4, 0, :right)] and tab.count(css(outlines)) == 0
+  expect tab.attribute(css(".strike"), "transform") == "translate(420 127)"
   expect report(tab) == "Hint: take down the gutter that leads right from column 5, row 1."
   expect supply(tab) == "3 of 22 lengths used"
   take_down(tab, Gutter(4, 0, :right))
