@@ -34,6 +34,10 @@ pub live is_won = weather.has_reached_street and is_solved(@plan)
 
 live needed_hints = hints_for(@puzzle, @plan)
 pub live hints = @needed_hints.filter(hint => @given_hints.has(hint))
+
+pub live marked_gutters =
+  @hints.filter_map(hint => if hint is :take_down(gutter) { some(gutter) } else { none })
+
 pub live next_hint = @needed_hints.first_where(hint => not @given_hints.has(hint))
 
 live saved_gutters = progress.gutters_in(@number)
@@ -141,7 +145,7 @@ pub fn step_forward() {
 
 pub fn show_hint() {
   hint = @next_hint else return
-  if hint is :take_down(_) and not @hints.any(shown => shown is :take_down(_)) {
+  if hint is :take_down(_) and @marked_gutters.is_empty() {
     notice.show("A cross marks a gutter to take down.")
   } else if @given_hints.is_empty() {
     notice.show("Hints outline one way to meet par, which may differ from yours.")

@@ -12,6 +12,9 @@ const row_height = 54.0
 // A click this close to the middle line of a gutter is on it.
 const gutter_reach = 18.0
 
+// The radius of the cross that a hint puts on a gutter.
+pub const cross_radius = 13.0
+
 // A label is read from this far above or below its peg. That leaves room for a finger to miss it a
 // little, and leaves the middle of every gutter free to be clicked.
 const label_reach = 20.0
@@ -23,6 +26,11 @@ pub fn point_of(peg: Peg) -> Point {
     x: left_margin + column_width * F64(peg.column),
     y: top_margin + row_height * F64(peg.row),
   }
+}
+
+pub fn middle_of(gutter: Gutter) -> Point {
+  (start, end) = (point_of(gutter.from), point_of(gutter.to()))
+  Point { x: (start.x + end.x) / 2.0, y: (start.y + end.y) / 2.0 }
 }
 
 // An SVG transform that puts a drawing's origin on the peg.

@@ -1,7 +1,7 @@
 // Turns the pointer's events on the board into moves. A drag hangs gutters, and a click takes one
 // down, unless it's on a stream's label, which is then shown at full size.
 import ./game
-import ./geometry { Point }
+import ./geometry { Point, cross_radius, middle_of }
 import ./grid { Gutter, Peg }
 import ./mix { Pigment }
 import ./notice
@@ -29,7 +29,7 @@ pub live enlarged_label = game.labeled_pegs.first_where(peg => peg == @pointed_l
 pub live hovered_gutter: Gutter? = if @position is some(position)
     and not @is_dragging
     and label_under(position) is none {
-  position.gutter_under(game.draft.gutters)
+  gutter_under(position)
 } else {
   none
 }
@@ -41,6 +41,13 @@ fn point_of(event: PointerEvent) -> Point {
 
 fn label_under(point: Point) -> Peg? {
   game.labeled_pegs.first_where(peg => point.is_on_label_at(peg))
+}
+
+// A hint's cross stands for its own gutter, even where another passes under it.
+fn gutter_under(point: Point) -> Gutter? {
+  marked =
+    game.marked_gutters.first_where(gutter => point.distance_to(middle_of(gutter)) <= cross_radius)
+  if marked is none { point.gutter_under(game.draft.gutters) } else { marked }
 }
 
 // A second finger is ignored while the first is drawing.
@@ -98,7 +105,7 @@ pub fn click(event: PointerEvent) {
 
   // A phone may count quick taps on neighboring gutters as a double click.
   if event.click_count > 1 and not event.touch { return }
-  if point.gutter_under(game.draft.gutters) is some(gutter) {
+  if gutter_under(point) is some(gutter) {
     game.take_down(gutter)
   } else {
     notice.show("To hang a gutter, drag downhill from a peg.")

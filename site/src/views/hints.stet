@@ -1,6 +1,6 @@
 // Outlines of gutters for the player to trace, and marks on those to take down.
 import ../game
-import ../geometry { line_between, placed_at, point_of }
+import ../geometry { cross_radius, line_between, middle_of, placed_at }
 import ../grid { Peg }
 
 // These go under the gutters. A mark is a glow along the whole length, since two gutters that cross
@@ -19,14 +19,12 @@ pub view Hints() {
 
 // These go over the gutters and their water.
 pub view HintCrosses() {
-  for i, hint in game.hints key i {
-    if hint is :take_down(gutter) {
-      (start, end) = (point_of(gutter.from), point_of(gutter.to()))
-      <g class="strike" transform="translate({(start.x + end.x) / 2.0} {(start.y + end.y) / 2.0})">
-        <circle r="13"/>
-        <path d="M-5-5l10 10m0-10l-10 10"/>
-      </g>
-    }
+  for i, gutter in game.marked_gutters key i {
+    middle = middle_of(gutter)
+    <g class="strike" transform="translate({middle.x} {middle.y})">
+      <circle r={cross_radius}/>
+      <path d="M-5-5l10 10m0-10l-10 10"/>
+    </g>
   }
 }
 

@@ -119,6 +119,13 @@ test "a mark goes with its gutter, and is told again if that's put back and Hint
   expect tab.count(css(marks)) == 1 and report(tab).starts_with("Hint: take down")
 }
 
+test "a click on a cross takes down the marked gutter, and not one that crosses it" {
+  tab = open_with(1, [Gutter(7, 0, :left), Gutter(1, 3, :right), Gutter(2, 3, :left)])
+  tab.click("Hint")
+  take_down(tab, Gutter(2, 3, :left))
+  expect playing.gutter_path(tab) == "M620 100L540 154M140 262L220 316"
+}
+
 test "a mark stays in its own town, even if the next has the same gutter" {
   tab = open_with(1, dry_dairy)
   playing.travel(tab, "2. Marmalade Row")
