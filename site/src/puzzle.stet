@@ -43,3 +43,12 @@ pub fn winning_plan(town: Town, gutters: [Gutter]) -> Plan? {
   plan = Plan.from(town, gutters)
   if is_solved(plan) { plan } else { none }
 }
+
+pub proof fn order_does_not_matter(plan: Plan, other: Plan) {
+  require identical(plan.town, other.town) and plan.has_same_gutters(other)
+  claim is_solved(plan) == is_solved(other) and plan.gutters.size == other.gutters.size
+
+  rain.pours_alike(plan, other)
+  pigeonhole(plan.gutters, gutter => gutter, other.gutters)
+  pigeonhole(other.gutters, gutter => gutter, plan.gutters)
+}

@@ -65,6 +65,16 @@ pub proof fn pegs_keep_all(plan: Plan, rainfall: Rainfall) {
   rows_of_pegs(plan, rainfall, rows)
 }
 
+// The rain depends on which gutters are hanging, and not on the order that they were hung in.
+pub proof fn pours_alike(plan: Plan, other: Plan) {
+  require identical(plan.town, other.town) and plan.has_same_gutters(other)
+  claim every peg: Peg { pour(plan).at(peg) == pour(other).at(peg) }
+
+  lines_alike(plan, other, pour(plan).red, pour(other).red, street_row)
+  lines_alike(plan, other, pour(plan).yellow, pour(other).yellow, street_row)
+  lines_alike(plan, other, pour(plan).blue, pour(other).blue, street_row)
+}
+
 fn follow_cloud(plan: Plan, cloud: Column) -> List<Line> {
   claim result.size == rows and starts_at(cloud, result) and follows_gutters(plan, result)
   claim collected(plan, result) == drops_per_cloud and is_even_above(street_row, result)

@@ -78,3 +78,31 @@ proof fn pegs_of_row(plan: Plan, rainfall: Rainfall, row: Row, count: Size) {
     prove all_pegs[row * columns + count - 1] == Peg(count - 1, row) by { grid.pegs_are_in_order() }
   }
 }
+
+proof fn lines_alike(plan: Plan, other: Plan, lines: [Line], others: [Line], last: Row) {
+  require identical(plan.town, other.town) and plan.has_same_gutters(other)
+  require lines.size == rows and others.size == rows
+  require every column in 0..columns { lines[0][column] == others[0][column] }
+  require follows_gutters(plan, lines) and follows_gutters(other, others)
+  claim every row in 0..=last {
+    every column in 0..columns { lines[row][column] == others[row][column] }
+  }
+
+  if last > 0 {
+    row = last - 1
+    lines_alike(plan, other, lines, others, row)
+    prove every column in 0..columns {
+      inflow(plan, row, lines[row], column) == inflow(other, row, others[row], column)
+    } by {
+      outflows_alike(plan, other, row, lines[row], others[row], column - 1)
+      outflows_alike(plan, other, row, lines[row], others[row], column)
+      outflows_alike(plan, other, row, lines[row], others[row], column + 1)
+    }
+  }
+}
+
+proof fn outflows_alike(plan: Plan, other: Plan, row: Row, line: Line, same: Line, at: Int) {
+  require identical(plan.town, other.town) and plan.has_same_gutters(other)
+  require every column in 0..columns { line[column] == same[column] }
+  claim outflow_at(plan, row, line, at) == outflow_at(other, row, same, at)
+}
