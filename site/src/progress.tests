@@ -225,3 +225,22 @@ test "a move that's made before the page hears of damage keeps the other towns" 
   travel(tab, "2. Marmalade Row")
   expect gutter_path(tab) == "M140 100L220 154"
 }
+
+test "a town whose number is damaged into the largest there is doesn't take the map with it" {
+  tab = open_save(`{"visits":[[1,{"best":2}],[9223372036854775807,{"best":9}]]}`)
+  expect first_score(tab) == "★ Solved in 2"
+}
+
+test "when storage is too full to mend a save, the player is still told only once" {
+  set_time_limit(120s)
+  damaged = `{"last_town":2,"visits":[[1,{"best":2}],[2,7]]}`
+  tab = test_tabs.open_blank_tab()
+  tab.store(:local, "progress", damaged)
+  tab.set_storage_full(true)
+  tab.visit("/")
+  expect tab.is_visible(partly_read)
+  tab.click("OK")
+  travel(tab, "1. First Drops")
+  expect not tab.is_visible(partly_read) and first_score(tab) == "★ Solved in 2"
+  expect tab.stored(:local, "progress") == damaged
+}
