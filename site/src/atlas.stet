@@ -19,7 +19,11 @@ pub fn puzzle_at(number: TownNumber) -> Puzzle {
 pub fn known_towns(visited: [TownNumber], solved: [TownNumber]) -> List<TownNumber> {
   var known: List<TownNumber> = List.filled_by(tour.size + 1, i => i + 1)
   known.extend(visited)
-  for number in solved { known.push(number + 1) }
+  for number in solved {
+    // Only a damaged save has the largest number, which no town follows.
+    if number.checked_add(1) is some(next) { known.push(next) }
+  }
+
   known.sort()
   known.dedup()
   known

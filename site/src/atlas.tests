@@ -4,6 +4,11 @@ import sha256
 expect known_towns([1], []) == List.filled_by(13, i => i + 1)
 expect known_towns([20, 13, 3], [13, 3])[11..] == [12, 13, 14, 20]
 
+test "whatever numbers are saved, the map has each of those towns" (towns: List<TownNumber>) {
+  known = known_towns(towns, towns)
+  expect towns.all(town => known.has(town))
+}
+
 // All that a player's saved gutters and score depend on. The advice and the hints may change.
 fn survey(number: TownNumber) -> Text {
   puzzle = puzzle_at(number)

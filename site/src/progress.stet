@@ -14,6 +14,9 @@ const key = "progress"
 live saved =
   storage.slot(key, Progress {}, from_text: read_save, on.outside_change: check_save(last_town()))
 
+// A damaged save that there was no room to mend.
+var unmended: Text? = none
+
 fn read_save(text: Str) -> Progress? { read_whole<Progress>(text) else salvage(text) }
 
 task check_on_opening { check_save(last_town()) }
@@ -24,10 +27,12 @@ fn check_save(opened: TownNumber) {
   whole = read_whole<Progress>(text)
   var kept = copy whole else salvage(text)
   kept.check_town(opened)
-  if whole == kept { return }
+  if whole == kept or text == @unmended { return }
 
   // The slot wouldn't write a value that it has already.
-  if Storage.set(:local, "{key}.unread", text) { _ = Storage.set(:local, key, json.encode(kept)) }
+  is_mended =
+    Storage.set(:local, "{key}.unread", text) and Storage.set(:local, key, json.encode(kept))
+  @unmended = if is_mended { none } else { text }
   notice.show(wording.damage(kept == Progress {}), kind: :warning, duration: 0s)
 }
 
