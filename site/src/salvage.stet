@@ -107,6 +107,9 @@ fn gutters_after(part: Str, name: Str) -> List<Gutter> {
   var gutters = List<Gutter>(), openings = List<Size>()
   for i, byte in list.bytes {
     if byte == '{' { openings.push(i) }
+
+    // A gutter is only two braces deep, and trying deeper ones would read the text over and over.
+    if openings.size > 2 { _ = openings.remove(0) }
     if byte == '}' and openings.pop() is some(start) {
       gutters.push(json.decode_strict<Gutter>(list[start..i + 1]) catch _ { continue })
     }
