@@ -17,16 +17,17 @@ It's written in Stet, whose pages are experimental, and has only been tried in C
   can go on building while it rains. A drag to a house bends to reach its roof, and a double click with
   a mouse takes down just one gutter.
 - A house's sign gives its recipe in parts, and its roof gives the fewest buckets that it will accept.
-- Each pigment has a shape as well as a color, on clouds, signs and labels alike.
-- **Point at a stream's label, or tap it,** to read it at full size. That never changes a gutter.
+- On clouds, signs and labels alike, red is a triangle, yellow a circle and blue a square.
+- **Point at a stream's label, or tap it,** to read it at full size. That never changes a gutter, so
+  where there are labels, click a gutter's middle to take it down.
 - There are twelve towns made by hand, and then invented ones without end. Meeting par earns a star.
   Par is the length of a known solution, which **Hint** leads to a piece at a time. **Towns** shows
   twenty at once.
 - With the focus on the hillside, the arrows move a cursor, and A, S and D hang or take down a gutter.
   R starts and stops the rain, H gives a hint, and Ctrl+Z or ⌘Z undoes.
-- Each town's gutters and best score are kept in the browser. Undo starts afresh when you change
-  towns or reload, or when another tab changes the town that you're in. A reload opens the town that
-  any tab chose last.
+- Each town's gutters, best score and shortest win are kept in the browser. Undo starts afresh when
+  you change towns or reload, or when another tab changes the town that you're in. A reload opens the
+  town that any tab chose last.
 
 ## The rules
 
@@ -46,10 +47,16 @@ It's written in Stet, whose pages are experimental, and has only been tried in C
    town. Damage to one town's part never costs anything in another town. If nothing can be read, the
    game starts over. Either way the player is told once, and the damaged text stays in the browser as
    `progress.unread`. A sound save brings no message.
+   - A save that's cut off before its first gutter or score counts as unreadable.
+   - A gutter that its town doesn't allow, or a kept win that doesn't solve it, is damage too. That's
+     found when the town is opened.
+   - If damage turns one town's number into another's, nothing says which is the real one. That town
+     gets the better score, the shorter true win, and as many of both parts' gutters as it allows.
 10. **Hint** outlines a length to hang or, when none is left, marks a gutter to take down, one for each
     press. It tells a screen reader too, and never changes a gutter. A mark goes when its gutter does.
     Hint is disabled only when the gutters solve the town at par or better, or when all that must be
     hung or taken down is on show. Doing all that it then shows solves the town at par or better.
+    Hints that are on show go once par is met.
 11. **My best** hangs the gutters of the town's shortest win, the latest among equals, as one step for
     Undo. They always solve the town, and a longer win never replaces them. A town whose save has a
     score but no such gutters gains them at its next win, however long, and the better score stands.
@@ -81,8 +88,16 @@ finish without a panic. The other claims are about calls that return.
   that list in the browser is only tested.
 - A stream in the picture is either in a gutter, or falls straight from a peg that has none
   (streams.stet). That no stream is left out, and how much each holds, are only tested.
-- A hint is a length of the solution that isn't among those already known, and there's one for as long
-  as any is missing (puzzle.stet).
+- There's a hint for each length of the solution that's missing, and for each gutter that isn't part of
+  it, unless par is met already, when there are none. Any layout that comes of following them all
+  solves the town at par or better (hint.stet). Showing them one for each press is only tested.
+- The order in which gutters were hung makes no difference to the rain (rain.stet).
+- Saved gutters count as a win if and only if they solve the town, once any that it doesn't allow are
+  left out (puzzle.stet). Recording a win keeps the shorter of it and the one before, or the new one if
+  they're equal, and keeps the better score (save.stet). That each win is recorded, and that My best
+  hangs it, are only tested.
+- Checking one town's part of a readable save changes no other town's (save.stet). Reading a damaged
+  save is only tested.
 - Inventing a town never panics, so it never builds one thing on another (far_towns.stet).
 
 The claims share a few small helpers with the code, and those are only tested: `Mix.amount`,
@@ -109,6 +124,9 @@ as a cloud's 8 buckets.
 - Everything that's drawn or said: the colors, the streams and their labels, the orders and the totals.
   The colors are tried on every recipe of up to eight parts of each pigment, and the fractions on every
   possible amount.
+- That damage to one town's part of a save costs nothing in another. It's tried at every place in the
+  text of three towns, with damage that leaves the save JSON and damage that doesn't (salvage.tests).
+- That a label can be read at full size, by mouse or finger, with no change to the gutters.
 - That no stream's label covers another, and that a touch screen always has room to scroll.
 - Dragging, touch, the keyboard, Undo, showing hints, scores, saving, and two tabs at once.
 
@@ -118,13 +136,14 @@ It's all in site/src.
 
 | Part | Files |
 |-|-|
-| The rules | mix, order, grid, town, plan, spout, rain, tally and puzzle, with lemmas in proofs/ |
+| The rules | mix, order, grid, town, plan, spout, rain, tally, puzzle and hint, with lemmas in proofs/ |
 | The towns | tour, far_towns and atlas |
+| What's saved | save and salvage |
 | Plain functions for the page | stroke, streams, geometry, paint and wording |
 | The state | game, weather, progress, notice, pointer and keyboard |
 | The views | app and views/ |
 
-The page uses Stet's look, icons, dialog, toasts, shortcuts and extra/undo. It leaves out
+The page uses Stet's look, icons, dialog, toasts, shortcuts, floating and extra/undo. It leaves out
 extra/zoomable, since a drag on the board has to draw, and extra/data_table, since the orders are a
-few illustrated cards and not a table. It has no tooltips, since what they'd say is always on show,
-where a finger doesn't need to hover for it.
+few illustrated cards and not a table. An enlarged label isn't one of Stet's tooltips, since those need
+a hover or the focus, and a press hides them.
