@@ -19,7 +19,8 @@ It's written in Stet, whose pages are experimental, and has only been tried in C
 - A house's sign gives its recipe in parts, and its roof gives the fewest buckets that it will accept.
 - On clouds, signs and labels alike, red is a triangle, yellow a circle and blue a square.
 - **Point at a stream's label, or tap it,** to read it at full size. That never changes a gutter, so
-  where there are labels, click a gutter's middle to take it down.
+  where there are labels, click a gutter's middle to take it down. **Hide labels** puts them all away,
+  in every town until a reload, and then a click anywhere on a gutter takes it down.
 - There are twelve towns made by hand, and then invented ones without end. Meeting par earns a star.
   Par is the length of a known solution, which **Hint** leads to a piece at a time. **Towns** shows
   twenty at once.
@@ -27,7 +28,16 @@ It's written in Stet, whose pages are experimental, and has only been tried in C
   R starts and stops the rain, H gives a hint, and Ctrl+Z or ⌘Z undoes.
 - Each town's gutters, best score and shortest win are kept in the browser. Undo starts afresh when
   you change towns or reload, or when another tab changes the town that you're in. A reload opens the
-  town that any tab chose last.
+  town, or the workshop, that any tab chose last.
+
+## Making a town
+
+- **Towns** has **Make a town**, which opens the workshop. It has no hints or scores.
+- Choose what the pointer does there: hang **Gutters**, place a **House** or a **Chimney**, or **Move**
+  or **Remove** something. A chimney and a move take two pegs, so drag, or click one and then the other.
+  On the keyboard, 1 to 5 choose the tool, Enter or Space is a click at the cursor, and Escape lets go.
+- Give each house its order, or hang gutters and press **Order what arrives**. Then **Finish** the town,
+  and share it with **Copy link**.
 
 ## The rules
 
@@ -60,6 +70,31 @@ It's written in Stet, whose pages are experimental, and has only been tried in C
 11. **My best** hangs the gutters of the town's shortest win, the latest among equals, as one step for
     Undo. They always solve the town, and a longer win never replaces them. A town whose save has a
     score but no such gutters gains them at its next win, however long, and the better score stands.
+12. **The draft.** There's one, which outlasts a reload and finishing. It begins with clouds over columns
+    1, 4 and 7, counted from 0. Each edit is one step for Undo, with any gutters that it took down, and
+    so is Start over. A refused edit changes nothing, and says why.
+    - A name has 1 to 30 characters (Unicode code points), not all spaces, and is kept as it's typed.
+    - Clouds are at least two columns apart.
+    - There are up to five houses, each with a different name, and with roofs in rows 2 to 9. Those in
+      the same or neighboring columns have roofs at least three rows apart.
+    - There are up to four chimneys, within rows 2 to 10, each with its foot below its top.
+    - Buildings never overlap. A house takes three pegs, for its roof, its wall and its sign.
+    - An order has 0 to 8 parts of each pigment, not all zero, in lowest terms, and a minimum of 1 to 24
+      buckets. A new house wants pure red, at least 1. Order what arrives takes the mixture that the
+      gutters bring, whether or not it's raining, and its amount rounded down. That's refused under one
+      bucket, or if a pigment needs more than 8 parts.
+    - Up to 30 lengths can hang. Placing or moving a building takes down just those that it forbids.
+13. **Finish** needs a name, a house, gutters that solve the town, and a town that isn't solved with
+    none. Par is the number of lengths hung, and the limit is 0 to 5 more. The town opens with no
+    gutters. If it was finished before, it keeps its score and My best, and Undo brings its gutters back.
+14. **Any made town that opens, from whatever link or save, can be solved at its par, within its
+    limit.** Hint leads to the maker's solution. Winning one unlocks no numbered town.
+15. **A link gives everyone exactly the town that was finished,** and needs no server. One that's cut
+    short or altered, or whose town couldn't have been finished, is refused and changes nothing. Towns
+    that differ in anything are separate, even in a house's name or the maker's solution. The order in
+    which gutters and chimneys were put up isn't a difference.
+16. **Making, opening or removing one town never changes another, or the progress in it.** Removing a
+    town asks first, and any tab that has it open goes to town 1.
 
 ## What's proved
 
