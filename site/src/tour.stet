@@ -26,7 +26,7 @@ fn house(name: Str, roof: Peg, recipe: Recipe, minimum: Buckets) -> House {
 
 const first_drops = Puzzle {
   name: "First Drops",
-  advice: "Rain falls straight down until a gutter leads it aside. Drag downhill from a cloud to the roof that ordered its color, and then start the rain.",
+  advice: "Rain falls straight down until a gutter leads it aside. Drag one length downhill from a cloud, so that its rain falls on the roof that ordered it, and then start the rain.",
   town: Town {
     clouds: Clouds { red: 1, yellow: 4, blue: 7 },
     houses: [

@@ -5,17 +5,25 @@
 .strike circle { fill: #9c0c6d; stroke: #fff; stroke-width: 2 }
 .strike path { stroke: #fff; stroke-width: 3.5; stroke-linecap: round }
 
+.fall { stroke: var(--pigment); stroke-width: 7; stroke-linecap: round; stroke-dasharray: 5 22; opacity: 0.6 }
 .finger { fill: #fffc; stroke: var(--ink); stroke-width: 2 }
 text { fill: var(--ink); font: italic 700 22px var(--font-heading); text-anchor: middle }
 
 @media (prefers-reduced-motion: no-preference) {
   .finger { animation: first-stroke 3s ease-in-out infinite }
+  .fall { animation: first-fall 3s linear infinite }
 }
 
 @keyframes first-stroke {
   0% { opacity: 0; scale: 1.6 }
   15% { opacity: 1; scale: 1; translate: 0 0 }
-  35% { translate: 80px 54px }
-  80% { opacity: 1; translate: 80px 270px }
-  100% { opacity: 0; translate: 80px 270px }
+  40% { opacity: 1; scale: 1; translate: 80px 54px }
+  50%, 100% { opacity: 0; scale: 1.6; translate: 80px 54px }
+}
+
+/* The rain only falls once the finger has let go. */
+@keyframes first-fall {
+  0%, 42% { opacity: 0; stroke-dashoffset: 0 }
+  50%, 92% { opacity: 0.6 }
+  100% { opacity: 0; stroke-dashoffset: -324 }
 }

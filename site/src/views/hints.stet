@@ -28,14 +28,16 @@ pub view HintCrosses() {
   }
 }
 
-// Acts out a drag from the first town's red cloud to its Bakery.
+// Acts out one length from the first town's red cloud, and the rain falling from there to its
+// Bakery.
 view FirstStroke() {
   (cloud, bend, roof) = (Peg(1, 0), Peg(2, 1), Peg(2, 5))
 
-  <path class="outline" d={line_between(cloud, bend) + line_between(bend, roof)}/>
+  <path class="outline" d={line_between(cloud, bend)}/>
+  <path class="fall red" d={line_between(bend, roof)}/>
   <g transform={placed_at(cloud)}>
     <circle class="finger" r="14"/>
-    // In any font, the words fit between the outline and the yellow cloud's rain.
-    <text x="160" y="196" textLength="128" lengthAdjust="spacingAndGlyphs">"Drag downhill"</text>
+    // In any font, the words fit between that fall and the yellow cloud's rain.
+    <text x="160" y="40" textLength="128" lengthAdjust="spacingAndGlyphs">"Drag downhill"</text>
   </g>
 }

@@ -136,13 +136,22 @@ test "a mark stays in its own town, even if the next has the same gutter" {
   expect tab.count(css(marks)) == 0 and report(tab) == ""
 }
 
+test "the first town acts out one length, and the rain falling from there to the Bakery" {
+  tab = playing.open_town(1)
+  expect drawn(tab, ".outline") == [Gutter(1, 0, :right)] and tab.count(css(".outline")) == 1
+  expect tab.attribute(css(".fall"), "d") == "M220 154L220 370"
+  hang(tab, Gutter(1, 0, :right))
+  let_it_rain(tab)
+  expect tab.count(css(".house.satisfied[data-name=Bakery]")) == 1 and tab.count(css(".fall")) == 0
+}
+
 test "no stream runs over the words that show the first drag" {
   set_time_limit(120s)
   tab = playing.open_town(1)
   tab.resize(each(1280, 390), 800)
   let_it_rain(tab)
   words = tab.bounding_box(css("#board text", text: "Drag downhill"))
-  lines = tab.bounding_boxes(css(".stream .body, .outline"))
+  lines = tab.bounding_boxes(css(".stream .body, .outline, .fall"))
   expect lines.size > 20
 
   // A line's box leaves out its thickness.
