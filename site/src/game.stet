@@ -21,14 +21,18 @@ pub var stroke: Stroke? = none
 pub var history = History<Plan>.new()
 var given_hints: List<Hint> = []
 pub var latest_hint: Hint? = none
+pub var hides_labels = false
 
 // The plan as it would be if the stroke ended now. This is the one that's drawn.
 pub live draft = with_stroke(@plan, @stroke)
 pub live rainfall = rain.pour(@draft)
 pub live streams = streams_of(@draft, @rainfall)
 
-pub live labeled_pegs =
+pub live labeled_pegs: List<Peg> = if @hides_labels {
+  []
+} else {
   changes_in(@streams).filter(peg => weather.has_reached(peg) and not @puzzle.town.collects_at(peg))
+}
 
 pub live is_won = weather.has_reached_street and is_solved(@plan)
 
@@ -83,6 +87,8 @@ pub fn travel_to(destination: TownNumber) {
 }
 
 fn save_plan() { progress.save_gutters(@number, @plan.gutters) }
+
+pub fn toggle_labels() { @hides_labels = not @hides_labels }
 
 // The water that has reached the peg so far.
 pub fn water_at(peg: Peg) -> Mix {

@@ -156,3 +156,19 @@ test "an enlarged label goes with the rain, and a click there takes a gutter dow
   tap_at(tab, 4.0, 6.0)
   expect supply(tab) == "15 of 20 lengths used"
 }
+
+test "with the labels hidden, a finger takes down a gutter that one of them covered" {
+  set_time_limit(120s)
+  tab = rain_on_phone(12, terrace_forks)
+  labels = tab.count(css(".gauge"))
+  tap_at(tab, 4.0, 5.7)
+  expect labels > 0 and tab.count(amounts) == 3 and supply(tab) == "16 of 20 lengths used"
+  tab.tap("Hide labels")
+  expect tab.count(css(".gauge")) == 0 and tab.count(amounts) == 0 and tab.count(css(".stream")) > 0
+  wait(1s)
+  tap_at(tab, 4.0, 5.7)
+  expect supply(tab) == "15 of 20 lengths used"
+  tab.click("Undo")
+  tab.click("Hide labels")
+  expect tab.count(css(".gauge")) == labels
+}

@@ -32,7 +32,7 @@ pub view Help(on.close) {
     <Rules/>
     <p>
       "Where a stream forks or blends, a label gives its buckets of each color. Point at a label, or "
-      "tap it, to read it at full size."
+      "tap it, to read it at full size. If they're in your way, switch on Hide labels."
     </p>
     <details>
       <summary>"Keys"</summary>

@@ -10,6 +10,7 @@ pub view Panel() {
     <RainButton/>
     <Tools/>
     <Supply/>
+    <LabelSwitch/>
     <div role="status">
       if game.is_won { <Victory/> }
     </div>
@@ -66,4 +67,11 @@ view Supply() {
       }
     </div>
   </div>
+}
+
+view LabelSwitch() {
+  <label>
+    <input type="checkbox" role="switch" checked={game.hides_labels} on.change={game.toggle_labels()}/>
+    "Hide labels"
+  </label>
 }
