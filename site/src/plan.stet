@@ -129,6 +129,21 @@ pub fn Plan.take_down(edit self, gutter: Gutter) {
   @gutters.retain(other => other != gutter)
 }
 
+// The same gutters in a town that has been rebuilt, without those that it now forbids.
+pub fn Plan.moved_to(self, take town: Town) -> Plan {
+  require town.gutter_limit >= @gutters.size
+  claim identical(result.town, old town)
+  claim result.gutters == @gutters.filter(gutter => is_clear(old town, gutter))
+
+  gutters = @gutters.filter(gutter => is_clear(town, gutter))
+  Plan { town, gutters }
+}
+
+// Whether nothing that's built in the town is in the gutter's way.
+pub fn is_clear(town: Town, gutter: Gutter) -> Bool {
+  town.site(gutter.from) == :open and town.site(gutter.to()) is not :wall | :chimney
+}
+
 // Whether the gutters could all be up at once.
 spec fn are_allowed(town: Town, gutters: [Gutter]) -> Bool {
   gutters.size <= town.gutter_limit and every i, gutter in gutters {

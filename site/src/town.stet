@@ -69,7 +69,7 @@ pub spec fn is_on_shaft(chimney: Chimney, peg: Peg) -> Bool {
 }
 
 // Nothing is built on anything else. A house takes three pegs, for its roof, its wall and its sign.
-fn are_apart(houses: [House], chimneys: [Chimney]) -> Bool {
+pub fn are_apart(houses: [House], chimneys: [Chimney]) -> Bool {
   for i, house in houses {
     plot = house.plot()
     if plot.bottom > street_row { return false }

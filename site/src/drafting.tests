@@ -1,0 +1,56 @@
+// The drafts that the workshop's tests share.
+import random
+import ./draft { Change, Draft }
+import ./grid { Gutter, Peg, Slope, columns, rows }
+import ./mix { Pigment }
+import ./zoning { house_names }
+
+pub fn drafted(changes: [Change], gutters: [Gutter] = []) -> Draft {
+  var draft = Draft()
+  for change in changes { draft = draft.changed(change) }
+  draft.with_gutters(gutters)
+}
+
+pub fn ember_lane(name: Str = "Ember Lane", minimum: Int = 8) -> Draft {
+  drafted(
+    [:rename(name), :add_house(Peg(2, 5)), :set_order("Bakery", 1, 0, 0, minimum)],
+    [Gutter(1, 0, :right)],
+  )
+}
+
+// These bring 8 red and 4 yellow down column 3.
+pub const orange_gutters: List<Gutter> = [
+  Gutter(1, 0, :right), Gutter(2, 1, :right), Gutter(4, 1, :left), Gutter(4, 1, :down),
+]
+
+// These bring 1½ yellow down column 3.
+pub const four_forks: List<Gutter> = [
+  Gutter(4, 0, :down), Gutter(4, 0, :right), Gutter(4, 1, :down), Gutter(4, 1, :right),
+  Gutter(4, 2, :left), Gutter(4, 2, :down), Gutter(4, 3, :left), Gutter(4, 3, :down),
+]
+
+// Builds at random, and then has each house order what arrives, or removes it.
+pub fn random_draft(seed: Int) -> Draft {
+  var rng = random.new(seed), draft = drafted([:rename("Town {seed}"), :set_spare(rng.below(6))])
+  for _ in 0..rng.below(80) {
+    peg = Peg(rng.below(columns), rng.below(rows))
+    gutter = Peg(peg.column, peg.row / 2).gutter(Slope.all[rng.below(3)]) else continue
+    draft = draft.with_gutters(draft.plan.gutters + [gutter])
+    change: Change = match rng.below(8) {
+      0 => :move_cloud(Pigment.all[rng.below(3)], peg.column)
+      1 => :add_chimney(peg.column, peg.row, rng.below(rows))
+      2 => :move_house(house_names[rng.below(5)], peg.column, peg.row)
+      3 => :remove_house(house_names[rng.below(5)])
+      else => :add_house(peg)
+    }
+
+    draft = draft.changed(change) catch _ { continue }
+  }
+
+  for house in copy draft.plan.town.houses {
+    draft = draft.changed(:order_what_arrives(house.name))
+      catch _ { draft.changed(:remove_house(house.name)) }
+  }
+
+  draft
+}
