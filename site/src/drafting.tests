@@ -2,6 +2,7 @@
 import random
 import ./draft { Change, Draft }
 import ./grid { Gutter, Peg, Slope, columns, rows }
+import ./made_town { MadeTown, finish }
 import ./mix { Pigment }
 import ./zoning { house_names }
 
@@ -54,3 +55,5 @@ pub fn random_draft(seed: Int) -> Draft {
 
   draft
 }
+
+pub fn finished(draft: Draft) -> MadeTown { finish(draft) else panic("the draft can't be finished") }
