@@ -49,11 +49,33 @@ pub fn random_draft(seed: Int) -> Draft {
   }
 
   for house in copy draft.plan.town.houses {
-    draft = draft.changed(:order_what_arrives(house.name))
-      catch _ { draft.changed(:remove_house(house.name)) }
+    draft = draft.changed(:order_what_arrives(house.name)) catch _ {
+      draft.changed(:remove_house(house.name))
+    }
   }
 
   draft
 }
 
-pub fn finished(draft: Draft) -> MadeTown { finish(draft) else panic("the draft can't be finished") }
+pub fn finished(draft: Draft) -> MadeTown {
+  finish(draft) else panic("the draft can't be finished")
+}
+
+// Every limit is reached: five houses, four chimneys, 30 lengths, and 30 characters of four bytes.
+pub fn largest_draft() -> Draft {
+  var changes: List<Change> = [:rename("🌧".repeat(30)), :set_spare(5)]
+  for i, column in [0, 2, 4, 6, 8] {
+    changes.push(:add_house(Peg(column, 9)))
+    if i < 4 { changes.push(:add_chimney(column + 1, 8, 10)) }
+  }
+
+  var gutters = List<Gutter>()
+  for (column, slopes) in [(1, [Slope.left, Slope.right]), (7, [Slope.left, Slope.right])] {
+    for slope in slopes { gutters.push(Gutter(column, 0, slope)) }
+  }
+
+  for i in 0..26 { gutters.push(Gutter(i % 5 * 2, 1 + i / 5, :down)) }
+  var draft = drafted(changes, gutters)
+  for name in house_names { draft = draft.changed(:order_what_arrives(name)) }
+  draft
+}

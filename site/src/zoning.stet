@@ -33,7 +33,9 @@ pub fn layout_of(town: Town) -> Layout {
 // Fails with the first rule that the layout breaks.
 pub fn Layout.town(self, gutter_limit: Size) -> Town {
   claim succeeds == (is_zoned(self) and are_apart(@houses, @chimneys))
-  claim if succeeds { layout_of(result) == self and result.gutter_limit == gutter_limit }
+  claim if succeeds {
+    layout_of(result) == self and result.gutter_limit == gutter_limit
+  }
 
   if are_close(@clouds) { fail Breach.clouds_too_close }
   if @houses.size > most_houses { fail Breach.too_many_houses }
@@ -75,14 +77,18 @@ fn is_plain(recipe: Recipe) -> Bool {
 pub spec fn is_zoned(layout: Layout) -> Bool {
   (clouds, houses, chimneys) = (layout.clouds, layout.houses, layout.chimneys)
   has_clouds_apart = every one: Pigment {
-    every other: Pigment { one == other or (clouds.column(one) - clouds.column(other)).abs() >= 2 }
+    every other: Pigment {
+      one == other or (clouds.column(one) - clouds.column(other)).abs() >= 2
+    }
   }
 
   has_sound_houses = every house in houses {
     recipe = house.order.recipe
     2 <= house.roof.row <= 9
       and house_names.has(house.name)
-      and recipe.red <= 8 and recipe.yellow <= 8 and recipe.blue <= 8
+      and recipe.red <= 8
+      and recipe.yellow <= 8
+      and recipe.blue <= 8
       and recipe.red.gcd(recipe.yellow).gcd(recipe.blue) == 1
   }
 
@@ -96,6 +102,9 @@ pub spec fn is_zoned(layout: Layout) -> Bool {
   }
 
   has_clouds_apart
-    and houses.size <= 5 and has_sound_houses and has_houses_apart
-    and chimneys.size <= 4 and every chimney in chimneys { 2 <= chimney.top and chimney.foot <= 10 }
+    and houses.size <= 5
+    and has_sound_houses
+    and has_houses_apart
+    and chimneys.size <= 4
+    and every chimney in chimneys { 2 <= chimney.top and chimney.foot <= 10 }
 }

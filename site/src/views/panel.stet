@@ -71,7 +71,12 @@ view Supply() {
 
 view LabelSwitch() {
   <label>
-    <input type="checkbox" role="switch" checked={game.hides_labels} on.change={game.toggle_labels()}/>
+    <input
+      type="checkbox"
+      role="switch"
+      checked={game.hides_labels}
+      on.change={game.toggle_labels()}
+    />
     "Hide labels"
   </label>
 }
