@@ -24,9 +24,9 @@ pub var latest_hint: Hint? = none
 pub var hides_labels = false
 
 // The plan as it would be if the stroke ended now. This is the one that's drawn.
-pub live draft = with_stroke(@plan, @stroke)
-pub live rainfall = rain.pour(@draft)
-pub live streams = streams_of(@draft, @rainfall)
+pub live shown = with_stroke(@plan, @stroke)
+pub live rainfall = rain.pour(@shown)
+pub live streams = streams_of(@shown, @rainfall)
 
 pub live labeled_pegs: List<Peg> = if @hides_labels {
   []

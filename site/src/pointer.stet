@@ -47,7 +47,7 @@ fn label_under(point: Point) -> Peg? {
 fn gutter_under(point: Point) -> Gutter? {
   marked =
     game.marked_gutters.first_where(gutter => point.distance_to(middle_of(gutter)) <= cross_radius)
-  if marked is none { point.gutter_under(game.draft.gutters) } else { marked }
+  if marked is none { point.gutter_under(game.shown.gutters) } else { marked }
 }
 
 // A second finger is ignored while the first is drawing.

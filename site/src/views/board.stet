@@ -58,7 +58,7 @@ pub view Board() {
   <EnlargedGauge/>
   <p id="cursor-report" class="sr-only" role="status">
     if keyboard.is_in_use {
-      {wording.describe(game.draft, keyboard.cursor, game.water_at(keyboard.cursor))}
+      {wording.describe(game.shown, keyboard.cursor, game.water_at(keyboard.cursor))}
     }
   </p>
   <p id="hint-report" class="sr-only" role="status">

@@ -5,7 +5,7 @@ import ../pointer
 
 pub view Gutters() {
   // One path for them all makes their joints seamless.
-  live outline = game.draft.gutters.map(gutter => line_between(gutter.from, gutter.to())).join("")
+  live outline = game.shown.gutters.map(gutter => line_between(gutter.from, gutter.to())).join("")
 
   <path class="shadow" d={@outline}/>
   <path class="rim" d={@outline}/>
@@ -14,7 +14,7 @@ pub view Gutters() {
 
 // Draws the middle of a gutter again, so that a crossing doesn't look like a junction.
 pub view Bridges() {
-  for i, gutter in game.draft.crossings() key i {
+  for i, gutter in game.shown.crossings() key i {
     line = line_between(gutter.from, gutter.to())
     <path class="bridge-rim" d={line} pathLength="10"/>
     <path class="bridge" d={line} pathLength="10"/>

@@ -8,13 +8,13 @@ import ../grid { Peg }
 pub view Hints() {
   for i, hint in game.hints key i {
     match hint {
-      :hang(gutter) => if not game.draft.gutters.has(gutter) {
+      :hang(gutter) => if not game.shown.gutters.has(gutter) {
         <path class="outline hint" d={line_between(gutter.from, gutter.to())}/>
       }
       :take_down(gutter) => <path class="unwanted" d={line_between(gutter.from, gutter.to())}/>
     }
   }
-  if game.number == 1 and game.draft.gutters.is_empty() and game.hints.is_empty() { <FirstStroke/> }
+  if game.number == 1 and game.shown.gutters.is_empty() and game.hints.is_empty() { <FirstStroke/> }
 }
 
 // These go over the gutters and their water.

@@ -37,7 +37,7 @@ view OrderCard(house: House) {
 }
 
 view Tally() {
-  live tally = tally_of(game.draft)
+  live tally = tally_of(game.shown)
 
   <p class="tally">
     "Buckets to houses: {wording.buckets(@tally.delivered)}. "

@@ -54,7 +54,7 @@ view Tools() {
 
 view Supply() {
   live limit = game.puzzle.town.gutter_limit
-  live used = game.draft.gutters.size
+  live used = game.shown.gutters.size
 
   <div class="supply">
     <p>
