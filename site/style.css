@@ -29,7 +29,7 @@ body { background: light-dark(#f6f4ef, #1b1c21) }
 
 .game > header { grid-area: header; display: grid; gap: 0.4rem }
 .game > header > * { margin: 0 }
-.game > header h2 { font: 700 2rem/1.1 var(--font-heading) }
+.game > header h2 { font: 700 2rem/1.1 var(--font-heading); white-space: pre-wrap; overflow-wrap: anywhere }
 
 .masthead { display: flex; align-items: center }
 h1 { flex: 1; margin: 0; font-size: 1.15rem; font-style: italic; color: var(--muted-foreground) }

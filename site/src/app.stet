@@ -2,6 +2,7 @@ import icons { Icon }
 import widgets/toasts
 import ./game
 import ./keyboard
+import ./link
 import ./views/board { Board }
 import ./views/help { Help }
 import ./views/panel { Panel }

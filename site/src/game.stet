@@ -1,10 +1,10 @@
 // The state of the town that's being played.
 import extra/undo { History }
-import ./atlas { TownNumber }
 import ./grid { Gutter, Peg }
 import ./hint { Hint, hints_for }
 import ./mix { Mix }
 import ./notice
+import ./place { Place }
 import ./plan { Plan }
 import ./progress
 import ./puzzle { is_solved, winning_plan }
@@ -14,9 +14,9 @@ import ./stroke { Stroke }
 import ./weather
 import ./wording
 
-pub var number: TownNumber = progress.last_town()
-pub live puzzle = atlas.puzzle_at(@number)
-pub var plan = Plan.from(@puzzle.town, progress.gutters_in(@number))
+pub var place: Place = progress.last_place()
+pub live puzzle = @place.puzzle()
+pub var plan = Plan.from(@puzzle.town, progress.gutters_in(@place))
 pub var stroke: Stroke? = none
 pub var history = History<Plan>.new()
 var given_hints: List<Hint> = []
@@ -44,8 +44,8 @@ pub live marked_gutters =
 
 pub live next_hint = @needed_hints.first_where(hint => not @given_hints.has(hint))
 
-live saved_gutters = progress.gutters_in(@number)
-live best_gutters = progress.best_gutters_in(@number)
+live saved_gutters = progress.gutters_in(@place)
+live best_gutters = progress.best_gutters_in(@place)
 pub live best_plan = winning_plan(@puzzle.town, @best_gutters)
 
 // The rules are proved of a plan's own town, so that has to be the one that's drawn.
@@ -54,7 +54,7 @@ tested claim @plan.town == @puzzle.town
 task record_win {
   restart on @is_won, @plan
 
-  if @is_won { progress.save_win(@number, @plan) }
+  if @is_won { progress.save_win(@place, @plan) }
 }
 
 // An outline comes back if its gutter is taken down again, but a mark is gone for good.
@@ -76,17 +76,17 @@ fn load_plan() {
   @history.clear()
 }
 
-pub fn travel_to(destination: TownNumber) {
+pub fn travel_to(destination: Place) {
   weather.stop()
   cancel_stroke()
-  @number = destination
+  @place = destination
   @given_hints.clear()
   @latest_hint = none
   load_plan()
-  progress.save_last_town(destination)
+  progress.save_last_place(destination)
 }
 
-fn save_plan() { progress.save_gutters(@number, @plan.gutters) }
+fn save_plan() { progress.save_gutters(@place, @plan.gutters) }
 
 pub fn toggle_labels() { @hides_labels = not @hides_labels }
 

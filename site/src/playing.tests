@@ -1,7 +1,10 @@
 // Steps and questions that the page's tests share. A peg is written as (column, row).
 import json
 import test_tabs { BrowserTab, css, open_blank_tab, wait }
+import ./draft { Draft }
+import ./drafting { finished }
 import ./grid { Gutter }
+import ./town_code { code_of }
 
 pub const board = css("#board")
 
@@ -82,4 +85,14 @@ pub fn open_with(town: Int, gutters: List<Gutter>) -> BrowserTab {
 pub fn solve_first_town(tab: BrowserTab) {
   draw(tab, [(1, 0), (2, 1)])
   draw(tab, [(7, 0), (6, 1)])
+}
+
+pub fn heading(tab: BrowserTab) -> Text { tab.texts(css("main > header h2")).join("") }
+
+// The path and the fragment of the link that finishing the draft would give.
+pub fn link_for(draft: Draft) -> Text { "/#town={code_of(finished(draft))}" }
+
+// Everything that the browser has saved.
+pub fn saves(tab: BrowserTab) -> List<(Text, Text?)> {
+  tab.stored_keys(:local).map(key => (key, tab.stored(:local, key)))
 }

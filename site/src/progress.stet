@@ -4,15 +4,21 @@ import storage
 import ./atlas { TownNumber }
 import ./grid { Gutter }
 import ./notice
+import ./place { Place }
 import ./plan { Plan }
 import ./salvage { salvage }
 import ./save { Progress, Visit, read_whole }
+import ./shelf { Shelf }
+import ./town_code { code_of, town_in }
 import ./wording
 
 const key = "progress"
+const shelf_key = "made_towns"
 
 live saved =
   storage.slot(key, Progress {}, from_text: read_save, on.outside_change: check_save(last_town()))
+
+live shelf = storage.slot(shelf_key, Shelf {})
 
 // A damaged save that there was no room to mend.
 var unmended: Text? = none
@@ -36,31 +42,55 @@ fn check_save(opened: TownNumber) {
   notice.show(wording.damage(kept == Progress {}), kind: :warning, duration: 0s)
 }
 
-pub fn last_town() -> TownNumber { @saved.value.last_town }
+fn last_town() -> TownNumber { @saved.value.last_town }
 
-pub fn gutters_in(town: TownNumber) -> List<Gutter> {
-  @saved.value.visits.get(town)?.gutters else []
+pub fn last_place() -> Place {
+  if @shelf.value.last is :made(code) and town_in(code) is some(made) { return :made(made) }
+  :numbered(last_town())
 }
 
-pub fn best_in(town: TownNumber) -> Size? { (try @saved.value.visits.get(town)).best }
-
-pub fn best_gutters_in(town: TownNumber) -> List<Gutter> {
-  @saved.value.visits.get(town)?.best_gutters else []
+fn visit_to(place: Place) -> Visit? {
+  match place {
+    :numbered(number) => @saved.value.visits.get(number)
+    :made(made) => @shelf.value.visits.get(code_of(made))
+  }
 }
+
+pub fn gutters_in(place: Place) -> List<Gutter> { visit_to(place)?.gutters else [] }
+
+pub fn best_in(place: Place) -> Size? { (try visit_to(place)).best }
+
+pub fn best_gutters_in(place: Place) -> List<Gutter> { visit_to(place)?.best_gutters else [] }
 
 pub fn visited() -> List<TownNumber> { @saved.value.visits.keys() }
 
-pub fn solved() -> List<TownNumber> { visited().filter(town => best_in(town) is not none) }
-
-pub fn save_last_town(town: TownNumber) {
-  check_save(town)
-  @saved.change(it => it.last_town = town)
+pub fn solved() -> List<TownNumber> {
+  visited().filter(number => best_in(:numbered(number)) is not none)
 }
 
-pub fn save_gutters(town: TownNumber, gutters: [Gutter]) {
-  @saved.change(it => it.visits.get_or_insert(town, Visit {}).gutters = gutters)
+pub fn save_last_place(place: Place) {
+  match place {
+    :numbered(number) => {
+      check_save(number)
+      @saved.change(it => it.last_town = number)
+      @shelf.change(it => it.last = :numbered)
+    }
+    :made(made) => @shelf.change(it => it.open(code_of(made)))
+  }
 }
 
-pub fn save_win(town: TownNumber, won: Plan) {
-  @saved.change(it => it.visits.get_or_insert(town, Visit {}).record_win(won))
+// A late move in a made town doesn't bring it back, if another tab has just removed it.
+fn change_visit(place: Place, change: pure fn(edit Visit)) {
+  match place {
+    :numbered(number) => @saved.change(it => change(edit it.visits.get_or_insert(number, Visit {})))
+    :made(made) => @shelf.change(it => {
+      if edit it.visits.get(code_of(made)) is some(visit) { change(edit visit) }
+    })
+  }
 }
+
+pub fn save_gutters(place: Place, gutters: [Gutter]) {
+  change_visit(place, visit => visit.gutters = gutters)
+}
+
+pub fn save_win(place: Place, won: Plan) { change_visit(place, visit => visit.record_win(won)) }

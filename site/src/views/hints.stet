@@ -14,7 +14,9 @@ pub view Hints() {
       :take_down(gutter) => <path class="unwanted" d={line_between(gutter.from, gutter.to())}/>
     }
   }
-  if game.number == 1 and game.shown.gutters.is_empty() and game.hints.is_empty() { <FirstStroke/> }
+  if game.place == :numbered(1) and game.shown.gutters.is_empty() and game.hints.is_empty() {
+    <FirstStroke/>
+  }
 }
 
 // These go over the gutters and their water.

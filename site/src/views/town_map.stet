@@ -4,15 +4,22 @@ import ../atlas { TownNumber }
 import ../game
 import ../mix { Mix }
 import ../paint { color_of }
+import ../place { Place }
 import ../progress
 
 // A tile has to invent its town, so a map of hundreds would take seconds to open.
 const towns_per_sheet = 20
 
 pub view TownMap(on.close) {
-  live towns = atlas.known_towns(progress.visited() + [game.number], progress.solved())
+  live current: TownNumber = if game.place is :numbered(number) { number } else { 1 }
+  live towns = atlas.known_towns(progress.visited() + [@current], progress.solved())
   live last_sheet = (@towns.size - 1) / towns_per_sheet
-  var sheet = @towns.count(number => number < game.number) / towns_per_sheet
+  var sheet = @towns.count(number => number < @current) / towns_per_sheet
+
+  fn choose(place: Place) {
+    if place != game.place { game.travel_to(place) }
+    on.close()
+  }
 
   <dialog.Dialog class="wide-dialog" aria-label="Towns" on.close={on.close()}>
     <header class="dialog-header">
@@ -28,28 +35,22 @@ pub view TownMap(on.close) {
     <div class="tiles">
       for i, number in @towns key number {
         if i / towns_per_sheet != @sheet { continue }
-        <Tile
-          number={number}
-          on.choose={
-            if number != game.number { game.travel_to(number) }
-            on.close()
-          }
-        />
+        <Tile place={:numbered(number)} on.choose={choose(:numbered(number))}/>
       }
     </div>
   </dialog.Dialog>
 }
 
-view Tile(number: TownNumber, on.choose) {
-  live puzzle = atlas.puzzle_at(number)
-  live best = progress.best_in(number)
+view Tile(place: Place, on.choose) {
+  live puzzle = place.puzzle()
+  live best = progress.best_in(place)
   live left = 70 - 13 * @puzzle.town.houses.size
 
   <button
     class="plain tile"
     class.solved={@best is not none}
-    aria-current={number == game.number}
-    autofocus={number == game.number}
+    aria-current={place == game.place}
+    autofocus={place == game.place}
     on.click={on.choose()}
   >
     <svg viewBox="0 0 140 52" aria-hidden="true">
@@ -62,7 +63,9 @@ view Tile(number: TownNumber, on.choose) {
         </g>
       }
     </svg>
-    <strong>"{number}. {@puzzle.name}"</strong>
+    <strong>
+      if place is :numbered(number) { "{number}. {@puzzle.name}" } else { {@puzzle.name} }
+    </strong>
     match @best {
       none => <small>"Still gray"</small>
       some(best) if best <= @puzzle.par() => <small class="starred">"★ Solved in {best}"</small>

@@ -9,8 +9,10 @@ pub view Victory() {
       <h3>"The town is in color!"</h3>
       <p>{wording.praise(game.plan.gutters.size, game.puzzle.par())}</p>
     </div>
-    <button class="primary" on.click={game.travel_to(game.number + 1)}>
-      "Next town" <Icon name={icons.arrow_right}/>
-    </button>
+    if game.place is :numbered(number) {
+      <button class="primary" on.click={game.travel_to(:numbered(number + 1))}>
+        "Next town" <Icon name={icons.arrow_right}/>
+      </button>
+    }
   </div>
 }

@@ -1,0 +1,32 @@
+// Links to made towns. A town's code follows the #, so it never reaches a server.
+import router
+import widgets/toasts
+import ./game
+import ./town_code { town_in }
+import ./wording
+
+const prefix = "town="
+
+// The code is then taken out of the address, or a reload would open its town again.
+pub task follow {
+  restart on router.fragment()
+
+  fragment = router.fragment()
+  is_cut_in_prefix = not fragment.is_empty() and prefix.starts_with(fragment)
+  if not fragment.starts_with(prefix) and not is_cut_in_prefix { return }
+  if town_in(fragment.strip_prefix(prefix) else "") is some(made) {
+    refuse.stop()
+    game.travel_to(:made(made))
+  } else {
+    refuse()
+  }
+
+  router.replace(Href.on_this_site(router.url.cut('#').0) else "/")
+}
+
+// This isn't a `notice`, since it would replace the news of a damaged save as the page opens.
+action refuse() {
+  restart if running
+
+  _ = await toasts.show_with_button(wording.broken_link, "OK", kind: :warning, duration: 0s)
+}
