@@ -1,12 +1,15 @@
 import icons { Icon }
+import widgets/dialog
 import widgets/toasts
 import ./game
 import ./keyboard
-import ./link
+import ./link { BrowserCopier, Copier }
 import ./views/board { Board }
 import ./views/help { Help }
 import ./views/panel { Panel }
 import ./views/town_map { TownMap }
+
+with Copier = BrowserCopier {}
 
 view Page() {
   var shows_map = false
@@ -32,6 +35,7 @@ view Page() {
     <Panel/>
     if @shows_map { <TownMap on.close={@shows_map = false}/> }
     if @shows_help { <Help on.close={@shows_help = false}/> }
+    <dialog.ConfirmDialog/>
     <toasts.ToastList/>
   </main>
 }

@@ -2,6 +2,7 @@
 import extra/undo { History }
 import ./grid { Gutter, Peg }
 import ./hint { Hint, hints_for }
+import ./made_town { MadeTown }
 import ./mix { Mix }
 import ./notice
 import ./place { Place }
@@ -71,19 +72,35 @@ task follow_other_tabs {
   if @saved_gutters != @plan.gutters { load_plan() }
 }
 
+// This isn't saved as a choice, since the tab that removed the town has made the latest one.
+task leave_removed_town {
+  restart on progress.is_removed(@place)
+
+  if progress.is_removed(@place) { enter(:numbered(1)) }
+}
+
 fn load_plan() {
   @plan = Plan.from(@puzzle.town, @saved_gutters)
   @history.clear()
 }
 
 pub fn travel_to(destination: Place) {
+  enter(destination)
+  progress.save_last_place(destination)
+}
+
+pub fn remove_town(made: MadeTown) {
+  if @place == :made(made) { travel_to(:numbered(1)) }
+  progress.remove(made)
+}
+
+fn enter(destination: Place) {
   weather.stop()
   cancel_stroke()
   @place = destination
   @given_hints.clear()
   @latest_hint = none
   load_plan()
-  progress.save_last_place(destination)
 }
 
 fn save_plan() { progress.save_gutters(@place, @plan.gutters) }

@@ -1,11 +1,31 @@
 // Links to made towns. A town's code follows the #, so it never reaches a server.
+import browser
 import router
 import widgets/toasts
 import ./game
-import ./town_code { town_in }
+import ./made_town { MadeTown }
+import ./town_code { code_of, town_in }
 import ./wording
 
 const prefix = "town="
+
+// A test's browser always lets the page copy, so a test puts one that refuses in this one's place.
+pub port Copier {
+  write(text: Str) within forever -> copied | refused
+}
+
+pub data BrowserCopier {}
+
+pub BrowserCopier is Copier {
+  fn write(self, text: Str) -> Copier.write {
+    if await Clipboard.write(text) { :copied } else { :refused }
+  }
+}
+
+pub fn link_to(made: MadeTown) -> Text {
+  path = router.url.cut('#').0.cut('?').0
+  "{window.origin}{path}#{prefix}{code_of(made)}"
+}
 
 // The code is then taken out of the address, or a reload would open its town again.
 pub task follow {

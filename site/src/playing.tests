@@ -96,3 +96,23 @@ pub fn link_for(draft: Draft) -> Text { "/#town={code_of(finished(draft))}" }
 pub fn saves(tab: BrowserTab) -> List<(Text, Text?)> {
   tab.stored_keys(:local).map(key => (key, tab.stored(:local, key)))
 }
+
+// The name and the score on each made town's tile.
+pub fn made_towns(tab: BrowserTab) -> List<Text> {
+  tab.click("Towns")
+  (names, scores) = (tab.texts(css(".made .tile strong")), tab.texts(css(".made .tile small")))
+  tab.click("Close")
+  List.filled_by(names.size, i => "{names[i]}: {scores[i]}")
+}
+
+// Clicks a button of one of the map's made towns, which are counted from 1.
+pub fn click_made_town(tab: BrowserTab, position: Int, button: Str = ".tile") {
+  tab.click(css(".made-town:nth-child({position}) {button}"))
+}
+
+// The path and the fragment of the link that was copied last.
+pub fn copied_link(tab: BrowserTab) -> Text {
+  link = tab.copied() else ""
+  expect link.starts_with("http")
+  "/#{link.cut('#').1 else ""}"
+}

@@ -3,6 +3,7 @@ import json
 import storage
 import ./atlas { TownNumber }
 import ./grid { Gutter }
+import ./made_town { MadeTown }
 import ./notice
 import ./place { Place }
 import ./plan { Plan }
@@ -67,6 +68,13 @@ pub fn visited() -> List<TownNumber> { @saved.value.visits.keys() }
 pub fn solved() -> List<TownNumber> {
   visited().filter(number => best_in(:numbered(number)) is not none)
 }
+
+live made_codes = @shelf.value.visits.keys()
+pub live made_towns = @made_codes.filter_map(code => town_in(code))
+
+pub fn is_removed(place: Place) -> Bool { place is :made(_) and visit_to(place) is none }
+
+pub fn remove(made: MadeTown) { @shelf.change(it => it.remove(code_of(made))) }
 
 pub fn save_last_place(place: Place) {
   match place {

@@ -20,3 +20,13 @@ pub fn Shelf.open(edit self, code: Str) {
   if not @visits.has(code) { @visits[code] = Visit {} }
   @last = :made(code)
 }
+
+pub fn Shelf.remove(edit self, code: Str) {
+  claim not @visits.has(code) and @last != :made(code)
+  claim every other: Text {
+    other == code or @visits.get(other) == (old @visits).get(other)
+  }
+
+  @visits.retain((other, _) => other != code)
+  if @last == :made(code) { @last = :numbered }
+}

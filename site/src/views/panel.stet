@@ -3,6 +3,7 @@ import icons { Icon }
 import ../game
 import ../weather
 import ./orders { Orders }
+import ./sharing { CopyLink }
 import ./victory { Victory }
 
 pub view Panel() {
@@ -15,6 +16,7 @@ pub view Panel() {
       if game.is_won { <Victory/> }
     </div>
     <Orders/>
+    if game.place is :made(made) { <CopyLink made={made}/> }
   </section>
 }
 

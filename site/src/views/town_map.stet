@@ -1,11 +1,15 @@
 // A dialog for choosing a town, in which those that have been solved are in color.
+import icons { Icon }
 import widgets/dialog
 import ../atlas { TownNumber }
 import ../game
+import ../made_town { MadeTown }
 import ../mix { Mix }
 import ../paint { color_of }
 import ../place { Place }
 import ../progress
+import ../town_code { code_of }
+import ./sharing { CopyLink }
 
 // A tile has to invent its town, so a map of hundreds would take seconds to open.
 const towns_per_sheet = 20
@@ -38,7 +42,44 @@ pub view TownMap(on.close) {
         <Tile place={:numbered(number)} on.choose={choose(:numbered(number))}/>
       }
     </div>
+    <section class="made" aria-label="Made towns" tabindex="-1">
+      <h3>"Made towns"</h3>
+      if progress.made_towns.is_empty() {
+        <p class="muted">"Towns that you make, or open from a link, are kept here."</p>
+      }
+      <div class="tiles">
+        for made in progress.made_towns key code_of(made) {
+          <MadeTile made={made} on.choose={choose(:made(made))}/>
+        }
+      </div>
+    </section>
   </dialog.Dialog>
+}
+
+view MadeTile(made: MadeTown, on.choose) {
+  live name = made.puzzle.name
+
+  action ask_to_remove() {
+    skip if running
+
+    detail = "Your gutters and your score there go with it."
+    if await dialog.confirm(
+      "Remove {@name}?",
+      detail: detail,
+      accept: "Remove",
+      is_destructive: true,
+    ) {
+      game.remove_town(made)
+    }
+  }
+
+  <div class="made-town">
+    <Tile place={:made(made)} on.choose={on.choose()}/>
+    <CopyLink made={made} class="ghost small" aria-label="Copy link to {@name}"/>
+    <button class="ghost small icon" aria-label="Remove {@name}" on.click={ask_to_remove()}>
+      <Icon name={icons.trash_2}/>
+    </button>
+  </div>
 }
 
 view Tile(place: Place, on.choose) {
