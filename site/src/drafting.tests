@@ -1,9 +1,13 @@
 // The drafts that the workshop's tests share.
+import bytes
+import codec
+import crc
 import random
 import ./draft { Change, Draft }
 import ./grid { Gutter, Peg, Slope, columns, rows }
 import ./made_town { MadeTown, finish }
 import ./mix { Pigment }
+import ./sketch { Sketch }
 import ./zoning { house_names }
 
 pub fn drafted(changes: [Change], gutters: [Gutter] = []) -> Draft {
@@ -78,4 +82,10 @@ pub fn largest_draft() -> Draft {
   var draft = drafted(changes, gutters)
   for name in house_names { draft = draft.changed(:order_what_arrives(name)) }
   draft
+}
+
+// Ember Lane without its solution, under a checksum that's right.
+pub fn unsolvable_code() -> Text {
+  packed = bytes.encode(Sketch { ..finished(ember_lane()).sketch, gutters: [] })
+  codec.base64_url(packed) + crc.crc32(0, packed).hex(8)
 }

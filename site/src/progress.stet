@@ -7,9 +7,9 @@ import ./made_town { MadeTown }
 import ./notice
 import ./place { Place }
 import ./plan { Plan }
-import ./salvage { salvage }
+import ./salvage { salvage, salvage_shelf }
 import ./save { Progress, Visit, read_whole }
-import ./shelf { Shelf }
+import ./shelf { Choice, Shelf }
 import ./town_code { code_of, town_in }
 import ./wording
 
@@ -19,35 +19,68 @@ const shelf_key = "made_towns"
 live saved =
   storage.slot(key, Progress {}, from_text: read_save, on.outside_change: check_save(last_town()))
 
-live shelf = storage.slot(shelf_key, Shelf {})
+live shelf = storage.slot(
+  shelf_key,
+  Shelf {},
+  from_text: read_shelf,
+  on.outside_change: check_shelf(last_choice()),
+)
 
-// A damaged save that there was no room to mend.
-var unmended: Text? = none
+// The damaged saves that there was no room to mend, by their keys.
+var unmended = Map<Text, Text>()
 
 fn read_save(text: Str) -> Progress? { read_whole<Progress>(text) else salvage(text) }
 
-task check_on_opening { check_save(last_town()) }
+fn read_shelf(text: Str) -> Shelf? { read_whole<Shelf>(text) else salvage_shelf(text) }
 
-// Puts a damaged save aside, and saves what's left of it, so that the player is only told once.
+task check_on_opening {
+  check_save(last_town())
+  check_shelf(last_choice())
+}
+
 fn check_save(opened: TownNumber) {
   text = Storage.get(:local, key) else return
   whole = read_whole<Progress>(text)
   var kept = copy whole else salvage(text)
   kept.check_town(opened)
-  if whole == kept or text == @unmended { return }
+  if whole != kept {
+    mend(key, text, json.encode(kept), is_all_lost: kept == Progress {} and not has_made_anything())
+  }
+}
+
+fn check_shelf(opened: Choice) {
+  text = Storage.get(:local, shelf_key) else return
+  whole = read_whole<Shelf>(text)
+  var kept = copy whole else salvage_shelf(text)
+  kept.check(opened)
+  if whole != kept { mend(shelf_key, text, json.encode(kept)) }
+}
+
+// Puts a damaged save aside, and saves what's left of it, so that the player is only told once.
+fn mend(slot_key: Str, damaged: Str, kept: Str, is_all_lost: Bool = false) {
+  if @unmended.get(slot_key) == damaged { return }
 
   // The slot wouldn't write a value that it has already.
-  is_mended =
-    Storage.set(:local, "{key}.unread", text) and Storage.set(:local, key, json.encode(kept))
-  @unmended = if is_mended { none } else { text }
-  notice.show(wording.damage(kept == Progress {}), kind: :warning, duration: 0s)
+  if Storage.set(:local, "{slot_key}.unread", damaged) and Storage.set(:local, slot_key, kept) {
+    _ = @unmended.swap_remove(slot_key)
+  } else {
+    @unmended[slot_key] = damaged
+  }
+
+  notice.show(wording.damage(is_all_lost), kind: :warning, duration: 0s)
 }
+
+fn has_made_anything() -> Bool { not @shelf.value.visits.is_empty() }
+
+fn last_choice() -> Choice { @shelf.value.last }
 
 fn last_town() -> TownNumber { @saved.value.last_town }
 
 pub fn last_place() -> Place {
-  if @shelf.value.last is :made(code) and town_in(code) is some(made) { return :made(made) }
-  :numbered(last_town())
+  match last_choice() {
+    :made(code) if @shelf.value.visits.has(code) and town_in(code) is some(made) => :made(made)
+    else => :numbered(last_town())
+  }
 }
 
 fn visit_to(place: Place) -> Visit? {
@@ -83,7 +116,11 @@ pub fn save_last_place(place: Place) {
       @saved.change(it => it.last_town = number)
       @shelf.change(it => it.last = :numbered)
     }
-    :made(made) => @shelf.change(it => it.open(code_of(made)))
+    :made(made) => {
+      code = code_of(made)
+      check_shelf(:made(code))
+      @shelf.change(it => it.open(code))
+    }
   }
 }
 

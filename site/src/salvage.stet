@@ -8,9 +8,15 @@ import ./grid { Gutter }
 import ./plan { Plan }
 import ./puzzle { winning_plan }
 import ./save { Progress, Visit, read_whole }
+import ./shelf { Shelf }
 import ./town { Town }
+import ./town_code { town_in }
 
 const digits = ascii_set("0123456789")
+const code_letters = ascii_set_where(c => c is 'a'..='z' | 'A'..='Z' | '0'..='9' | '-' | '_')
+
+// Every town's code is longer than this, and no other word of a save is.
+const longest_word = 40
 
 const gutters_name = `"gutters":`
 const best_name = `"best":`
@@ -38,6 +44,47 @@ pub fn salvage(damaged: Str) -> Progress {
   } else {
     progress
   }
+}
+
+// The made towns' save looks like
+//
+//     {"visits":{"CODE":{"gutters":[{…}],"best":1},"CODE":{"gutters":[]}},"last":{"made":"CODE"}}
+pub fn salvage_shelf(damaged: Str) -> Shelf {
+  text = damaged.words().list().join("")
+  (visits, last) = text.cut_text(`"last":`)
+  var shelf = Shelf {}
+  for (code, part) in coded_parts(visits) {
+    made = town_in(code) else continue
+    if not shelf.visits.has(code) and read_whole<Visit>(part) is some(visit) {
+      shelf.visits[code] = visit
+    } else {
+      add_pieces(edit shelf.visits.get_or_insert(code, Visit {}), made.puzzle.town, part)
+    }
+  }
+
+  if coded_parts(last else "").first() is some((code, _)) and shelf.visits.has(code) {
+    shelf.last = :made(code)
+  }
+
+  shelf
+}
+
+// Each code, and what follows it. Here too a part never runs past the start of the next.
+fn coded_parts(text: Str) -> List<(Str, Str)> {
+  var spans = List<(Size, Size)>(), at = 0
+  while at < text.size {
+    end = text.bytes.skip(at, code_letters)
+    if end - at > longest_word { spans.push((at, end)) }
+    at = end + 1
+  }
+
+  var parts = List<(Str, Str)>()
+  for i, (start, end) in spans {
+    rest = text[end..(spans.get(i + 1)?.0 else text.size)]
+    parts.push((text[start..end], until_closed(rest.strip_prefix(`":`) else rest)))
+  }
+
+  parts
 }
 
 // Damage to a town's number can make it another's, so this adds to what the visit has already.

@@ -1,3 +1,5 @@
+import ./drafting { ember_lane, finished }
+import ./town_code { code_of }
 import ./tour { tour }
 
 const red = Gutter(1, 0, :right)
@@ -113,4 +115,61 @@ expect salvage(`{"last_town":3,"visits":7}`) == Progress { last_town: 3 }
 
 test "no text makes salvage panic" (pieces: List<(Text, Bool)>) {
   _ = salvage(pieces.map(((text, is_town)) => if is_town { "[1,\{{text}" } else { text }).join(""))
+}
+
+// The middle town has no score, so it would show if it took its neighbor's.
+fn sound_shelf() -> Shelf {
+  var shelf = Shelf {}
+  for i, name in ["Ember Lane", `[2,{"best":1}] <b>é`, `"last":}}`] {
+    code = code_of(finished(ember_lane(name)))
+    shelf.open(code)
+    won = Visit { gutters: [red, Gutter(i, 8, :down)], best: 1, best_gutters: [red] }
+    shelf.visits[code] = if i == 1 { Visit { gutters: [blue] } } else { won }
+  }
+
+  shelf
+}
+
+test "made towns lose nothing by being salvaged, however the save is spaced" {
+  text = json.encode(sound_shelf())
+  expect salvage_shelf(text) == sound_shelf() and salvage_shelf(json.pretty(text)) == sound_shelf()
+}
+
+test "damage at any place in a made town's part changes no other, and adds none" {
+  set_time_limit(120s)
+  shelf = sound_shelf()
+  (text, codes) = (json.encode(shelf), shelf.visits.keys())
+  hurt = codes[each(0..3)]
+  part = "\"{hurt}\":{json.encode(shelf.visits.get(hurt))}"
+  expect text.contains(part)
+  for from in 0..part.size {
+    for scrap in ["", "x", "é", `"`, "\{", "}", "]", `"best":1,`] {
+      width = [0, 1, 25, 160, part.size][(from + scrap.size) % 5]
+      damaged = "{part[..from]}{scrap}{part[min(from + width, part.size)..]}"
+      kept = salvage_shelf(text.replace(part, damaged))
+      expect kept.visits.all((code, _) => codes.has(code))
+      expect kept.last == shelf.last or shelf.last == :made(hurt)
+      for code in codes {
+        expect code == hurt or kept.visits.get(code) == shelf.visits.get(code)
+      }
+    }
+  }
+}
+
+test "a made town's bad gutter or score is all that it loses" {
+  var shelf = sound_shelf()
+  text = json.encode(shelf)
+    .replace(json.encode(Gutter(0, 8, :down)), "\{oops")
+    .replace(`"best":1`, `"best":-1`)
+  for i, code in shelf.visits.keys() {
+    edit visit = shelf.visits.get_or_insert(code, Visit {})
+    visit.best = none
+    if i == 0 { visit.gutters = [red] }
+  }
+
+  expect salvage_shelf(text) == shelf
+}
+
+test "no text makes the made towns' salvage panic" (pieces: List<Text>) {
+  _ = salvage_shelf(pieces.join(code_of(finished(ember_lane()))))
 }

@@ -2,6 +2,7 @@
 // page from before the workshop would take it for damage there, and erase it.
 import json { Json }
 import ./save { Visit }
+import ./town_code { town_in }
 
 // What was chosen last. Progress has the number of a numbered town.
 pub type Choice = numbered | made(code: Text)
@@ -29,4 +30,22 @@ pub fn Shelf.remove(edit self, code: Str) {
 
   @visits.retain((other, _) => other != code)
   if @last == :made(code) { @last = :numbered }
+}
+
+// Drops each code that isn't a town's. As with a numbered town, a visit is checked when it's
+// opened.
+pub fn Shelf.check(edit self, opened: Choice) {
+  claim every code: Text {
+    if town_in(code) is not none and opened != :made(code) {
+      @visits.get(code) == (old @visits).get(code)
+    }
+  }
+
+  @visits.retain((code, _) => town_in(code) is not none)
+  if @last is :made(code) and not @visits.has(code) { @last = :numbered }
+  if opened is :made(code)
+      and town_in(code) is some(made)
+      and edit @visits.get(code) is some(visit) {
+    visit = visit.possible_in(made.puzzle.town)
+  }
 }

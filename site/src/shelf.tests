@@ -1,5 +1,5 @@
 import test_tabs { BrowserTab, css, open_tab, role }
-import ./drafting { ember_lane }
+import ./drafting { ember_lane, unsolvable_code }
 import ./playing {
   click_made_town, copied_link, draw, first_score, gutter_path, heading, let_it_rain, link_for,
   made_towns, saves, supply, travel,
@@ -70,4 +70,43 @@ test "removing a town that isn't open leaves the player where they are" {
   tab.reload()
   expect tab.texts(css(".minimum")) == ["4+"] and gutter_path(tab) == "M380 100L380 154"
   expect made_towns(tab) == ["Ember Lane: Still gray"]
+}
+
+const partly_read = "Part of your saved game couldn't be read, but the rest has been kept."
+
+test "damage to a made town's gutter or code costs only that, and the player is told once" {
+  set_time_limit(120s)
+  tab = two_ember_lanes()
+  draw(tab, [(4, 0), (4, 2)])
+  gutter = `{"from":{"column":4,"row":1},"slope":"down"}`
+  code = link_for(ember_lane(minimum: 4)).cut('=').1 else ""
+
+  // The second gutter leads on from a roof, and the last code is of a town that can't be solved.
+  (sound, junk) = each(
+    (gutter, `{"from":{"column":4,"row":1,"slo`),
+    (gutter, `{"from":{"column":2,"row":5},"slope":"down"}`),
+    (code, code[1..]),
+    (code, unsolvable_code()),
+  )
+  damaged = (tab.stored(:local, "made_towns") else "").replace(sound, junk)
+  tab.store(:local, "made_towns", damaged, is_heard: false)
+  for is_first_opening in [true, false] {
+    tab.reload()
+    expect tab.is_visible(partly_read) == is_first_opening
+    expect tab.stored(:local, "made_towns.unread") == damaged
+    if sound == gutter {
+      expect gutter_path(tab) == "M380 100L380 154"
+      expect made_towns(tab) == ["Ember Lane: ★ Solved in 1", "Ember Lane: Still gray"]
+    } else {
+      expect heading(tab) == "First Drops" and made_towns(tab) == ["Ember Lane: ★ Solved in 1"]
+    }
+  }
+}
+
+test "made towns outlast a save of the numbered ones that can't be read at all" {
+  set_time_limit(120s)
+  tab = two_ember_lanes()
+  tab.store(:local, "progress", "\{", is_heard: false)
+  tab.reload()
+  expect tab.is_visible(partly_read) and heading(tab) == "Ember Lane" and made_towns(tab).size == 2
 }

@@ -30,8 +30,7 @@ test "a code that's cut short, added to or changed at any place is refused" {
 }
 
 test "a well-formed code is refused if its gutters don't solve its town" {
-  packed = bytes.encode(Sketch { ..finished(ember_lane()).sketch, gutters: [] })
-  expect town_in(codec.base64_url(packed) + crc.crc32(0, packed).hex(8)) is none
+  expect town_in(drafting.unsolvable_code()) is none
 }
 
 test "no text is taken for a town by chance, or makes the reader panic" (
