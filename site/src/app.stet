@@ -28,8 +28,13 @@ view Page() {
           <Icon name={icons.circle_question_mark}/>
         </button>
       </div>
-      <h2>{game.puzzle.name}</h2>
-      <p>{game.puzzle.advice}</p>
+      if game.puzzle is some(puzzle) {
+        <h2>{puzzle.name}</h2>
+        <p>{puzzle.advice}</p>
+      } else {
+        <h2>"Workshop"</h2>
+        <p>"Build a town, solve it yourself, and press Finish."</p>
+      }
     </header>
     <div class="stage"><Board/></div>
     <Panel/>

@@ -53,6 +53,26 @@ pub fn Draft.new() -> Draft {
   Draft { name: "", plan: Plan(Town { clouds, houses: [], gutter_limit: most_lengths }), spare: 2 }
 }
 
+// Builds as much as the rules allow, which suits a draft that was saved.
+pub fn Draft.from(name: Str, layout: Layout, spare: Spare) -> Draft {
+  var town = Draft().plan.town
+  town = rebuilt(town, Layout { clouds: layout.clouds })
+  for house in layout.houses {
+    town = rebuilt(town, Layout { ..layout_of(town), houses: copy town.houses + [house] })
+  }
+
+  for chimney in layout.chimneys {
+    town = rebuilt(town, Layout { ..layout_of(town), chimneys: copy town.chimneys + [chimney] })
+  }
+
+  Draft { name: if is_name(name) { name } else { "" }, plan: Plan(town), spare }
+}
+
+// The town stays as it is if the layout breaks a rule.
+fn rebuilt(town: Town, layout: Layout) -> Town {
+  layout.town(most_lengths) catch _ { town }
+}
+
 pub fn Draft.with_gutters(self, gutters: [Gutter]) -> Draft {
   Draft { ..self, plan: Plan.from(@plan.town, gutters) }
 }

@@ -1,5 +1,6 @@
-// The state of the town that's being played.
+// The state of the town that's being played or made.
 import extra/undo { History }
+import ./draft { Change, Draft, Objection }
 import ./grid { Gutter, Peg }
 import ./hint { Hint, hints_for }
 import ./made_town { MadeTown }
@@ -14,15 +15,34 @@ import ./streams { changes_in, streams_of }
 import ./stroke { Stroke }
 import ./weather
 import ./wording
+import ./zoning { Breach }
+
+// All that a step of Undo brings back.
+pub type Work = playing(Plan) | making(Draft)
 
 pub var place: Place = progress.last_place()
 pub live puzzle = @place.puzzle()
-pub var plan = Plan.from(@puzzle.town, progress.gutters_in(@place))
+
+live saved_work: Work = match @puzzle {
+  some(played) => :playing(Plan.from(played.town, progress.gutters_in(@place)))
+  none => :making(progress.saved_draft())
+}
+
+var work = @saved_work
 pub var stroke: Stroke? = none
-pub var history = History<Plan>.new()
+pub var history = History<Work>.new()
 var given_hints: List<Hint> = []
 pub var latest_hint: Hint? = none
 pub var hides_labels = false
+
+pub live draft: Draft? = if @work is :making(made) { made } else { none }
+
+pub live plan: Plan = match @work {
+  :playing(played) => played
+  :making(made) => made.plan
+}
+
+pub live town = @plan.town
 
 // The plan as it would be if the stroke ended now. This is the one that's drawn.
 pub live shown = with_stroke(@plan, @stroke)
@@ -32,12 +52,12 @@ pub live streams = streams_of(@shown, @rainfall)
 pub live labeled_pegs: List<Peg> = if @hides_labels {
   []
 } else {
-  changes_in(@streams).filter(peg => weather.has_reached(peg) and not @puzzle.town.collects_at(peg))
+  changes_in(@streams).filter(peg => weather.has_reached(peg) and not @town.collects_at(peg))
 }
 
-pub live is_won = weather.has_reached_street and is_solved(@plan)
+pub live is_won = @puzzle is not none and weather.has_reached_street and is_solved(@plan)
 
-live needed_hints = hints_for(@puzzle, @plan)
+live needed_hints: List<Hint> = if @puzzle is some(puzzle) { hints_for(puzzle, @plan) } else { [] }
 pub live hints = @needed_hints.filter(hint => @given_hints.has(hint))
 
 pub live marked_gutters =
@@ -45,12 +65,15 @@ pub live marked_gutters =
 
 pub live next_hint = @needed_hints.first_where(hint => not @given_hints.has(hint))
 
-live saved_gutters = progress.gutters_in(@place)
 live best_gutters = progress.best_gutters_in(@place)
-pub live best_plan = winning_plan(@puzzle.town, @best_gutters)
+pub live best_plan: Plan? = if @puzzle is none { none } else { winning_plan(@town, @best_gutters) }
 
-// The rules are proved of a plan's own town, so that has to be the one that's drawn.
-tested claim @plan.town == @puzzle.town
+// The rules are proved of a plan's own town, so that has to be the puzzle's.
+tested claim if @puzzle is some(played) {
+  @plan.town == played.town and @draft is none
+} else {
+  @draft is not none
+}
 
 task record_win {
   restart on @is_won, @plan
@@ -67,9 +90,9 @@ task forget_hints {
 }
 
 task follow_other_tabs {
-  restart on @saved_gutters
+  restart on @saved_work
 
-  if @saved_gutters != @plan.gutters { load_plan() }
+  if @saved_work != @work { load_work() }
 }
 
 // This isn't saved as a choice, since the tab that removed the town has made the latest one.
@@ -79,8 +102,8 @@ task leave_removed_town {
   if progress.is_removed(@place) { enter(:numbered(1)) }
 }
 
-fn load_plan() {
-  @plan = Plan.from(@puzzle.town, @saved_gutters)
+fn load_work() {
+  @work = @saved_work
   @history.clear()
 }
 
@@ -100,10 +123,15 @@ fn enter(destination: Place) {
   @place = destination
   @given_hints.clear()
   @latest_hint = none
-  load_plan()
+  load_work()
 }
 
-fn save_plan() { progress.save_gutters(@place, @plan.gutters) }
+fn save_work() {
+  match @work {
+    :playing(played) => progress.save_gutters(@place, played.gutters)
+    :making(made) => progress.save_draft(made)
+  }
+}
 
 pub fn toggle_labels() { @hides_labels = not @hides_labels }
 
@@ -120,7 +148,7 @@ fn with_stroke(take base: Plan, pending: Stroke?) -> Plan {
 pub fn begin_stroke(peg: Peg) { @stroke = Stroke(peg) }
 
 pub fn aim_stroke(peg: Peg) {
-  if edit @stroke is some(stroke) { stroke.drag_to(@puzzle.town, peg) }
+  if edit @stroke is some(stroke) { stroke.drag_to(@town, peg) }
 }
 
 pub fn cancel_stroke() { @stroke = none }
@@ -144,26 +172,52 @@ pub fn take_down(gutter: Gutter) {
   adopt(changed)
 }
 
-pub fn clear() { adopt(Plan(@puzzle.town)) }
+pub fn clear() { adopt(Plan(@town)) }
 
 pub fn hang_best() {
   if @best_plan is some(best) { adopt(best) }
 }
 
-// Makes the change as one step for Undo.
+pub fn change_draft(change: Change) -> ignorable Bool {
+  before = @draft else return false
+  changed = before.changed(change) catch refusal {
+    reason = match refusal {
+      Objection(objection) => wording.object(objection)
+      Breach(breach) => wording.cite(breach)
+    }
+
+    notice.show(reason, kind: :warning)
+    return false
+  }
+
+  record(:making(changed))
+  true
+}
+
 fn adopt(take changed: Plan) {
-  if changed == @plan { return }
-  @history.record(@plan)
-  @plan = changed
-  save_plan()
+  record(
+    if @draft is some(made) {
+      :making(made.with_gutters(changed.gutters))
+    } else {
+      :playing(changed)
+    }
+  )
+}
+
+// Makes the change as one step for Undo.
+fn record(take changed: Work) {
+  if changed == @work { return }
+  @history.record(@work)
+  @work = changed
+  save_work()
 }
 
 pub fn step_back() {
-  if @history.undo(edit @plan) { save_plan() }
+  if @history.undo(edit @work) { save_work() }
 }
 
 pub fn step_forward() {
-  if @history.redo(edit @plan) { save_plan() }
+  if @history.redo(edit @work) { save_work() }
 }
 
 pub fn show_hint() {

@@ -4,6 +4,7 @@ import test_tabs { BrowserTab, css, open_blank_tab, wait }
 import ./draft { Draft }
 import ./drafting { finished }
 import ./grid { Gutter }
+import ./sketch { sketch_of }
 import ./town_code { code_of }
 
 pub const board = css("#board")
@@ -115,4 +116,22 @@ pub fn copied_link(tab: BrowserTab) -> Text {
   link = tab.copied() else ""
   expect link.starts_with("http")
   "/#{link.cut('#').1 else ""}"
+}
+
+pub fn open_workshop(tab: BrowserTab) {
+  tab.click("Towns")
+  tab.click("Make a town")
+}
+
+pub fn open_draft(draft: Draft) -> BrowserTab {
+  tab = open_blank_tab()
+  tab.store(:local, "draft", json.encode(sketch_of(draft)))
+  tab.store(:local, "made_towns", `{"last":"workshop"}`)
+  tab.visit("/")
+  tab
+}
+
+pub fn name_town(tab: BrowserTab, name: Str) {
+  tab.type("Town's name", name)
+  tab.press("enter")
 }

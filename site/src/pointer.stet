@@ -64,7 +64,7 @@ pub fn down(event: PointerEvent) {
 }
 
 fn starting_peg(point: Point) -> Peg {
-  sources = Pigment.all.map(pigment => game.puzzle.town.clouds.peg(pigment))
+  sources = Pigment.all.map(pigment => game.town.clouds.peg(pigment))
   sources.first_where(peg => point.is_on_cloud_above(peg)) else point.nearest_peg()
 }
 

@@ -2,6 +2,7 @@
 import json
 import storage
 import ./atlas { TownNumber }
+import ./draft { Draft }
 import ./grid { Gutter }
 import ./made_town { MadeTown }
 import ./notice
@@ -10,11 +11,13 @@ import ./plan { Plan }
 import ./salvage { salvage, salvage_shelf }
 import ./save { Progress, Visit, read_whole }
 import ./shelf { Choice, Shelf }
+import ./sketch { sketch_of }
 import ./town_code { code_of, town_in }
 import ./wording
 
 const key = "progress"
 const shelf_key = "made_towns"
+const draft_key = "draft"
 
 live saved =
   storage.slot(key, Progress {}, from_text: read_save, on.outside_change: check_save(last_town()))
@@ -25,6 +28,8 @@ live shelf = storage.slot(
   from_text: read_shelf,
   on.outside_change: check_shelf(last_choice()),
 )
+
+live drafted = storage.slot(draft_key, sketch_of(Draft()))
 
 // The damaged saves that there was no room to mend, by their keys.
 var unmended = Map<Text, Text>()
@@ -70,7 +75,9 @@ fn mend(slot_key: Str, damaged: Str, kept: Str, is_all_lost: Bool = false) {
   notice.show(wording.damage(is_all_lost), kind: :warning, duration: 0s)
 }
 
-fn has_made_anything() -> Bool { not @shelf.value.visits.is_empty() }
+fn has_made_anything() -> Bool {
+  not @shelf.value.visits.is_empty() or saved_draft() != Draft()
+}
 
 fn last_choice() -> Choice { @shelf.value.last }
 
@@ -79,6 +86,7 @@ fn last_town() -> TownNumber { @saved.value.last_town }
 pub fn last_place() -> Place {
   match last_choice() {
     :made(code) if @shelf.value.visits.has(code) and town_in(code) is some(made) => :made(made)
+    :workshop => :workshop
     else => :numbered(last_town())
   }
 }
@@ -87,6 +95,7 @@ fn visit_to(place: Place) -> Visit? {
   match place {
     :numbered(number) => @saved.value.visits.get(number)
     :made(made) => @shelf.value.visits.get(code_of(made))
+    :workshop => none
   }
 }
 
@@ -121,6 +130,7 @@ pub fn save_last_place(place: Place) {
       check_shelf(:made(code))
       @shelf.change(it => it.open(code))
     }
+    :workshop => @shelf.change(it => it.last = :workshop)
   }
 }
 
@@ -131,6 +141,7 @@ fn change_visit(place: Place, change: pure fn(edit Visit)) {
     :made(made) => @shelf.change(it => {
       if edit it.visits.get(code_of(made)) is some(visit) { change(edit visit) }
     })
+    :workshop => panic("the workshop has a draft, and no visit")
   }
 }
 
@@ -139,3 +150,7 @@ pub fn save_gutters(place: Place, gutters: [Gutter]) {
 }
 
 pub fn save_win(place: Place, won: Plan) { change_visit(place, visit => visit.record_win(won)) }
+
+pub fn saved_draft() -> Draft { @drafted.value.draft() }
+
+pub fn save_draft(draft: Draft) { @drafted.set(sketch_of(draft)) }

@@ -64,6 +64,8 @@ pub fn salvage_shelf(damaged: Str) -> Shelf {
 
   if coded_parts(last else "").first() is some((code, _)) and shelf.visits.has(code) {
     shelf.last = :made(code)
+  } else if (last else "").starts_with(`"workshop"`) {
+    shelf.last = :workshop
   }
 
   shelf

@@ -131,8 +131,9 @@ fn sound_shelf() -> Shelf {
 }
 
 test "made towns lose nothing by being salvaged, however the save is spaced" {
-  text = json.encode(sound_shelf())
-  expect salvage_shelf(text) == sound_shelf() and salvage_shelf(json.pretty(text)) == sound_shelf()
+  shelf = Shelf { ..sound_shelf(), last: each(sound_shelf().last, :numbered, :workshop) }
+  text = json.encode(shelf)
+  expect salvage_shelf(text) == shelf and salvage_shelf(json.pretty(text)) == shelf
 }
 
 test "damage at any place in a made town's part changes no other, and adds none" {

@@ -5,7 +5,7 @@ import ./save { Visit }
 import ./town_code { town_in }
 
 // What was chosen last. Progress has the number of a numbered town.
-pub type Choice = numbered | made(code: Text)
+pub type Choice = numbered | made(code: Text) | workshop
 
 // Each town is saved by its code, which holds all of it.
 pub data Shelf { visits: Map<Text, Visit> = Map(), last: Choice = :numbered }

@@ -1,11 +1,12 @@
 // A draft or a made town as plain data, for a save or a link. Nothing says that it keeps the rules.
 import bytes { Bytes }
+import json { Json }
 import ./draft { Draft, Spare }
 import ./grid { Gutter }
 import ./zoning { Layout, layout_of }
 
 pub data Sketch { title: Text, layout: Layout, gutters: List<Gutter>, spare: Spare }
-pub Sketch is Bytes
+pub Sketch is Bytes, Json
 
 pub fn sketch_of(draft: Draft) -> Sketch {
   Sketch {
@@ -15,6 +16,8 @@ pub fn sketch_of(draft: Draft) -> Sketch {
     spare: draft.spare,
   }
 }
+
+pub fn Sketch.draft(self) -> Draft { Draft.from(@title, @layout, @spare).with_gutters(@gutters) }
 
 // Puts the lists in one order, so that a town is the same whichever part of it was built first.
 pub fn Sketch.tidied(self) -> Sketch {

@@ -1,4 +1,5 @@
 // The sentences that the page uses for what the rules decide.
+import ./draft { Objection }
 import ./grid { Peg, Slope }
 import ./hint { Hint }
 import ./mix { Mix, Pigment, drops_per_bucket }
@@ -6,6 +7,7 @@ import ./order { Order }
 import ./plan { Plan }
 import ./stroke { Mishap }
 import ./town { Town }
+import ./zoning { Breach }
 
 const eighths: List<Text> = ["", "⅛", "¼", "⅜", "½", "⅝", "¾", "⅞"]
 
@@ -23,13 +25,15 @@ pub fn buckets(drops: Size) -> Text {
 }
 
 pub fn wants(order: Order) -> Text {
-  pigments = order.recipe.pigments()
-  recipe = match pigments {
-    [only] => "pure {only.name}"
-    else => pigments.map(pigment => "{order.recipe.amount(pigment)} {pigment.name}").join(" : ")
-  }
+  "Wants {proportions(order.recipe)}, at least {order.minimum.with_noun("bucket", "buckets")}"
+}
 
-  "Wants {recipe}, at least {order.minimum.with_noun("bucket", "buckets")}"
+fn proportions(recipe: Mix) -> Text {
+  pigments = recipe.pigments()
+  match pigments {
+    [only] => "pure {only.name}"
+    else => pigments.map(pigment => "{recipe.amount(pigment)} {pigment.name}").join(" : ")
+  }
 }
 
 pub fn gets(water: Mix) -> Text {
@@ -72,6 +76,31 @@ pub fn explain(mishap: Mishap) -> Str {
     :refused(:crowded_fork) => "A fork has only two arms."
     :refused(:out_of_gutter) => "You're out of gutter. Click a length to take it down."
   }
+}
+
+pub fn object(objection: Objection) -> Text {
+  match objection {
+    :wrong_name => "A name needs 1 to 30 characters, and can't be all spaces."
+    :nothing_there => "There's no house or chimney there."
+    :wrong_parts => "A recipe needs 0 to 8 whole parts of each color, and they can't all be 0."
+    :wrong_minimum => "A minimum has to be 1 to 24 whole buckets."
+    :too_little_arrives => "Less than one bucket arrives, which is too little to order."
+    :too_many_parts(recipe) =>
+      "What arrives is {proportions(recipe)}, but a recipe has at most 8 parts of a color."
+    :foot_not_below_top => "A chimney's foot has to be below its top."
+  }
+}
+
+pub table cite(breach: Breach) -> Str {
+  :clouds_too_close      => "Clouds have to stay at least two columns apart."
+  :too_many_houses       => "A town has at most five houses."
+  :roof_out_of_bounds    => "A roof can't be in the top two rows of pegs, or the bottom two."
+  :houses_too_close      => "Houses in the same or neighboring columns need roofs at least three rows apart."
+  :wrong_house_name      => "Each house needs a name of its own."
+  :wrong_recipe          => "A recipe has to be in lowest terms, with at most 8 parts of a color."
+  :too_many_chimneys     => "A town has at most four chimneys."
+  :chimney_out_of_bounds => "A chimney can't reach the top two rows of pegs, or the street."
+  :overlap               => "Buildings can't overlap, and a house needs room for its wall and its sign."
 }
 
 pub table damage(is_all_lost: Bool) -> Str {

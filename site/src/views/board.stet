@@ -16,7 +16,7 @@ import ./water { Water }
 
 // allow(a11y): what a click does, A, S and D do too.
 pub view Board() {
-  live town = game.puzzle.town
+  live town = game.town
 
   <svg
     id="board"

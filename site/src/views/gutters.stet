@@ -37,7 +37,7 @@ pub view PointerMarks() {
         d="M{(start.x + end.x) / 2.0} {(start.y + end.y) / 2.0}m-4-4l8 8m0-8l-8 8"
       />
     </g>
-  } else if game.puzzle.town.site(position.nearest_peg()) == :open {
+  } else if game.town.site(position.nearest_peg()) == :open {
     <circle class="ring" transform={placed_at(position.nearest_peg())} r="13"/>
   }
 }

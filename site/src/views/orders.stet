@@ -8,7 +8,7 @@ import ../wording
 
 pub view Orders() {
   <ul aria-label="Orders">
-    for house in game.puzzle.town.houses key house.name { <OrderCard house={house}/> }
+    for house in game.town.houses key house.name { <OrderCard house={house}/> }
   </ul>
   if weather.has_reached_street { <Tally/> }
 }

@@ -5,6 +5,7 @@ import ../weather
 import ./orders { Orders }
 import ./sharing { CopyLink }
 import ./victory { Victory }
+import ./workshop { DraftDetails }
 
 pub view Panel() {
   <section class="panel" aria-label="Orders and controls">
@@ -13,10 +14,11 @@ pub view Panel() {
     <Supply/>
     <LabelSwitch/>
     <div role="status">
-      if game.is_won { <Victory/> }
+      if game.is_won and game.puzzle is some(puzzle) { <Victory par={puzzle.par()}/> }
     </div>
     <Orders/>
     if game.place is :made(made) { <CopyLink made={made}/> }
+    if game.draft is some(draft) { <DraftDetails draft={draft}/> }
   </section>
 }
 
@@ -43,9 +45,11 @@ view Tools() {
     <button disabled={game.plan.gutters.is_empty()} on.click={game.clear()}>
       <Icon name={icons.eraser}/>"Clear"
     </button>
-    <button disabled={game.next_hint is none} on.click={game.show_hint()}>
-      <Icon name={icons.lightbulb}/>"Hint"
-    </button>
+    if game.puzzle is not none {
+      <button disabled={game.next_hint is none} on.click={game.show_hint()}>
+        <Icon name={icons.lightbulb}/>"Hint"
+      </button>
+    }
   </div>
   if game.best_plan is some(best) {
     <button disabled={game.plan.has_same_gutters(best)} on.click={game.hang_best()}>
@@ -55,17 +59,18 @@ view Tools() {
 }
 
 view Supply() {
-  live limit = game.puzzle.town.gutter_limit
+  live limit = game.town.gutter_limit
   live used = game.shown.gutters.size
+  live par = game.puzzle.map(puzzle => puzzle.par())
 
   <div class="supply">
     <p>
       <strong>"{@used} of {@limit} lengths used"</strong>
-      <span class="muted">"★ Par {game.puzzle.par()}"</span>
+      if @par is some(par) { <span class="muted">"★ Par {par}"</span> }
     </p>
     <div class="lengths" aria-hidden="true">
       for i in 0..@limit {
-        <span class.used={i < @used} class.within-par={i < game.puzzle.par()}></span>
+        <span class.used={i < @used} class.within-par={i < (@par else 0)}></span>
       }
     </div>
   </div>

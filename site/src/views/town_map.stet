@@ -28,7 +28,10 @@ pub view TownMap(on.close) {
   <dialog.Dialog class="wide-dialog" aria-label="Towns" on.close={on.close()}>
     <header class="dialog-header">
       <h2>"Towns"</h2>
-      <button on.click={on.close()}>"Close"</button>
+      <div class="row">
+        <button on.click={choose(:workshop)}><Icon name={icons.hammer}/>"Make a town"</button>
+        <button on.click={on.close()}>"Close"</button>
+      </div>
     </header>
     if @last_sheet > 0 {
       <div class="sheets">
@@ -83,7 +86,7 @@ view MadeTile(made: MadeTown, on.choose) {
 }
 
 view Tile(place: Place, on.choose) {
-  live puzzle = place.puzzle()
+  live puzzle = place.puzzle() else panic("the workshop has no tile")
   live best = progress.best_in(place)
   live left = 70 - 13 * @puzzle.town.houses.size
 

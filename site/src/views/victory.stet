@@ -3,11 +3,11 @@ import icons { Icon }
 import ../game
 import ../wording
 
-pub view Victory() {
+pub view Victory(par: Size) {
   <div class="victory">
     <div>
       <h3>"The town is in color!"</h3>
-      <p>{wording.praise(game.plan.gutters.size, game.puzzle.par())}</p>
+      <p>{wording.praise(game.plan.gutters.size, par)}</p>
     </div>
     if game.place is :numbered(number) {
       <button class="primary" on.click={game.travel_to(:numbered(number + 1))}>
