@@ -35,7 +35,7 @@ It's written in Stet, whose pages are experimental, and has only been tried in C
 - **Towns** has **Make a town**, which opens the workshop. It has no hints or scores.
 - Choose what the pointer does there: hang **Gutters**, place a **House** or a **Chimney**, or **Move**
   or **Remove** something. A chimney and a move take two pegs, so drag, or click one and then the other.
-  On the keyboard, 1 to 5 choose the tool, Enter or Space is a click at the cursor, and Escape lets go.
+  On the keyboard, 1 to 5 choose the tool, Enter is a click at the cursor, and Escape lets go.
 - Give each house its order, or hang gutters and press **Order what arrives**. Then **Finish** the town,
   and share it with **Copy link**.
 

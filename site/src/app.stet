@@ -4,6 +4,7 @@ import widgets/toasts
 import ./game
 import ./keyboard
 import ./link { BrowserCopier, Copier }
+import ./pointer
 import ./views/board { Board }
 import ./views/help { Help }
 import ./views/panel { Panel }
@@ -18,7 +19,7 @@ view Page() {
   <main
     class="game"
     on.keydown={keyboard.press(event, keyboard.page_commands)}
-    on.keydown.escape={game.cancel_stroke()}
+    on.keydown.escape={pointer.abandon_press()}
   >
     <header>
       <div class="masthead">

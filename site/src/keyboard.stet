@@ -3,9 +3,19 @@ import widgets/shortcuts { Command, Listener }
 import ./game
 import ./grid { Peg, Slope, columns, rows }
 import ./stroke { Stroke }
+import ./tool { Tool }
+import ./toolbox
 import ./weather
 
-pub type Action = rain | undo | redo | hint | move(across: Int, down: Int) | toggle(Slope)
+pub type Action =
+  | rain
+  | undo
+  | redo
+  | hint
+  | move(across: Int, down: Int)
+  | toggle(Slope)
+  | choose(Tool)
+  | use_tool
 
 pub const page_commands: List<Command<Action>> = [
   Command { id: :rain, label: "Start or stop the rain", keys: "r" },
@@ -24,6 +34,21 @@ pub const board_commands: List<Command<Action>> = [
   Command { id: :toggle(:right), label: "Gutter to the right, on or off", keys: "d" },
 ]
 
+pub const workshop_commands: List<Command<Action>> = [
+  Command { id: :choose(:gutters), label: "Gutters tool", keys: "1" },
+  Command { id: :choose(:house), label: "House tool", keys: "2" },
+  Command { id: :choose(:chimney), label: "Chimney tool", keys: "3" },
+  Command { id: :choose(:move), label: "Move tool", keys: "4" },
+  Command { id: :choose(:remove), label: "Remove tool", keys: "5" },
+  Command { id: :use_tool, label: "Use the tool at the cursor", keys: "enter" },
+]
+
+pub live hillside_commands = if game.draft is none {
+  board_commands
+} else {
+  board_commands + workshop_commands
+}
+
 var listener = Listener()
 pub var cursor = Peg(columns / 2, 0)
 pub var is_in_use = false
@@ -37,6 +62,11 @@ pub fn press(event: KeyEvent, commands: [Command<Action>]) {
     :hint => game.show_hint()
     :move(across, down) => move_cursor(across, down)
     :toggle(slope) => toggle_gutter(slope)
+    :choose(tool) => toolbox.choose(tool)
+    :use_tool => {
+      @is_in_use = true
+      toolbox.use_at(@cursor)
+    }
   }
 }
 

@@ -1,10 +1,12 @@
 // Turns the pointer's events on the board into moves. A drag hangs gutters, and a click takes one
-// down, unless it's on a stream's label, which is then shown at full size.
+// down, unless it's on a stream's label, which is then shown at full size. The workshop's other
+// tools take the events instead, while one is in hand.
 import ./game
 import ./geometry { Point, cross_radius, middle_of }
 import ./grid { Gutter, Peg }
 import ./mix { Pigment }
 import ./notice
+import ./toolbox
 
 // A press that never strays further than this is a click.
 const click_slack = 14.0
@@ -40,6 +42,7 @@ fn point_of(event: PointerEvent) -> Point {
 }
 
 fn label_under(point: Point) -> Peg? {
+  if toolbox.is_building { return none }
   game.labeled_pegs.first_where(peg => point.is_on_label_at(peg))
 }
 
@@ -60,7 +63,7 @@ pub fn down(event: PointerEvent) {
   origin = point_of(event)
   @press = Press { pointer_id: event.id, origin }
   @pointed_label = label_under(origin)
-  game.begin_stroke(starting_peg(origin))
+  if not toolbox.is_building { game.begin_stroke(starting_peg(origin)) }
 }
 
 fn starting_peg(point: Point) -> Peg {
@@ -72,8 +75,11 @@ pub fn move(event: PointerEvent) {
   if is_another_pointer(event) { return }
   point = point_of(event)
   @position = point
-  if edit @press is some(press) and press.origin.distance_to(point) > click_slack {
+  if edit @press is some(press)
+      and not press.is_drag
+      and press.origin.distance_to(point) > click_slack {
     press.is_drag = true
+    toolbox.hold(starting_peg(press.origin))
   }
 
   // A finger that shakes keeps its label, and a drag doesn't enlarge those that it passes.
@@ -87,6 +93,16 @@ pub fn up(event: PointerEvent) {
   if is_another_pointer(event) { return }
   @clicked = none
   released = @press.take() else return
+  if toolbox.is_building {
+    if released.is_drag {
+      toolbox.release_at(point_of(event).nearest_peg())
+    } else {
+      @clicked = released.origin
+    }
+
+    return
+  }
+
   if game.stroke is none { return }
   if released.is_drag {
     game.aim_stroke(point_of(event).nearest_peg())
@@ -105,7 +121,10 @@ pub fn click(event: PointerEvent) {
 
   // A phone may count quick taps on neighboring gutters as a double click.
   if event.click_count > 1 and not event.touch { return }
-  if gutter_under(point) is some(gutter) {
+  if toolbox.is_building {
+    // A cloud is picked up by any part of it, but may be put down on a peg that it overhangs.
+    toolbox.use_at(if toolbox.held is none { starting_peg(point) } else { point.nearest_peg() })
+  } else if gutter_under(point) is some(gutter) {
     game.take_down(gutter)
   } else {
     notice.show("To hang a gutter, drag downhill from a peg.")
@@ -124,8 +143,9 @@ task abandon_on_blur {
   }
 }
 
-fn abandon_press() {
+pub fn abandon_press() {
   @press = none
+  toolbox.let_go()
   game.cancel_stroke()
 }
 

@@ -85,13 +85,15 @@ pub fn are_apart(houses: [House], chimneys: [Chimney]) -> Bool {
 }
 
 // The pegs that a building takes up.
-data Plot { column: Int, top: Int, bottom: Int }
+pub data Plot { column: Int, top: Int, bottom: Int }
 
-fn House.plot(self) -> Plot {
+pub fn House.plot(self) -> Plot {
   Plot { column: @roof.column, top: @roof.row, bottom: @roof.row + 2 }
 }
 
-fn Chimney.plot(self) -> Plot { Plot { column: @column, top: @top, bottom: @foot } }
+pub fn Chimney.plot(self) -> Plot { Plot { column: @column, top: @top, bottom: @foot } }
+
+pub fn Plot.has(self, peg: Peg) -> Bool { peg.column == @column and @top <= peg.row <= @bottom }
 
 fn Plot.overlaps(self, other: Plot) -> Bool {
   @column == other.column and @top <= other.bottom and other.top <= @bottom

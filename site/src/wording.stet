@@ -6,6 +6,7 @@ import ./mix { Mix, Pigment, drops_per_bucket }
 import ./order { Order }
 import ./plan { Plan }
 import ./stroke { Mishap }
+import ./tool { Tool }
 import ./town { Town }
 import ./zoning { Breach }
 
@@ -76,6 +77,16 @@ pub fn explain(mishap: Mishap) -> Str {
     :refused(:crowded_fork) => "A fork has only two arms."
     :refused(:out_of_gutter) => "You're out of gutter. Click a length to take it down."
   }
+}
+
+pub table instruct(tool: Tool, is_holding: Bool) -> Str {
+  :gutters | _     => "Drag downhill to hang gutters, and click one to take it down."
+  :house   | _     => "Click the peg where the roof goes."
+  :chimney | false => "Drag from the chimney's top to its foot, or click one and then the other."
+  :chimney | true  => "Now choose the chimney's foot."
+  :move    | false => "Drag a cloud, a house or a chimney, or click it and then its new place."
+  :move    | true  => "Now choose where it goes."
+  :remove  | _     => "Click a house or a chimney to remove it."
 }
 
 pub fn object(objection: Objection) -> Text {

@@ -5,6 +5,7 @@ import ../grid { all_pegs }
 import ../keyboard
 import ../mix { Pigment }
 import ../pointer
+import ../toolbox
 import ../town { Town }
 import ../wording
 import ./buildings { Chimney, Cloud, Drain, House }
@@ -12,19 +13,25 @@ import ./gauges { EnlargedGauge, Gauges }
 import ./gutters { Gutters, PointerMarks }
 import ./hints { HintCrosses, Hints }
 import ./scenery { Scenery }
+import ./tools { ToolMarks }
 import ./water { Water }
 
 // allow(a11y): what a click does, A, S and D do too.
 pub view Board() {
   live town = game.town
+  live more_keys: Str = if game.draft is none {
+    ""
+  } else {
+    " 1 to 5 choose a tool, and Enter uses it."
+  }
 
   <svg
     id="board"
     viewBox="0 0 {width} {height}"
     role="application"
     tabindex="0"
-    aria-label="The hillside. The arrow keys move between pegs, and A, S and D hang gutters."
-    on.keydown={keyboard.press(event, keyboard.board_commands)}
+    aria-label="The hillside. The arrow keys move between pegs, and A, S and D hang gutters.{@more_keys}"
+    on.keydown={keyboard.press(event, keyboard.hillside_commands)}
     on.pointerdown={
       keyboard.put_away()
       pointer.down(event)
@@ -47,7 +54,7 @@ pub view Board() {
     }
     <HintCrosses/>
     <Gauges/>
-    <PointerMarks/>
+    if toolbox.is_building { <ToolMarks/> } else { <PointerMarks/> }
     <circle
       class="cursor"
       class.in-use={keyboard.is_in_use}

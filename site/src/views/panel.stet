@@ -4,11 +4,13 @@ import ../game
 import ../weather
 import ./orders { Orders }
 import ./sharing { CopyLink }
+import ./tools { ToolPicker }
 import ./victory { Victory }
 import ./workshop { DraftDetails }
 
 pub view Panel() {
   <section class="panel" aria-label="Orders and controls">
+    if game.draft is not none { <ToolPicker/> }
     <RainButton/>
     <Tools/>
     <Supply/>
