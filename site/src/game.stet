@@ -181,18 +181,19 @@ pub fn hang_best() {
 pub fn change_draft(change: Change) -> ignorable Bool {
   before = @draft else return false
   changed = before.changed(change) catch refusal {
-    reason = match refusal {
-      Objection(objection) => wording.object(objection)
-      Breach(breach) => wording.cite(breach)
+    match refusal {
+      Objection(objection) => refuse(objection)
+      Breach(breach) => notice.show(wording.cite(breach), kind: :warning)
     }
 
-    notice.show(reason, kind: :warning)
     return false
   }
 
   record(:making(changed))
   true
 }
+
+pub fn refuse(objection: Objection) { notice.show(wording.object(objection), kind: :warning) }
 
 fn adopt(take changed: Plan) {
   record(

@@ -135,3 +135,5 @@ pub fn name_town(tab: BrowserTab, name: Str) {
   tab.type("Town's name", name)
   tab.press("enter")
 }
+
+pub fn wants(tab: BrowserTab) -> Text { tab.texts(css(".wants")).join("; ") }

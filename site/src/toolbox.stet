@@ -4,7 +4,6 @@ import ./game
 import ./grid { Peg }
 import ./notice
 import ./tool { Tool, thing_at }
-import ./wording
 
 pub var tool = Tool.gutters
 
@@ -53,7 +52,7 @@ pub fn release_at(peg: Peg) {
   if change_at(peg) is some(change) {
     game.change_draft(change)
   } else if @tool == :remove {
-    notice.show(wording.object(:nothing_there), kind: :warning)
+    game.refuse(:nothing_there)
   }
 
   let_go()

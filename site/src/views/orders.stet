@@ -5,6 +5,7 @@ import ../tally { tally_of }
 import ../town { House }
 import ../weather
 import ../wording
+import ./order_form { OrderForm }
 
 pub view Orders() {
   <ul aria-label="Orders">
@@ -33,6 +34,7 @@ view OrderCard(house: House) {
       <p class="wants">{wording.wants(house.order)}</p>
       if not @water.is_empty() { <p class="gets">{wording.gets(@water)}</p> }
     </div>
+    if game.draft is not none { <OrderForm house={house}/> }
   </li>
 }
 
