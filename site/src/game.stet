@@ -3,7 +3,7 @@ import extra/undo { History }
 import ./draft { Change, Draft, Objection }
 import ./grid { Gutter, Peg }
 import ./hint { Hint, hints_for }
-import ./made_town { MadeTown }
+import ./made_town { MadeTown, finish, lacks_of }
 import ./mix { Mix }
 import ./notice
 import ./place { Place }
@@ -110,6 +110,19 @@ fn load_work() {
 pub fn travel_to(destination: Place) {
   enter(destination)
   progress.save_last_place(destination)
+}
+
+// If the town was finished before, Undo brings back the gutters that were hanging in it.
+pub fn finish_draft() -> Bool {
+  finished = @draft else return false
+  made = finish(finished) else {
+    notice.show("Not yet. {wording.whats_missing(lacks_of(finished))}", kind: :warning)
+    return false
+  }
+
+  travel_to(:made(made))
+  clear()
+  true
 }
 
 pub fn remove_town(made: MadeTown) {

@@ -2,6 +2,7 @@
 import ./draft { Objection }
 import ./grid { Peg, Slope }
 import ./hint { Hint }
+import ./made_town { Lack }
 import ./mix { Mix, Pigment, drops_per_bucket }
 import ./order { Order }
 import ./plan { Plan }
@@ -112,6 +113,15 @@ pub table cite(breach: Breach) -> Str {
   :too_many_chimneys     => "A town has at most four chimneys."
   :chimney_out_of_bounds => "A chimney can't reach the top two rows of pegs, or the street."
   :overlap               => "Buildings can't overlap, and a house needs room for its wall and its sign."
+}
+
+pub fn whats_missing(lacks: [Lack]) -> Text { lacks.map(lack => Text(need(lack))).join(" ") }
+
+table need(lack: Lack) -> Str {
+  :no_name  => "The town needs a name."
+  :no_house => "The town needs a house."
+  :unsolved => "The gutters don't satisfy every house."
+  :too_easy => "The rain solves this town with no gutters at all."
 }
 
 pub table damage(is_all_lost: Bool) -> Str {

@@ -1,8 +1,14 @@
 // The workshop's own controls.
-import ../draft { Draft, Spare, most_spare }
+import icons { Icon }
+import ../draft { Draft, most_spare }
 import ../game
+import ../made_town { lacks_of }
+import ../wording
 
 pub view DraftDetails(draft: Draft) {
+  live lacks = lacks_of(draft)
+  live par = draft.plan.gutters.size
+
   <div class="details">
     <label>
       "Town's name"
@@ -15,7 +21,23 @@ pub view DraftDetails(draft: Draft) {
       </select>
     </label>
   </div>
-  <button class="ghost" disabled={draft == Draft()} on.click={game.change_draft(:start_over)}>
-    "Start over"
-  </button>
+  <div class="ending">
+    <button
+      class="primary"
+      aria-describedby="readiness"
+      on.click={if game.finish_draft() { Window.focus("board") }}
+    >
+      <Icon name={icons.flag}/>"Finish"
+    </button>
+    <button class="ghost" disabled={draft == Draft()} on.click={game.change_draft(:start_over)}>
+      "Start over"
+    </button>
+  </div>
+  <p id="readiness" class="muted">
+    if @lacks.is_empty() {
+      "Ready, with par {@par} and a limit of {@par + draft.spare}."
+    } else {
+      {wording.whats_missing(@lacks)}
+    }
+  </p>
 }

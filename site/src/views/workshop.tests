@@ -1,8 +1,10 @@
-import test_tabs { css, open_tab }
-import ../drafting { ember_lane }
+import test_tabs { css, open_tab, role }
+import ../draft { Change }
+import ../drafting { drafted, ember_lane, orange_gutters }
+import ../grid { Gutter, Peg }
 import ../playing {
-  draw, first_score, gutter_path, heading, let_it_rain, name_town, open_draft, open_workshop,
-  supply, travel,
+  click_at, click_made_town, copied_link, draw, first_score, gutter_path, heading, let_it_rain,
+  link_for, made_towns, name_town, open_draft, open_workshop, supply, travel, wants,
 }
 
 with test_tabs
@@ -69,4 +71,92 @@ test "two tabs work on the one draft, and Undo can't erase the other's work" {
   name_town(second, "Cinder Row")
   expect first.value("Town's name") == "Cinder Row" and first.is_disabled("Undo")
   expect supply(first) == "2 of 30 lengths used" and supply(second) == supply(first)
+}
+
+test "Ember Lane is built, finished once it's solved, and opened by its link in a new browser" {
+  set_time_limit(120s)
+  tab = open_tab("/")
+  open_workshop(tab)
+  tab.click("Finish")
+  expect tab.is_visible("Not yet. The town needs a name. The town needs a house.")
+  name_town(tab, "Ember Lane")
+  tab.click("House")
+  click_at(tab, 2.0, 5.0)
+  tab.type("Buckets at least for Bakery", "8")
+  tab.click("Set order")
+  tab.click("Finish")
+  expect tab.is_visible("Not yet. The gutters don't satisfy every house.")
+    and heading(tab) == "Workshop"
+  tab.click("Gutters")
+  draw(tab, [(1, 0), (2, 1)])
+  expect tab.texts(css("#readiness")) == ["Ready, with par 1 and a limit of 3."]
+  tab.click("Finish")
+  tab.click("Copy link")
+
+  // link.tests plays the town of this very link.
+  expect copied_link(tab) == link_for(ember_lane())
+  for shown in [tab, open_tab(copied_link(tab), browser: "friend")] {
+    expect heading(shown) == "Ember Lane" and wants(shown) == "Wants pure red, at least 8 buckets"
+    expect supply(shown) == "0 of 3 lengths used" and shown.is_visible("★ Par 1")
+    expect shown.is_disabled("Undo")
+  }
+}
+
+test "with no spare lengths, the limit is par" {
+  tab = open_draft(drafted([:rename("Orange Row"), :add_house(Peg(3, 8))], orange_gutters))
+  tab.click("Order what arrives")
+  tab.type("Spare lengths", "0")
+  tab.click("Finish")
+  expect supply(tab) == "0 of 4 lengths used" and tab.is_visible("★ Par 4")
+}
+
+test "a town that needs no gutters can't be finished" {
+  changes: List<Change> = [:rename("Idle"), :add_house(Peg(4, 8)), :set_order("Bakery", 0, 1, 0, 8)]
+  tab = open_draft(drafted(changes, [Gutter(1, 0, :right)]))
+  let_it_rain(tab)
+  tab.click("Finish")
+  expect tab.count(css(".house.satisfied")) == 1 and heading(tab) == "Workshop"
+  expect tab.is_visible("Not yet. The rain solves this town with no gutters at all.")
+  expect made_towns(tab) == []
+}
+
+test "a draft that's changed and finished again is a second town, which leaves the first alone" {
+  set_time_limit(120s)
+  tab = open_draft(ember_lane())
+  tab.click("Finish")
+  draw(tab, [(1, 0), (2, 1)])
+  let_it_rain(tab)
+  open_workshop(tab)
+  tab.type("Buckets at least for Bakery", "4")
+  tab.click("Set order")
+  tab.click("Finish")
+  expect wants(tab) == "Wants pure red, at least 4 buckets"
+  tab.visit(link_for(ember_lane()))
+  expect made_towns(tab) == ["Ember Lane: ★ Solved in 1", "Ember Lane: Still gray"]
+  tab.click("Towns")
+  click_made_town(tab, 2, "[aria-label^=Remove]")
+  tab.click(role(:button, "Remove"))
+  tab.click("Close")
+  expect made_towns(tab) == ["Ember Lane: ★ Solved in 1"]
+  expect wants(tab) == "Wants pure red, at least 8 buckets" and supply(tab) == "1 of 3 lengths used"
+}
+
+test "the same draft finished twice is one town, which opens bare but has lost nothing" {
+  set_time_limit(120s)
+  tab = open_draft(ember_lane())
+  tab.click("Finish")
+  draw(tab, [(1, 3), (2, 4)])
+  let_it_rain(tab)
+  draw(tab, [(8, 0), (8, 1)])
+  open_workshop(tab)
+  tab.click("Finish")
+  expect supply(tab) == "0 of 3 lengths used" and tab.is_enabled("My best")
+  expect made_towns(tab) == ["Ember Lane: ★ Solved in 1"]
+  tab.click("Undo")
+  expect gutter_path(tab) == "M140 262L220 316M700 100L700 154"
+}
+
+test "clicking about the workshop at random breaks nothing" {
+  set_time_limit(120s)
+  open_draft(ember_lane()).run_random_steps(60)
 }
