@@ -49,7 +49,8 @@ test "what's refused changes nothing, and says why" {
 
   tab.click("House")
   click_at(tab, 4.0, 5.0)
-  expect stands(tab, ".house[data-name=Dairy]", 4, 5)
+  expect stands(tab, ".house[data-name=Dairy]", 4, 5) and stands(tab, ".house-name", 4, 5)
+  expect tab.texts(css(".house-name")) == ["Bakery", "Dairy"]
 }
 
 test "a mouse moves and removes things, and sees where they'll go" {

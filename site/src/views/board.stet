@@ -13,7 +13,7 @@ import ./gauges { EnlargedGauge, Gauges }
 import ./gutters { Gutters, PointerMarks }
 import ./hints { HintCrosses, Hints }
 import ./scenery { Scenery }
-import ./tools { ToolMarks }
+import ./tools { HouseNames, ToolMarks }
 import ./water { Water }
 
 // allow(a11y): what a click does, A, S and D do too.
@@ -52,6 +52,7 @@ pub view Board() {
     for pigment in Pigment.all {
       <Cloud pigment={pigment} peg={@town.clouds.peg(pigment)}/>
     }
+    if game.draft is not none { <HouseNames/> }
     <HintCrosses/>
     <Gauges/>
     if toolbox.is_building { <ToolMarks/> } else { <PointerMarks/> }

@@ -10,4 +10,4 @@ form > * { margin: 0 }
 label { gap: 0.1rem; font-size: 0.82rem }
 span { display: flex; gap: 0.2rem; align-items: center }
 input { min-width: 0; padding-inline: 0.5rem }
-button { grid-column: span 2; padding-inline: 0.3rem }
+button { grid-column: span 2; width: auto; justify-self: stretch; padding-inline: 0.3rem }

@@ -26,6 +26,13 @@ pub view ToolPicker() {
   </div>
 }
 
+// Two houses may have the same order, so only their names say which form is whose.
+pub view HouseNames() {
+  for house in game.town.houses key house.name {
+    <text class="house-name" transform={placed_at(house.roof)} y="48">{house.name}</text>
+  }
+}
+
 pub view ToolMarks() {
   live aim: Peg? = if keyboard.is_in_use {
     keyboard.cursor
