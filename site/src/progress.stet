@@ -8,10 +8,10 @@ import ./made_town { MadeTown }
 import ./notice
 import ./place { Place }
 import ./plan { Plan }
-import ./salvage { salvage, salvage_shelf }
+import ./salvage { salvage, salvage_shelf, salvage_sketch }
 import ./save { Progress, Visit, read_whole }
 import ./shelf { Choice, Shelf }
-import ./sketch { sketch_of }
+import ./sketch { Sketch, sketch_of }
 import ./town_code { code_of, town_in }
 import ./wording
 
@@ -29,7 +29,12 @@ live shelf = storage.slot(
   on.outside_change: check_shelf(last_choice()),
 )
 
-live drafted = storage.slot(draft_key, sketch_of(Draft()))
+live drafted = storage.slot(
+  draft_key,
+  sketch_of(Draft()),
+  from_text: read_sketch,
+  on.outside_change: check_draft(),
+)
 
 // The damaged saves that there was no room to mend, by their keys.
 var unmended = Map<Text, Text>()
@@ -38,9 +43,12 @@ fn read_save(text: Str) -> Progress? { read_whole<Progress>(text) else salvage(t
 
 fn read_shelf(text: Str) -> Shelf? { read_whole<Shelf>(text) else salvage_shelf(text) }
 
+fn read_sketch(text: Str) -> Sketch? { read_whole<Sketch>(text) else salvage_sketch(text) }
+
 task check_on_opening {
   check_save(last_town())
   check_shelf(last_choice())
+  check_draft()
 }
 
 fn check_save(opened: TownNumber) {
@@ -59,6 +67,13 @@ fn check_shelf(opened: Choice) {
   var kept = copy whole else salvage_shelf(text)
   kept.check(opened)
   if whole != kept { mend(shelf_key, text, json.encode(kept)) }
+}
+
+fn check_draft() {
+  text = Storage.get(:local, draft_key) else return
+  whole = read_whole<Sketch>(text)
+  kept = sketch_of((copy whole else salvage_sketch(text)).draft())
+  if whole != kept { mend(draft_key, text, json.encode(kept)) }
 }
 
 // Puts a damaged save aside, and saves what's left of it, so that the player is only told once.

@@ -4,13 +4,16 @@
 //     {"last_town":1,"visits":[[1,{"gutters":[{…},{…}],"best":2}],[2,{"gutters":[]}]]}
 import json { Json }
 import ./atlas { TownNumber }
+import ./draft { Draft, Spare }
 import ./grid { Gutter }
 import ./plan { Plan }
 import ./puzzle { winning_plan }
 import ./save { Progress, Visit, read_whole }
 import ./shelf { Shelf }
-import ./town { Town }
+import ./sketch { Sketch, sketch_of }
+import ./town { Chimney, Clouds, House, Town }
 import ./town_code { town_in }
+import ./zoning { Layout }
 
 const digits = ascii_set("0123456789")
 const code_letters = ascii_set_where(c => c is 'a'..='z' | 'A'..='Z' | '0'..='9' | '-' | '_')
@@ -148,21 +151,58 @@ fn number_after<T: Json>(text: Str, name: Str) -> T? {
   json.try_decode<T>(rest[..end])
 }
 
-// Tries each pair of braces between this name and the next as a gutter.
+// The gutters between this name and the next.
 fn gutters_after(part: Str, name: Str) -> List<Gutter> {
   var list = part.cut_text(name).1 else return []
   for next in [gutters_name, best_name, best_gutters_name] { list = list.cut_text(next).0 }
+  pieces_in<Gutter>(list, depth: 2)
+}
 
-  var gutters = List<Gutter>(), openings = List<Size>()
-  for i, byte in list.bytes {
+// Tries each pair of braces as a T, which is only so many braces deep.
+fn pieces_in<T: Json + Owned>(text: Str, depth: Size) -> List<T> {
+  var pieces = List<T>(), openings = List<Size>()
+  for i, byte in text.bytes {
     if byte == '{' { openings.push(i) }
 
-    // A gutter is only two braces deep, and trying deeper ones would read the text over and over.
-    if openings.size > 2 { _ = openings.remove(0) }
+    // Trying deeper ones would read the text over and over.
+    if openings.size > depth { _ = openings.remove(0) }
     if byte == '}' and openings.pop() is some(start) {
-      gutters.push(json.decode_strict<Gutter>(list[start..i + 1]) catch _ { continue })
+      pieces.push(json.decode_strict<T>(text[start..i + 1]) catch _ { continue })
     }
   }
 
-  gutters
+  pieces
+}
+
+// No piece of a draft can be taken for another kind, or be spelled inside its title, where JSON
+// escapes the quotes. A recipe does look like the clouds, so those are found by their name.
+pub fn salvage_sketch(damaged: Str) -> Sketch {
+  text = damaged.words().list().join("")
+  blank = sketch_of(Draft())
+  clouds = json.try_decode<Clouds>(until_closed(text.cut_text(`"clouds":`).1 else ""))
+  Sketch {
+    title: title_in(damaged) else blank.title,
+    layout: Layout {
+      clouds: clouds else blank.layout.clouds,
+      houses: pieces_in<House>(text, depth: 3),
+      chimneys: pieces_in<Chimney>(text, depth: 1),
+    },
+    gutters: pieces_in<Gutter>(text, depth: 2),
+    spare: number_after<Spare>(text, `"spare":`) else blank.spare,
+  }
+}
+
+// Like a number, a title has to be seen to end.
+fn title_in(text: Str) -> Text? {
+  rest = try text.cut_text(`"title":`).1
+  var is_escaped = false
+  for i, byte in rest.bytes {
+    if byte == '"' and not is_escaped and rest.bytes.get(i + 1) == ',' and rest[..i].has('"') {
+      return json.try_decode<Text>(rest[..i + 1])
+    }
+
+    is_escaped = byte == '\\' and not is_escaped
+  }
+
+  none
 }

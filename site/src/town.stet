@@ -1,15 +1,19 @@
 // A town is one puzzle: where its clouds, houses and chimneys are, and how much gutter it has.
+import json { Json }
 import ./grid { Column, Peg, Row, street_row }
 import ./mix { Pigment }
 import ./order { Order }
 
 pub data Clouds { red: Column, yellow: Column, blue: Column }
+pub Clouds is Json
 
 // A house takes in water at its roof, and its wall covers the peg below that.
 pub data House { name: Text, roof: Peg, order: Order }
+pub House is Json
 
 // No gutter may touch a chimney. Water that falls on one runs down it, to a drain at its foot.
 pub data Chimney { column: Column, top: Row, foot: Row } where top < foot
+pub Chimney is Json
 
 pub data Town {
   clouds: Clouds,

@@ -160,3 +160,48 @@ test "clicking about the workshop at random breaks nothing" {
   set_time_limit(120s)
   open_draft(ember_lane()).run_random_steps(60)
 }
+
+const partly_read = "Part of your saved game couldn't be read, but the rest has been kept."
+
+test "a name that looks like a save or like markup is only a name, even when a save is damaged" {
+  set_time_limit(120s)
+  name = `[2,{"best":1}] <b>é`
+  tab = open_draft(ember_lane())
+  name_town(tab, name)
+  tab.click("Finish")
+  draw(tab, [(1, 3), (2, 4)])
+  let_it_rain(tab)
+  tab.click("Copy link")
+  expect heading(tab) == name and heading(open_tab(copied_link(tab), browser: "friend")) == name
+  travel(tab, "1. First Drops")
+  playing.solve_first_town(tab)
+  damaged = (tab.stored(:local, "progress") else "").replace(`"slope":"left"}`, `"slope":"le`)
+  tab.store(:local, "progress", damaged, is_heard: false)
+  tab.reload()
+  expect tab.is_visible(partly_read) and gutter_path(tab) == "M140 100L220 154"
+  expect made_towns(tab) == ["{name}: ★ Solved in 1"]
+  tab.click("Towns")
+  expect tab.texts(css(".tile small"))[1] == "Still gray" and tab.count(css("b")) == 0
+  click_made_town(tab, 1)
+  expect heading(tab) == name and gutter_path(tab) == "M140 262L220 316"
+  open_workshop(tab)
+  expect tab.value("Town's name") == name and gutter_path(tab) == "M140 100L220 154"
+  expect wants(tab) == "Wants pure red, at least 8 buckets"
+}
+
+test "a damaged draft loses only the piece that's damaged, and the maker is told once" {
+  set_time_limit(120s)
+  tab = open_draft(ember_lane().changed(:add_house(Peg(6, 6))))
+
+  // The second is still JSON, but puts the Dairy on top of the Bakery.
+  junk = each(`"column":6,"ro`, `"column":2,"row":6}`)
+  damaged = (tab.stored(:local, "draft") else "").replace(`"column":6,"row":6}`, junk)
+  tab.store(:local, "draft", damaged, is_heard: false)
+  for is_first_opening in [true, false] {
+    tab.reload()
+    expect tab.is_visible(partly_read) == is_first_opening
+      and tab.stored(:local, "draft.unread") == damaged
+    expect tab.value("Town's name") == "Ember Lane" and gutter_path(tab) == "M140 100L220 154"
+    expect wants(tab) == "Wants pure red, at least 8 buckets"
+  }
+}
