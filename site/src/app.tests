@@ -43,7 +43,7 @@ test "a chimney is drawn as tall as it is, with a drain at its foot and no pegs 
 test "the help opens, keeps the keys from the game, and closes with Escape" {
   tab = open_town(1)
   tab.click("How to play")
-  expect tab.is_visible("A fork halves a stream.")
+  expect tab.is_visible("A fork halves a stream.") and tab.is_visible("Make a town")
   tab.press("r")
   tab.press("escape")
   expect not tab.is_visible("A fork halves a stream.") and tab.is_visible("Start the rain")

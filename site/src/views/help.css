@@ -15,3 +15,5 @@ svg {
 
 .legend { display: flex; flex-wrap: wrap; gap: 0.3rem 1.2rem; padding: 0; list-style: none }
 .legend li { display: flex; gap: 0.35rem; align-items: center; margin: 0 }
+
+h3 { margin-bottom: 0; font: 700 1.2rem var(--font-heading) }

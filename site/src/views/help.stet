@@ -34,12 +34,30 @@ pub view Help(on.close) {
       "Where a stream forks or blends, a label gives its buckets of each color. Point at a label, or "
       "tap it, to read it at full size. If they're in your way, switch on Hide labels."
     </p>
+    <WorkshopHelp/>
     <details>
       <summary>"Keys"</summary>
       <p>"Press Tab until the hillside has the focus, and a cursor appears on it."</p>
       <shortcuts.Sheet commands={all_commands}/>
+      <p>"In the workshop, the hillside has these too. Escape lets go of what you've picked up."</p>
+      <shortcuts.Sheet commands={keyboard.workshop_commands}/>
     </details>
   </dialog.Dialog>
+}
+
+view WorkshopHelp() {
+  <h3>"Make a town"</h3>
+  <p>
+    "Open Towns, and press Make a town. In the workshop, choose a tool to place up to five houses and "
+    "four chimneys, to move them or the clouds, or to remove them. Then hang gutters, and give each "
+    "house its order: type it and press Set order, or press Order what arrives. Your draft is kept."
+  </p>
+  <p>
+    "You can Finish once the town has a name and a house, and your gutters solve it, so long as the "
+    "rain doesn't solve it with none. Par is the number of lengths that you hung, and players get up "
+    "to five spare. Copy link gives a link that opens your town in any browser. Towns lists the ones "
+    "that you've made or opened, and can remove them."
+  </p>
 }
 
 view Rules() {
