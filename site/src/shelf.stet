@@ -35,6 +35,7 @@ pub fn Shelf.remove(edit self, code: Str) {
 // Drops each code that isn't a town's. As with a numbered town, a visit is checked when it's
 // opened.
 pub fn Shelf.check(edit self, opened: Choice) {
+  claim every code, _ in @visits { town_in(code) is not none }
   claim every code: Text {
     if town_in(code) is not none and opened != :made(code) {
       @visits.get(code) == (old @visits).get(code)
@@ -42,6 +43,10 @@ pub fn Shelf.check(edit self, opened: Choice) {
   }
 
   @visits.retain((code, _) => town_in(code) is not none)
+  prove every code: Text {
+    if town_in(code) is not none { @visits.get(code) == (old @visits).get(code) }
+  }
+
   if @last is :made(code) and not @visits.has(code) { @last = :numbered }
   if opened is :made(code)
       and town_in(code) is some(made)
