@@ -11,7 +11,7 @@ text { fill: var(--ink); font: italic 700 22px var(--font-heading); text-anchor:
 
 @media (prefers-reduced-motion: no-preference) {
   .finger { animation: first-stroke 3s ease-in-out infinite }
-  .fall { animation: first-fall 3s linear infinite }
+  .fall { animation: first-fall 3s linear infinite, drip 0.25s linear infinite }
 }
 
 @keyframes first-stroke {
@@ -23,7 +23,9 @@ text { fill: var(--ink); font: italic 700 22px var(--font-heading); text-anchor:
 
 /* The rain only falls once the finger has let go. */
 @keyframes first-fall {
-  0%, 42% { opacity: 0; stroke-dashoffset: 0 }
+  0%, 42% { opacity: 0 }
   50%, 92% { opacity: 0.6 }
-  100% { opacity: 0; stroke-dashoffset: -324 }
+  100% { opacity: 0 }
 }
+
+@keyframes drip { to { translate: 0 27px } }
