@@ -44,7 +44,9 @@ pub type Objection =
   | too_many_parts(Mix)
   | foot_not_below_top
 
+// The name's field can't hold a line break, so only a forged link would have one.
 pub fn is_name(text: Str) -> Bool {
+  if text.has('\n') or text.has('\r') { return false }
   text.char_count() <= longest_name and not text.chars.all(char => char.is_space())
 }
 

@@ -85,7 +85,7 @@ test "a name has 1 to 30 characters, which aren't all spaces" {
     expect Draft().changed(:rename(name)).name == name
   }
 
-  for name in ["", "   ", "\u{a0}\u{3000}", "x".repeat(31)] {
+  for name in ["", "   ", "\u{a0}\u{3000}", "x".repeat(31), "two\nlines"] {
     expect Draft().changed(:rename(name)) fails Objection.wrong_name
   }
 }

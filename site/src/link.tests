@@ -62,6 +62,7 @@ test "two tabs build on each other's gutters in a made town, and its link keeps 
 test "a link's town can be played when storage is full" {
   set_time_limit(120s)
   tab = open_blank_tab()
+  if each(false, true) { tab.visit(link_for(ember_lane("Saved Before"))) }
   tab.set_storage_full(true)
   tab.visit(link_for(ember_lane()))
   draw(tab, [(1, 0), (2, 1)])
