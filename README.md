@@ -23,7 +23,7 @@ It's written in Stet, whose pages are experimental, and has only been tried in C
   in every town until a reload, and then a click anywhere on a gutter takes it down.
 - There are twelve towns made by hand, and then invented ones without end. Meeting par earns a star.
   Par is the length of a known solution, which **Hint** leads to a piece at a time. **Towns** shows
-  twenty at once.
+  twenty at once, and below them all the towns that players have made.
 - With the focus on the hillside, the arrows move a cursor, and A, S and D hang or take down a gutter.
   R starts and stops the rain, H gives a hint, and Ctrl+Z or ⌘Z undoes.
 - Each town's gutters, best score and shortest win are kept in the browser. Undo starts afresh when
@@ -36,8 +36,9 @@ It's written in Stet, whose pages are experimental, and has only been tried in C
 - Choose what the pointer does there: hang **Gutters**, place a **House** or a **Chimney**, or **Move**
   or **Remove** something. A chimney and a move take two pegs, so drag, or click one and then the other.
   On the keyboard, 1 to 5 choose the tool, Enter is a click at the cursor, and Escape lets go.
-- Give each house its order, or hang gutters and press **Order what arrives**. Then **Finish** the town,
-  and share it with **Copy link**.
+- Type each house's order and press **Set order**, or hang gutters and press **Order what arrives**.
+  Then **Finish** the town, and share it with **Copy link**. A name is taken at Enter, or when you leave
+  its field.
 
 ## The rules
 
@@ -57,6 +58,8 @@ It's written in Stet, whose pages are experimental, and has only been tried in C
    town. Damage to one town's part never costs anything in another town. If nothing can be read, the
    game starts over. Either way the player is told once, and the damaged text stays in the browser as
    `progress.unread`. A sound save brings no message.
+   - The made towns and the draft are saved apart from the rest, so theirs stays as `made_towns.unread`
+     or `draft.unread`. A made town is one piece, and if that's damaged, its progress goes with it.
    - A save that's cut off before its first gutter or score counts as unreadable.
    - A gutter that its town doesn't allow, or a kept win that doesn't solve it, is damage too. That's
      found when the town is opened.
@@ -73,7 +76,8 @@ It's written in Stet, whose pages are experimental, and has only been tried in C
 12. **The draft.** There's one, which outlasts a reload and finishing. It begins with clouds over columns
     1, 4 and 7, counted from 0. Each edit is one step for Undo, with any gutters that it took down, and
     so is Start over. A refused edit changes nothing, and says why.
-    - A name has 1 to 30 characters (Unicode code points), not all spaces, and is kept as it's typed.
+    - A name has 1 to 30 characters (Unicode code points), on one line and not all spaces. It's kept as
+      it's typed.
     - Clouds are at least two columns apart.
     - There are up to five houses, each with a different name, and with roofs in rows 2 to 9. Those in
       the same or neighboring columns have roofs at least three rows apart.
@@ -134,10 +138,26 @@ finish without a panic. The other claims are about calls that return.
 - Checking one town's part of a readable save changes no other town's (save.stet). Reading a damaged
   save is only tested.
 - Inventing a town never panics, so it never builds one thing on another (far_towns.stet).
+- No change, and no save, gives a draft that breaks rule 12's limits on its name, clouds, houses,
+  chimneys, orders or lengths. A layout is refused if and only if it breaks one (zoning.stet). A change
+  takes down just the gutters that are then forbidden, apart from Start over (draft.stet). That each
+  change does what was asked, and the reason given for a refusal, are only tested.
+- A typed order is taken if and only if it's in range, and then in lowest terms. Order what arrives is
+  refused just when rule 12 says, and otherwise that water meets the order, and wouldn't meet one for a
+  bucket more (draft.stet). That it's given the water at that house's roof is only tested.
+- A finished town has the draft's name, clouds, houses, chimneys and gutters, with the par and the limit
+  of rule 13. What a draft is said to lack is just what it lacks (made_town.stet). That a draft which
+  lacks nothing can always be finished is only tested.
+- The code in a link gives back exactly the town that it was made from, and no other text gives that
+  town (town_code.stet). Getting the code into the address and out again is only tested, and so is
+  refusing a code that's cut short or altered.
+- Adding or removing a made town, or checking the one that's opened, changes nothing that's saved of any
+  other that can be read. Adding one again keeps its progress (shelf.stet). That a move or a win is
+  saved to the right town is only tested.
 
 The claims share a few small helpers with the code, and those are only tested: `Mix.amount`,
-`Outflow.along`, `Clouds.column`, `Peg.new`, `Peg.gutter` and `outflow_at`. So are the constants, such
-as a cloud's 8 buckets.
+`Outflow.along`, `Clouds.column`, `Peg.new`, `Peg.gutter`, `outflow_at`, `is_name`, `is_clear` and
+`layout_of`. So are the constants, such as a cloud's 8 buckets.
 
 ## What's checked as it's built or run
 
@@ -145,8 +165,11 @@ as a cloud's 8 buckets.
   hanging its solution and pouring the rain, and one that failed would be thrown away. The tour is
   checked by the build. It's proved that this check means what it says, and that no town of any number
   gets around it (puzzle.stet, far_towns.stet, atlas.stet).
+- **So can every made town.** It's checked in the same way whenever one is finished, or read from a link
+  or a save, along with the rest of rules 12 and 13. It's proved that no made town gets around that
+  check (made_town.stet, place.stet).
 - A town's buildings don't overlap. That's a condition on its type, which the build checks for the
-  tour. The condition itself is only tested (town.stet).
+  tour, and the page for a draft or a made town. The condition itself is only tested (town.stet).
 
 ## What's only tested
 
@@ -161,9 +184,12 @@ as a cloud's 8 buckets.
   possible amount.
 - That damage to one town's part of a save costs nothing in another. It's tried at every place in the
   text of three towns, with damage that leaves the save JSON and damage that doesn't (salvage.tests).
+  So is damage at every place in three made towns, and in a draft.
+- That a link which has been shared goes on working. town_code.tests keeps one.
 - That a label can be read at full size, by mouse or finger, with no change to the gutters.
 - That no stream's label covers another, and that a touch screen always has room to scroll.
 - Dragging, touch, the keyboard, Undo, showing hints, scores, saving, and two tabs at once.
+- The workshop's tools and fields, copying a link, removing a town, and hiding the labels.
 
 ## The code
 
@@ -172,13 +198,16 @@ It's all in site/src.
 | Part | Files |
 |-|-|
 | The rules | mix, order, grid, town, plan, spout, rain, tally, puzzle and hint, with lemmas in proofs/ |
-| The towns | tour, far_towns and atlas |
-| What's saved | save and salvage |
-| Plain functions for the page | stroke, streams, geometry, paint and wording |
-| The state | game, weather, progress, notice, pointer and keyboard |
+| The towns | tour, far_towns, atlas and place |
+| Making a town | zoning, draft, sketch, made_town and town_code |
+| What's saved | save, shelf and salvage |
+| Plain functions for the page | stroke, tool, streams, geometry, paint and wording |
+| The state | game, weather, progress, link, notice, toolbox, pointer and keyboard |
 | The views | app and views/ |
 
 The page uses Stet's look, icons, dialog, toasts, shortcuts, floating and extra/undo. It leaves out
 extra/zoomable, since a drag on the board has to draw, and extra/data_table, since the orders are a
 few illustrated cards and not a table. An enlarged label isn't one of Stet's tooltips, since those need
-a hover or the focus, and a press hides them.
+a hover or the focus, and a press hides them. The workshop's tools are the look's segmented buttons and
+not widgets/tabs, since they have no panels, and buildings aren't moved with extra/sortable, since they
+stand on pegs and not in a list.
