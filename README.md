@@ -87,16 +87,29 @@ It's written in Stet, whose pages are experimental, and has only been tried in C
       buckets. A new house wants pure red, at least 1. Order what arrives takes the mixture that the
       gutters bring, whether or not it's raining, and its amount rounded down. That's refused under one
       bucket, or if a pigment needs more than 8 parts.
-    - Up to 30 lengths can hang. Placing or moving a building takes down just those that it forbids.
+    - Up to 30 lengths can hang, wasted or not. Placing or moving a building takes down just those that
+      it forbids.
 13. **Finish** needs a name, a house, gutters that solve the town, and a town that isn't solved with
-    none. Par is the number of lengths hung, and the limit is 0 to 5 more. The town opens with no
-    gutters. If it was finished before, it keeps its score and My best, and Undo brings its gutters back.
+    none. The town opens with no gutters. If it was finished before, it keeps its score and My best, and
+    Undo brings its gutters back.
+    - A length is **wasted** if no rain reaches the peg that it starts from, or if it runs straight down
+      and is the only gutter from its peg. No other is, even one whose water ends in a drain.
+    - The maker's solution is the draft's gutters without the wasted ones. Par is the number that remain,
+      and the limit is 0 to 5 more. The "Ready" line gives both, and how many are wasted, if any are. The
+      draft keeps them all, and in play every length counts.
+    - **Leaving out the wasted lengths never changes the water at any roof or drain.**
+    - **Finish never counts a wasted length in par, and never leaves out any other.**
+    - While a house's fields differ from its order, Finish is refused, and the house is named in place of
+      "Ready". Fields are compared as the numbers that Set order would read, so a blank is 0 and 08 is 8,
+      but 2 red isn't 1 red until it's set.
 14. **Any made town that opens, from whatever link or save, can be solved at its par, within its
     limit.** Hint leads to the maker's solution. Winning one unlocks no numbered town.
 15. **A link gives everyone exactly the town that was finished,** and needs no server. One that's cut
     short or altered, or whose town couldn't have been finished, is refused and changes nothing. Towns
     that differ in anything are separate, even in a house's name or the maker's solution. The order in
-    which gutters and chimneys were put up isn't a difference.
+    which gutters and chimneys were put up isn't a difference, and nor are a draft's wasted lengths.
+    - A town that was finished when wasted lengths still counted keeps its link, par, limit, hints and
+      progress. Finishing its draft again makes a separate town, with the lower par.
 16. **Making, opening or removing one town never changes another, or the progress in it.** Removing a
     town asks first, and any tab that has it open goes to town 1.
 
