@@ -44,6 +44,7 @@ test "the help opens, keeps the keys from the game, and closes with Escape" {
   tab = open_town(1)
   tab.click("How to play")
   expect tab.is_visible("A fork halves a stream.") and tab.is_visible("Make a town")
+  expect tab.has_text(css("dialog"), "lengths that you hung, leaving out the wasted ones")
   tab.press("r")
   tab.press("escape")
   expect not tab.is_visible("A fork halves a stream.") and tab.is_visible("Start the rain")

@@ -23,6 +23,17 @@ pub fn ember_lane(name: Str = "Ember Lane", minimum: Int = 8) -> Draft {
   )
 }
 
+// It has no gutters yet. Red has to move one column right, and blue one column left.
+pub fn two_roofs() -> Draft {
+  drafted([
+    :rename("Two Roofs"), :add_house(Peg(2, 5)), :set_order("Bakery", 1, 0, 0, 8),
+    :add_house(Peg(6, 8)), :set_order("Dairy", 0, 0, 1, 8),
+  ])
+}
+
+// Two Roofs as it was finished when wasted lengths counted, with 13 dragged to its roofs.
+pub const code_with_waste = "hE8VbC1POj62rQK4FQHUgt8ndVkBAMAGVYLfJ3VZBwDAOv6C3yd1WQIBwKyEgt8ndVkGAcCshILfJ3VZAgLArISC3yd1WQYCwKyEgt8ndVkCA8CshILfJ3VZBgPArISC3yd1WQIEwKyEgt8ndVkGBMCshILfJ3VZBgXArISC3yd1WQYGwKyEgt8ndVkGB8CshElUd28gUm9vZnMCg8ssdUpLpYP2YTZ3KMAEBwGiA7IK3zC7Y4LfJ3VZAgVGQmFrZXJ5grF7drGD9mE2dyjAAAABCILfJ3VZBghFRGFpcnmCsXt2sYP2YTZ3KMAAAQAIYAe7c94c74"
+
 // These bring 8 red and 4 yellow down column 3.
 pub const orange_gutters: List<Gutter> = [
   Gutter(1, 0, :right), Gutter(2, 1, :right), Gutter(4, 1, :left), Gutter(4, 1, :down),
@@ -78,7 +89,14 @@ pub fn largest_draft() -> Draft {
     for slope in slopes { gutters.push(Gutter(column, 0, slope)) }
   }
 
-  for i in 0..26 { gutters.push(Gutter(i % 5 * 2, 1 + i / 5, :down)) }
+  // The streams zigzag, so that no length is wasted.
+  gutters.extend([Gutter(0, 2, :right), Gutter(1, 3, :left)])
+  for column in [2, 4, 6, 8] {
+    for row in [1, 3, 5] {
+      gutters.extend([Gutter(column, row, :left), Gutter(column - 1, row + 1, :right)])
+    }
+  }
+
   var draft = drafted(changes, gutters)
   for name in house_names { draft = draft.changed(:order_what_arrives(name)) }
   draft

@@ -3,9 +3,10 @@ import ./draft { Draft, is_name, most_lengths }
 import ./plan { Plan }
 import ./puzzle { Puzzle, is_solved }
 import ./sketch { Sketch, sketch_of }
+import ./waste { is_wasted, useful_gutters }
 import ./zoning { is_zoned, layout_of }
 
-const advice = "A player made this town. Par is the number of lengths that its maker hung."
+const advice = "A player made this town. Par is the number of lengths in its maker's solution."
 
 // Only this file can make one, so these hold whether it came from the workshop, a link or a save.
 pub type MadeTown { pub readonly sketch: Sketch, pub readonly puzzle: Puzzle }
@@ -17,7 +18,8 @@ pub type MadeTown { pub readonly sketch: Sketch, pub readonly puzzle: Puzzle }
   claim layout_of(@puzzle.town) == @sketch.layout and @puzzle.solution == @sketch.gutters
   claim @sketch == @sketch.tidied()
 
-// Returns none unless Finish could have given this sketch.
+// Returns none unless Finish could have given this sketch. It used to keep wasted lengths, so a
+// link or a save may have some, and that town keeps the par that it was finished with.
 pub fn MadeTown.of(sketch: Sketch) -> MadeTown? {
   claim if result is some(made) { made.sketch == sketch }
 
@@ -53,17 +55,18 @@ pub fn lacks_of(draft: Draft) -> List<Lack> {
 pub fn finish(draft: Draft) -> MadeTown? {
   tested claim (result is none) == not lacks_of(draft).is_empty()
 
-  // The town is the draft's, and its par is the number of lengths hung.
+  // The town is the draft's, and its par is the number of lengths that aren't wasted.
+  spec counted = draft.plan.gutters.filter(gutter => not is_wasted(draft.plan, gutter))
   claim if result is some(made) {
     (town, drafted) = (made.puzzle.town, draft.plan.town)
     made.puzzle.name == draft.name
       and town.clouds == drafted.clouds
       and is_permutation(town.houses, drafted.houses)
       and is_permutation(town.chimneys, drafted.chimneys)
-      and is_permutation(made.puzzle.solution, draft.plan.gutters)
-      and made.puzzle.par() == draft.plan.gutters.size
-      and town.gutter_limit == draft.plan.gutters.size + draft.spare
+      and is_permutation(made.puzzle.solution, counted)
+      and made.puzzle.par() == counted.size
+      and town.gutter_limit == counted.size + draft.spare
   }
 
-  MadeTown.of(sketch_of(draft).tidied())
+  MadeTown.of(Sketch { ..sketch_of(draft), gutters: useful_gutters(draft.plan) }.tidied())
 }

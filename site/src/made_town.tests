@@ -1,6 +1,7 @@
 import ./drafting { drafted, ember_lane, finished, orange_gutters, random_draft }
-import ./grid { Gutter, Peg }
+import ./grid { Gutter, Peg, all_pegs }
 import ./mix { Mix }
+import ./rain
 import ./samples { expect_fair }
 
 test "a draft is told all that it lacks" {
@@ -16,7 +17,7 @@ test "a draft is told all that it lacks" {
   expect lacks_of(idle) == [:too_easy] and finish(idle) is none
 }
 
-test "par is the number of lengths hung, and the limit adds the spare ones" {
+test "with none wasted, par is the number of lengths hung, and the limit adds the spare ones" {
   ember = finished(ember_lane()).puzzle
   expect ember.par() == 1 and ember.town.gutter_limit == 3
   orange = drafted([:rename("Orange"), :add_house(Peg(3, 8)), :set_spare(0)], orange_gutters)
@@ -37,6 +38,51 @@ test "a draft that lacks nothing makes a fair town, the same whichever gutter wa
   }
 
   expect 100 <= count < 300
+}
+
+test "dry lengths don't count, and one that only leads to another drain does" {
+  red = Gutter(1, 0, :right)
+  dry = [Gutter(5, 2, :left), Gutter(5, 2, :right), Gutter(6, 3, :left)]
+  trimmed = finished(ember_lane().with_gutters([red] + dry)).puzzle
+  expect trimmed.solution == [red] and trimmed.town.gutter_limit == 3
+  whole = finished(ember_lane().with_gutters([red, Gutter(7, 0, :right)])).puzzle
+  expect whole.par() == 2 and whole.town.gutter_limit == 4
+}
+
+// A plain model, which follows the rain from peg to peg and notes the lengths that steer it.
+fn follow(plan: Plan, peg: Peg, edit steering: Set<Gutter>) {
+  if plan.town.site(peg) is :roof | :drain { return }
+  arms = plan.gutters.filter(gutter => gutter.from == peg)
+  if arms.all(arm => arm.slope == :down) {
+    return follow(plan, Peg(peg.column, peg.row + 1), edit steering)
+  }
+
+  for arm in arms {
+    _ = steering.add(arm)
+    follow(plan, arm.to(), edit steering)
+  }
+}
+
+test "a town has just the lengths that steer its draft's rain, and the others make no difference" {
+  set_time_limit(120s)
+  var trimmed_drafts = 0
+  for seed in 0..300 {
+    draft = random_draft(seed)
+    made = finish(draft) else continue
+    (clouds, solution) = (draft.plan.town.clouds, made.puzzle.solution)
+    var steering = Set<Gutter>()
+    for column in [clouds.red, clouds.yellow, clouds.blue] {
+      follow(draft.plan, Peg(column, 0), edit steering)
+    }
+
+    expect Set.of(solution) == steering and made.puzzle.par() == steering.size
+    expect finish(draft.with_gutters(solution)) == made
+    (before, after) = (rain.pour(draft.plan), rain.pour(Plan.from(made.puzzle.town, solution)))
+    for peg in all_pegs { expect after.at(peg) == before.at(peg) }
+    if solution.size < draft.plan.gutters.size { trimmed_drafts += 1 }
+  }
+
+  expect trimmed_drafts >= 100
 }
 
 test "a sketch that couldn't have been finished isn't a town" {

@@ -137,3 +137,5 @@ pub fn name_town(tab: BrowserTab, name: Str) {
 }
 
 pub fn wants(tab: BrowserTab) -> Text { tab.texts(css(".wants")).join("; ") }
+
+pub fn readiness(tab: BrowserTab) -> Text { tab.texts(css("#readiness")).join("") }

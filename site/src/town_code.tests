@@ -1,4 +1,4 @@
-import ./drafting { ember_lane, finished, largest_draft, random_draft }
+import ./drafting { code_with_waste, ember_lane, finished, largest_draft, random_draft }
 
 // Links are out in the world. If this fails, mend the code and not the link.
 test "a link that has been shared goes on giving its town" {
@@ -7,13 +7,20 @@ test "a link that has been shared goes on giving its town" {
   ) == finished(ember_lane())
 }
 
+test "a link from when wasted lengths counted goes on giving its town, at the par that it had" {
+  made = town_in(code_with_waste) else panic("the link is refused")
+  expect made.puzzle.par() == 13 and made.puzzle.town.gutter_limit == 15
+  expect code_of(made) == code_with_waste
+}
+
 test "a code gives back its town, and different towns have different codes" {
   set_time_limit(120s)
   drafts = List.filled_by(100, seed => random_draft(seed)) + [largest_draft()]
   towns = drafts.filter_map(draft => made_town.finish(draft))
   for made in towns { expect town_in(code_of(made)) == made }
   expect Set.of(towns.map(made => code_of(made))).size == towns.size
-  expect code_of(finished(largest_draft())).size < 2000
+  largest = finished(largest_draft())
+  expect largest.puzzle.par() == 30 and code_of(largest).size < 2000
 }
 
 test "a code that's cut short, added to or changed at any place is refused" {

@@ -54,9 +54,10 @@ view WorkshopHelp() {
   </p>
   <p>
     "You can Finish once the town has a name and a house, and your gutters solve it, so long as the "
-    "rain doesn't solve it with none. Par is the number of lengths that you hung, and players get up "
-    "to five spare. Copy link gives a link that opens your town in any browser. Towns lists the ones "
-    "that you've made or opened, and can remove them."
+    "rain doesn't solve it with none. Par is the number of lengths that you hung, leaving out the "
+    "wasted ones: those that no rain reaches, and those that run straight down as the only gutter "
+    "from their peg. Players get up to five spare. Copy link gives a link that opens your town in "
+    "any browser. Towns lists the ones that you've made or opened, and can remove them."
   </p>
 }
 

@@ -3,11 +3,13 @@ import icons { Icon }
 import ../draft { Draft, most_spare }
 import ../game
 import ../made_town { lacks_of }
+import ../waste { useful_gutters }
 import ../wording
 
 pub view DraftDetails(draft: Draft) {
   live lacks = lacks_of(draft)
-  live par = draft.plan.gutters.size
+  live par = useful_gutters(draft.plan).size
+  live wasted = draft.plan.gutters.size - @par
 
   <div class="details">
     <label>
@@ -36,6 +38,9 @@ pub view DraftDetails(draft: Draft) {
   <p id="readiness" class="muted">
     if @lacks.is_empty() {
       "Ready, with par {@par} and a limit of {@par + draft.spare}."
+      if @wasted > 0 {
+        " {@wasted.with_noun("length is", "lengths are")} wasted, and won't count."
+      }
     } else {
       {wording.whats_missing(@lacks)}
     }

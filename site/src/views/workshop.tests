@@ -1,10 +1,10 @@
-import test_tabs { css, open_tab, role }
+import test_tabs { BrowserTab, css, open_tab, role }
 import ../draft { Change }
-import ../drafting { drafted, ember_lane, orange_gutters }
+import ../drafting { code_with_waste, drafted, ember_lane, orange_gutters, two_roofs }
 import ../grid { Gutter, Peg }
 import ../playing {
   click_at, click_made_town, copied_link, draw, first_score, gutter_path, heading, let_it_rain,
-  link_for, made_towns, name_town, open_draft, open_workshop, supply, travel, wants,
+  link_for, made_towns, name_town, open_draft, open_workshop, readiness, supply, travel, wants,
 }
 
 with test_tabs
@@ -108,6 +108,90 @@ test "with no spare lengths, the limit is par" {
   tab.type("Spare lengths", "0")
   tab.click("Finish")
   expect supply(tab) == "0 of 4 lengths used" and tab.is_visible("★ Par 4")
+}
+
+// Presses Hint that many times, after which it has to be disabled, and reads back the outlines.
+fn expect_hints(tab: BrowserTab, lines: [Str]) {
+  for _ in lines { tab.click("Hint") }
+  expect tab.is_disabled("Hint") and tab.count(css(".hint")) == lines.size
+  for line in lines { expect tab.count(css(".hint[d='{line}']")) == 1 }
+}
+
+test "drags to two roofs hang 13 lengths, which the draft keeps, and give par 2" {
+  set_time_limit(120s)
+  tab = open_draft(two_roofs())
+  draw(tab, [(1, 0), (2, 5)])
+  draw(tab, [(7, 0), (6, 8)])
+  expect readiness(tab)
+    == "Ready, with par 2 and a limit of 4. 11 lengths are wasted, and won't count."
+  tab.click("Finish")
+  tab.click("Copy link")
+  for shown in [tab, open_tab(copied_link(tab), browser: "friend")] {
+    expect supply(shown) == "0 of 4 lengths used" and shown.is_visible("★ Par 2")
+    expect_hints(shown, ["M140 100L220 154", "M620 100L540 154"])
+  }
+
+  open_workshop(tab)
+  expect supply(tab) == "13 of 30 lengths used"
+}
+
+test "a fork's arm counts in par even if it runs straight down" {
+  set_time_limit(120s)
+  changes: List<Change> = [
+    :rename("Orange Row"), :add_house(Peg(3, 8)), :set_order("Bakery", 2, 1, 0, 12), :set_spare(0),
+  ]
+  wasted = [Gutter(4, 0, :down), Gutter(3, 2, :down), Gutter(0, 3, :right)]
+  tab = open_draft(drafted(changes, orange_gutters + wasted))
+  expect readiness(tab)
+    == "Ready, with par 4 and a limit of 4. 3 lengths are wasted, and won't count."
+  tab.click("Finish")
+  expect supply(tab) == "0 of 4 lengths used" and tab.is_visible("★ Par 4")
+  expect_hints(tab, [
+    "M140 100L220 154", "M220 154L300 208", "M380 154L300 208", "M380 154L380 208",
+  ])
+}
+
+test "a length that only leads to another drain counts, and nothing is said of waste" {
+  tab = open_draft(ember_lane().with_gutters([Gutter(1, 0, :right), Gutter(7, 0, :right)]))
+  expect readiness(tab) == "Ready, with par 2 and a limit of 4."
+  tab.click("Finish")
+  expect supply(tab) == "0 of 4 lengths used" and tab.is_visible("★ Par 2")
+}
+
+test "a wasted length doesn't make a second town, but it counts in play" {
+  set_time_limit(120s)
+  tab = open_draft(ember_lane())
+  tab.click("Finish")
+  draw(tab, [(1, 0), (2, 1)])
+  let_it_rain(tab)
+  tab.click("Copy link")
+  first_link = copied_link(tab)
+  open_workshop(tab)
+  draw(tab, [(2, 1), (2, 2)])
+  expect readiness(tab)
+    == "Ready, with par 1 and a limit of 3. 1 length is wasted, and won't count."
+  tab.click("Finish")
+  tab.click("Copy link")
+  expect copied_link(tab) == first_link and made_towns(tab) == ["Ember Lane: ★ Solved in 1"]
+  draw(tab, [(1, 0), (2, 1), (2, 2)])
+  let_it_rain(tab)
+  expect tab.texts(css(".victory p")) == ["2 lengths. Do it in 1 for a star."]
+}
+
+test "a town that was saved with wasted lengths keeps its par and star, beside the new one" {
+  set_time_limit(120s)
+  tab = open_draft(two_roofs().with_gutters([Gutter(1, 0, :right), Gutter(7, 0, :left)]))
+  shelf = "\{\"visits\":\{\"{code_with_waste}\":\{\"best\":13}},\"last\":\"workshop\"}"
+  tab.store(:local, "made_towns", shelf, is_heard: false)
+  tab.reload()
+  tab.click("Finish")
+  expect made_towns(tab) == ["Two Roofs: ★ Solved in 13", "Two Roofs: Still gray"]
+  tab.click("Towns")
+  click_made_town(tab, 1)
+  expect supply(tab) == "0 of 15 lengths used" and tab.is_visible("★ Par 13")
+  tab.click("Copy link")
+  expect copied_link(tab) == "/#town={code_with_waste}"
+  expect tab.stored(:local, "made_towns.unread") is none
 }
 
 test "a town that needs no gutters can't be finished" {
