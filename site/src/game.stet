@@ -35,6 +35,9 @@ var given_hints: List<Hint> = []
 pub var latest_hint: Hint? = none
 pub var hides_labels = false
 
+// The names of the houses whose fields differ from their orders.
+var retyped = Set<Text>()
+
 pub live draft: Draft? = if @work is :making(made) { made } else { none }
 
 pub live plan: Plan = match @work {
@@ -43,6 +46,8 @@ pub live plan: Plan = match @work {
 }
 
 pub live town = @plan.town
+
+pub live unset_houses = @town.houses.map(house => house.name).filter(name => @retyped.has(name))
 
 // The plan as it would be if the stroke ended now. This is the one that's drawn.
 pub live shown = with_stroke(@plan, @stroke)
@@ -115,8 +120,10 @@ pub fn travel_to(destination: Place) {
 // If the town was finished before, Undo brings back the gutters that were hanging in it.
 pub fn finish_draft() -> Bool {
   finished = @draft else return false
-  made = finish(finished) else {
-    notice.show("Not yet. {wording.whats_missing(lacks_of(finished))}", kind: :warning)
+  offered = if @unset_houses.is_empty() { finish(finished) } else { none }
+  made = offered else {
+    missing = wording.whats_missing(lacks_of(finished), @unset_houses)
+    notice.show("Not yet. {missing}", kind: :warning)
     return false
   }
 
@@ -205,6 +212,10 @@ pub fn change_draft(change: Change) -> ignorable Bool {
   record(:making(changed))
   true
 }
+
+pub fn mark_unset(house: Str) { _ = @retyped.add(house) }
+
+pub fn unmark_unset(house: Str) { _ = @retyped.swap_remove(house) }
 
 pub fn refuse(objection: Objection) { notice.show(wording.object(objection), kind: :warning) }
 

@@ -115,7 +115,10 @@ pub table cite(breach: Breach) -> Str {
   :overlap               => "Buildings can't overlap, and a house needs room for its wall and its sign."
 }
 
-pub fn whats_missing(lacks: [Lack]) -> Text { lacks.map(lack => Text(need(lack))).join(" ") }
+pub fn whats_missing(lacks: [Lack], unset_houses: [Text]) -> Text {
+  reminders = unset_houses.map(name => "The {name}'s order is typed but not set.")
+  (lacks.map(lack => Text(need(lack))) + reminders).join(" ")
+}
 
 table need(lack: Lack) -> Str {
   :no_name  => "The town needs a name."

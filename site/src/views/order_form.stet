@@ -9,6 +9,7 @@ pub view OrderForm(house: House) {
   live ordered: List<Text> =
     Pigment.all.map(pigment => "{house.order.recipe.amount(pigment)}") + ["{house.order.minimum}"]
   var typed = @ordered
+  live numbers = numbers_in(@typed)
 
   task follow_order {
     restart on @ordered
@@ -16,9 +17,18 @@ pub view OrderForm(house: House) {
     @typed = @ordered
   }
 
+  // This also stops when the form goes, and takes what was typed with it.
+  task hold_up_finish {
+    run while @numbers != numbers_in(@ordered)
+
+    name = house.name
+    game.mark_unset(name)
+    on_exit(() => game.unmark_unset(name))
+    await sleep(forever)
+  }
+
   fn set_order() {
-    numbers = @typed.map(text => if text.is_blank() { some(0) } else { text.trim().to_int() })
-    [some(red), some(yellow), some(blue), last] = numbers else return game.refuse(:wrong_parts)
+    [some(red), some(yellow), some(blue), last] = @numbers else return game.refuse(:wrong_parts)
     minimum = last else return game.refuse(:wrong_minimum)
     if game.change_draft(:set_order(house.name, red, yellow, blue, minimum)) { @typed = @ordered }
   }
@@ -55,4 +65,8 @@ pub view OrderForm(house: House) {
       "Order what arrives"
     </button>
   </form>
+}
+
+fn numbers_in(fields: [Text]) -> List<Int?> {
+  fields.map(text => if text.is_blank() { some(0) } else { text.trim().to_int() })
 }

@@ -1,7 +1,9 @@
-import test_tabs { BrowserTab, css }
-import ../drafting { drafted, four_forks, orange_gutters }
+import test_tabs { BrowserTab, css, open_tab }
+import ../drafting { drafted, ember_lane, four_forks, orange_gutters, two_roofs }
 import ../grid { Gutter, Peg }
-import ../playing { draw, open_draft, wants }
+import ../playing {
+  click_at, draw, heading, made_towns, open_draft, open_workshop, readiness, travel, wants,
+}
 
 with test_tabs
 
@@ -71,4 +73,84 @@ test "an order that's out of range is refused, and says why" {
 
   tab.click("Order what arrives")
   expect tab.has_text(css(".toast"), "Less than one bucket") and tab.is_disabled("Undo")
+}
+
+const ready = "Ready, with par 1 and a limit of 3."
+const unset = "The Bakery's order is typed but not set."
+
+test "Finish is refused until a typed order is set, or typed back" {
+  set_time_limit(120s)
+  tab = open_draft(ember_lane())
+  tab.type(fields[3], "4")
+  expect readiness(tab) == unset
+  tab.click("Finish")
+  expect tab.is_visible("Not yet. {unset}") and heading(tab) == "Workshop"
+  expect made_towns(tab) == [] and typed(tab) == ["1", "0", "0", "4"]
+  minimum = each(4, 8)
+  if minimum == 4 { tab.click("Set order") } else { tab.type(fields[3], "8") }
+  expect readiness(tab) == ready
+  tab.click("Finish")
+  expect heading(tab) == "Ember Lane" and wants(tab) == "Wants pure red, at least {minimum} buckets"
+}
+
+test "any field holds up Finish, even if Set order refuses it, unless its number is the same" {
+  set_time_limit(120s)
+  tab = open_draft(ember_lane())
+  for (i, different, same) in [(0, "2", "1"), (1, "0.5", ""), (2, "9", "00"), (3, "", "08")] {
+    tab.type(fields[i], different)
+    expect readiness(tab) == unset
+    tab.type(fields[i], same)
+    expect readiness(tab) == ready
+  }
+
+  type_order(tab, ["1", "0", "0", "25"])
+  expect tab.has_text(css(".toast"), "1 to 24") and readiness(tab) == unset
+}
+
+test "each house whose order isn't set is named, after whatever else is missing" {
+  set_time_limit(120s)
+  tab = open_draft(two_roofs())
+  (unsolved, dairy) =
+    ("The gutters don't satisfy every house.", "The Dairy's order is typed but not set.")
+  tab.type("Parts of red for Dairy", "1")
+  tab.type(fields[3], "4")
+  expect readiness(tab) == "{unsolved} {unset} {dairy}"
+  tab.press("enter")
+  expect readiness(tab) == "{unsolved} {dairy}"
+}
+
+test "typing that's no longer in the fields doesn't hold up Finish" {
+  set_time_limit(120s)
+  tab = open_draft(ember_lane())
+  tab.type(fields[3], "4")
+  expect readiness(tab) == unset
+  match each(0..6) {
+    0 => tab.click("Order what arrives")
+    1 => tab.reload()
+    2 => {
+      // This town has a Bakery too.
+      travel(tab, "1. First Drops")
+      open_workshop(tab)
+    }
+    3 => {
+      tab.click("Start over")
+      tab.click("Undo")
+    }
+    4 => {
+      tab.click("Remove")
+      click_at(tab, 2.0, 5.0)
+      expect readiness(tab) == "The town needs a house."
+      tab.click("Undo")
+    }
+    else => {
+      other = open_tab("/")
+      expect readiness(other) == ready
+      type_order(other, ["1", "0", "0", "6"])
+    }
+  }
+
+  expect readiness(tab) == ready
+  minimum = tab.value(fields[3])
+  tab.click("Finish")
+  expect heading(tab) == "Ember Lane" and wants(tab) == "Wants pure red, at least {minimum} buckets"
 }

@@ -36,13 +36,13 @@ pub view DraftDetails(draft: Draft) {
     </button>
   </div>
   <p id="readiness" class="muted">
-    if @lacks.is_empty() {
+    if @lacks.is_empty() and game.unset_houses.is_empty() {
       "Ready, with par {@par} and a limit of {@par + draft.spare}."
       if @wasted > 0 {
         " {@wasted.with_noun("length is", "lengths are")} wasted, and won't count."
       }
     } else {
-      {wording.whats_missing(@lacks)}
+      {wording.whats_missing(@lacks, game.unset_houses)}
     }
   </p>
 }
