@@ -41,6 +41,9 @@ h1 { flex: 1; margin: 0; font-size: 1.15rem; font-style: italic; color: var(--mu
 .dialog-header { display: flex; align-items: center; justify-content: space-between }
 .dialog-header h2 { margin: 0; font: 700 1.6rem var(--font-heading) }
 
+/* Remove's question holds a town's name, which may have no space to break at. */
+[role=alertdialog] { overflow-wrap: anywhere }
+
 @media (max-width: 52rem) {
   .game {
     grid-template: "header" "stage" "panel" / minmax(0, 42rem);

@@ -72,6 +72,19 @@ test "removing a town that isn't open leaves the player where they are" {
   expect made_towns(tab) == ["Ember Lane: Still gray"]
 }
 
+test "on a phone, Remove's question shows all of a long name that has no spaces" {
+  name = "W".repeat(30)
+  tab = open_tab(link_for(ember_lane(name)))
+  tab.resize(390, 800)
+  tab.click("Towns")
+  click_made_town(tab, 1, remove_button)
+  (box, question) = (css("[role=alertdialog]"), css("[role=alertdialog] h2"))
+  expect tab.texts(question) == ["Remove {name}?"]
+  expect not tab.overflows_horizontally(box) and not tab.overflows_horizontally(question)
+  (outer, inner) = (tab.bounding_box(box), tab.bounding_box(question))
+  expect 0.0 <= outer.x <= inner.x and inner.x + inner.width <= outer.x + outer.width <= 390.0
+}
+
 const partly_read = "Part of your saved game couldn't be read, but the rest has been kept."
 
 test "damage to a made town's gutter or code costs only that, and the player is told once" {
