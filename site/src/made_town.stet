@@ -1,7 +1,9 @@
 // A town that a player has finished.
 import ./draft { Draft, is_name, most_lengths }
+import ./grid { Peg }
 import ./plan { Plan }
 import ./puzzle { Puzzle, is_solved }
+import ./rain { pour }
 import ./sketch { Sketch, sketch_of }
 import ./waste { is_wasted, useful_gutters }
 import ./zoning { is_zoned, layout_of }
@@ -68,5 +70,16 @@ pub fn finish(draft: Draft) -> MadeTown? {
       and town.gutter_limit == counted.size + draft.spare
   }
 
-  MadeTown.of(Sketch { ..sketch_of(draft), gutters: useful_gutters(draft.plan) }.tidied())
+  // Every roof and drain gets the water that it did in the draft, and no length in par is wasted.
+  claim if result is some(made) {
+    solved = Plan.from(made.puzzle.town, made.puzzle.solution)
+    every peg: Peg { pour(solved).at(peg) == pour(draft.plan).at(peg) }
+      and every gutter in made.puzzle.solution { not is_wasted(solved, gutter) }
+  }
+
+  sketch = Sketch { ..sketch_of(draft), gutters: useful_gutters(draft.plan) }
+  finished = try MadeTown.of(sketch.tidied())
+  spec hung = Plan.from(finished.puzzle.town, finished.puzzle.solution)
+  proof waste.trimming_is_harmless(draft.plan, hung)
+  finished
 }

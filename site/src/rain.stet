@@ -70,9 +70,26 @@ pub proof fn pours_alike(plan: Plan, other: Plan) {
   require identical(plan.town, other.town) and plan.has_same_gutters(other)
   claim every peg: Peg { pour(plan).at(peg) == pour(other).at(peg) }
 
-  lines_alike(plan, other, pour(plan).red, pour(other).red, street_row)
-  lines_alike(plan, other, pour(plan).yellow, pour(other).yellow, street_row)
-  lines_alike(plan, other, pour(plan).blue, pour(other).blue, street_row)
+  pours_alike_where_wet(plan, other)
+}
+
+// Two plans pour alike if they send the water the same way from every peg that the rain reaches.
+pub proof fn pours_alike_where_wet(plan: Plan, other: Plan) {
+  require plan.town.clouds == other.town.clouds and steers_alike_where_wet(plan, other)
+  claim every peg: Peg { pour(plan).at(peg) == pour(other).at(peg) }
+
+  wet_lines_alike(plan, other, :red, street_row)
+  wet_lines_alike(plan, other, :yellow, street_row)
+  wet_lines_alike(plan, other, :blue, street_row)
+}
+
+pub spec fn steers_alike_where_wet(plan: Plan, other: Plan) -> Bool {
+  every peg: Peg {
+    every pigment: Pigment {
+      drops = pour(plan).at(peg).amount(pigment)
+      outflow(plan, peg, drops) == outflow(other, peg, drops)
+    }
+  }
 }
 
 fn follow_cloud(plan: Plan, cloud: Column) -> List<Line> {

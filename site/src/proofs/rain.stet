@@ -79,30 +79,26 @@ proof fn pegs_of_row(plan: Plan, rainfall: Rainfall, row: Row, count: Size) {
   }
 }
 
-proof fn lines_alike(plan: Plan, other: Plan, lines: [Line], others: [Line], last: Row) {
-  require identical(plan.town, other.town) and plan.has_same_gutters(other)
-  require lines.size == rows and others.size == rows
-  require every column in 0..columns { lines[0][column] == others[0][column] }
-  require follows_gutters(plan, lines) and follows_gutters(other, others)
+proof fn wet_lines_alike(plan: Plan, other: Plan, pigment: Pigment, last: Row) {
+  require plan.town.clouds == other.town.clouds and steers_alike_where_wet(plan, other)
   claim every row in 0..=last {
-    every column in 0..columns { lines[row][column] == others[row][column] }
+    every column in 0..columns {
+      pour(plan).lines(pigment)[row][column] == pour(other).lines(pigment)[row][column]
+    }
   }
 
   if last > 0 {
     row = last - 1
-    lines_alike(plan, other, lines, others, row)
+    wet_lines_alike(plan, other, pigment, row)
+    (line, same) = (pour(plan).lines(pigment)[row], pour(other).lines(pigment)[row])
     prove every column in 0..columns {
-      inflow(plan, row, lines[row], column) == inflow(other, row, others[row], column)
+      outflow_at(plan, row, line, column) == outflow_at(other, row, same, column)
     } by {
-      outflows_alike(plan, other, row, lines[row], others[row], column - 1)
-      outflows_alike(plan, other, row, lines[row], others[row], column)
-      outflows_alike(plan, other, row, lines[row], others[row], column + 1)
+      prove line[column] == pour(plan).at(Peg(column, row)).amount(pigment)
+    }
+
+    prove every column in 0..columns {
+      inflow(plan, row, line, column) == inflow(other, row, same, column)
     }
   }
-}
-
-proof fn outflows_alike(plan: Plan, other: Plan, row: Row, line: Line, same: Line, at: Int) {
-  require identical(plan.town, other.town) and plan.has_same_gutters(other)
-  require every column in 0..columns { line[column] == same[column] }
-  claim outflow_at(plan, row, line, at) == outflow_at(other, row, same, at)
 }
