@@ -93,8 +93,6 @@ proof fn wet_lines_alike(plan: Plan, other: Plan, pigment: Pigment, last: Row) {
     (line, same) = (pour(plan).lines(pigment)[row], pour(other).lines(pigment)[row])
     prove every column in 0..columns {
       outflow_at(plan, row, line, column) == outflow_at(other, row, same, column)
-    } by {
-      prove line[column] == pour(plan).at(Peg(column, row)).amount(pigment)
     }
 
     prove every column in 0..columns {
