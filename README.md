@@ -158,9 +158,14 @@ finish without a panic. The other claims are about calls that return.
 - A typed order is taken if and only if it's in range, and then in lowest terms. Order what arrives is
   refused just when rule 12 says, and otherwise that water meets the order, and wouldn't meet one for a
   bucket more (draft.stet). That it's given the water at that house's roof is only tested.
-- A finished town has the draft's name, clouds, houses, chimneys and gutters, with the par and the limit
-  of rule 13. What a draft is said to lack is just what it lacks (made_town.stet). That a draft which
-  lacks nothing can always be finished is only tested.
+- A finished town has the draft's name, clouds, houses and chimneys, and just those of its gutters that
+  aren't wasted, with the par and the limit of rule 13. What a draft is said to lack is just what it
+  lacks (made_town.stet). That a draft which lacks nothing can always be finished is only tested, and so
+  is refusing Finish for an order that's typed but not set.
+- Leaving out the wasted lengths changes the water at no peg, so at no roof or drain, and none of the
+  lengths that remain is then wasted (waste.stet). So a finished town's solution brings the water that
+  its draft did (made_town.stet). That drafts which differ only in wasted lengths get one link, and the
+  figures in the "Ready" line, are only tested.
 - The code in a link gives back exactly the town that it was made from, and no other text gives that
   town (town_code.stet). Getting the code into the address and out again is only tested, and so is
   refusing a code that's cut short or altered.
@@ -179,8 +184,8 @@ The claims share a few small helpers with the code, and those are only tested: `
   checked by the build. It's proved that this check means what it says, and that no town of any number
   gets around it (puzzle.stet, far_towns.stet, atlas.stet).
 - **So can every made town.** It's checked in the same way whenever one is finished, or read from a link
-  or a save, along with the rest of rules 12 and 13. It's proved that no made town gets around that
-  check (made_town.stet, place.stet).
+  or a save, along with the rest of rules 12 and 13, except that a link or a save may have wasted
+  lengths. It's proved that no made town gets around that check (made_town.stet, place.stet).
 - A town's buildings don't overlap. That's a condition on its type, which the build checks for the
   tour, and the page for a draft or a made town. The condition itself is only tested (town.stet).
 
@@ -198,7 +203,8 @@ The claims share a few small helpers with the code, and those are only tested: `
 - That damage to one town's part of a save costs nothing in another. It's tried at every place in the
   text of three towns, with damage that leaves the save JSON and damage that doesn't (salvage.tests).
   So is damage at every place in three made towns, and in a draft.
-- That a link which has been shared goes on working. town_code.tests keeps one.
+- That a link which has been shared goes on working. town_code.tests tries two, and one of them
+  has wasted lengths.
 - That a label can be read at full size, by mouse or finger, with no change to the gutters.
 - That no stream's label covers another, and that a touch screen always has room to scroll.
 - Dragging, touch, the keyboard, Undo, showing hints, scores, saving, and two tabs at once.
@@ -212,7 +218,7 @@ It's all in site/src.
 |-|-|
 | The rules | mix, order, grid, town, plan, spout, rain, tally, puzzle and hint, with lemmas in proofs/ |
 | The towns | tour, far_towns, atlas and place |
-| Making a town | zoning, draft, sketch, made_town and town_code |
+| Making a town | zoning, draft, waste, sketch, made_town and town_code |
 | What's saved | save, shelf and salvage |
 | Plain functions for the page | stroke, tool, streams, geometry, paint and wording |
 | The state | game, weather, progress, link, notice, toolbox, pointer and keyboard |
