@@ -115,49 +115,70 @@ It's written in Stet, whose pages are experimental, and has only been tried in C
 
 ## What's proved
 
-These hold for every town and every set of gutters. Pouring the rain and judging a town are proved to
-finish without a panic. The other claims are about calls that return.
+These hold for every town and every set of gutters. Working out the rain and judging a town are also
+proved never to crash or hang. The other proofs don't rule that out, unless they say so.
+
+### The rain
 
 - Every gutter ends one row below its start, on the side that it slopes to (grid.stet).
 - A peg counts as a roof, a wall, a drain or a chimney if and only if one stands there, for the
   chimney's whole height (town.stet).
 - Each peg gets just what the row above sends it. One gutter takes a whole stream, each arm of a fork
   takes half with no rounding, and water only moves sideways in a gutter (spout.stet, rain.stet).
+- The order in which gutters were hung makes no difference to the rain (rain.stet).
 - For each color, what reaches the roofs and drains adds up to exactly what its cloud rained (rain.stet).
 - The total for the houses is what reaches their roofs, and the total for the drains is all the rest of
   the three clouds' rain (tally.stet). Writing those on the page is only tested.
 - An order is satisfied if and only if each color is the right fraction of the water and there's at
   least the minimum (order.stet). A town is solved if and only if the water at every roof satisfies
   that house (puzzle.stet).
+
+### Playing
+
 - The gutters never exceed the limit, never fork three ways, and keep clear of what rule 7 names. None
   is counted twice. A gutter is refused only for one of those reasons, and the reason given is true
   (plan.stet).
-- A drag is unbroken, takes no gutter down, hangs none that wasn't drawn, and gives a true reason if it
-  stops short. One that ends on a house is led to its roof, unless that's too flat from where it began
-  (stroke.stet). It doesn't steer around what's in the way. Finding the peg under the pointer, and
+- A drag is unbroken, takes no gutter down, and hangs none that wasn't drawn. If it stops short, it
+  gives a true reason, though "too flat" is only proved to mean that it didn't get there (stroke.stet).
+- A drag that ends on a house's roof or wall is led to the roof, unless that's too flat from where it
+  began (stroke.stet). It doesn't steer around what's in the way. Finding the peg under the pointer, and
   which pegs a drag passes on the way, are only tested.
-- Hanging a player's list of gutters again in the same town gives them all back (plan.stet). Keeping
-  that list in the browser is only tested.
 - A stream in the picture is either in a gutter, or falls straight from a peg that has none
   (streams.stet). That no stream is left out, and how much each holds, are only tested.
-- There's a hint for each length of the solution that's missing, and for each gutter that isn't part of
-  it, unless par is met already, when there are none. Any layout that comes of following them all
-  solves the town at par or better (hint.stet). Showing them one for each press is only tested.
-- The order in which gutters were hung makes no difference to the rain (rain.stet).
+- Until par is met, there's a hint for each missing length of the solution, and for each gutter that
+  isn't part of it. Once par is met, there are none. Following them all solves the town at par or better
+  (hint.stet). Showing them one for each press is only tested.
+- Inventing a town never crashes, and never builds one thing on another (far_towns.stet).
+
+### Saves
+
+These are proved of one tab at a time. If two tabs save at the same moment, one's change can be lost,
+so two links that open at once can lose a town, against rules 15 and 16 (see REVIEWS.md).
+
+- Hanging a player's list of gutters again in the same town gives them all back (plan.stet). Keeping
+  that list in the browser is only tested.
 - Saved gutters count as a win if and only if they solve the town, once any that it doesn't allow are
   left out (puzzle.stet). Recording a win keeps the shorter of it and the one before, or the new one if
   they're equal, and keeps the better score (save.stet). That each win is recorded, and that My best
   hangs it, are only tested.
 - Checking one town's part of a readable save changes no other town's (save.stet). Reading a damaged
   save is only tested.
-- Inventing a town never panics, so it never builds one thing on another (far_towns.stet).
-- No change, and no save, gives a draft that breaks rule 12's limits on its name, clouds, houses,
-  chimneys, orders or lengths. A layout is refused if and only if it breaks one (zoning.stet). A change
-  takes down just the gutters that are then forbidden, apart from Start over (draft.stet). That each
-  change does what was asked, and the reason given for a refusal, are only tested.
-- A typed order is taken if and only if it's in range, and then in lowest terms. Order what arrives is
-  refused just when rule 12 says, and otherwise that water meets the order, and wouldn't meet one for a
-  bucket more (draft.stet). That it's given the water at that house's roof is only tested.
+- Adding, removing or opening a made town changes nothing that's saved of any other, unless that one
+  can't be read. Adding one again keeps its progress (shelf.stet). That a move or a win is saved to the
+  right town is only tested.
+
+### Making a town
+
+- No edit, and no save, gives a draft that breaks rule 12's limits on its clouds, houses, chimneys,
+  orders or lengths. An arrangement is refused if and only if it breaks one (zoning.stet). Every name
+  has passed the check for a name, but that check is only tested.
+- An edit other than Start over takes down just the gutters that are then forbidden (draft.stet). That
+  each edit does what was asked, and the reason given for a refusal, are only tested.
+- An order's four numbers are taken if and only if they're in range, and the recipe is then in lowest
+  terms (draft.stet). Reading the numbers from the fields is only tested, and a typo such as `2-` is
+  read as 0 (see REVIEWS.md).
+- Order what arrives is refused just when rule 12 says. Otherwise it makes an order that the water meets,
+  with the largest minimum that it can (draft.stet). That it uses the right roof's water is only tested.
 - A finished town has the draft's name, clouds, houses and chimneys, and just those of its gutters that
   aren't wasted, with the par and the limit of rule 13. What a draft is said to lack is just what it
   lacks (made_town.stet). That a draft which lacks nothing can always be finished is only tested, and so
@@ -169,13 +190,17 @@ finish without a panic. The other claims are about calls that return.
 - The code in a link gives back exactly the town that it was made from, and no other text gives that
   town (town_code.stet). Getting the code into the address and out again is only tested, and so is
   refusing a code that's cut short or altered.
-- Adding or removing a made town, or checking the one that's opened, changes nothing that's saved of any
-  other that can be read. Adding one again keeps its progress (shelf.stet). That a move or a win is
-  saved to the right town is only tested.
 
-The claims share a few small helpers with the code, and those are only tested: `Mix.amount`,
-`Outflow.along`, `Clouds.column`, `Peg.new`, `Peg.gutter`, `outflow_at`, `is_name`, `is_clear` and
-`layout_of`. So are the constants, such as a cloud's 8 buckets.
+### What the proofs take on trust
+
+The claims share a few small helpers with the code, so a mistake in one could get past the proofs. These
+are only tested:
+
+- What counts as a name (`is_name`), and which gutters a building forbids in a draft (`is_clear`).
+- That a mixture is reduced as far as it can be (`Mix.lowest_terms`), which decides whether Order what
+  arrives needs too many parts.
+- The lookups `Mix.amount`, `Outflow.along`, `Clouds.column`, `Peg.new`, `Peg.gutter`, `outflow_at` and
+  `layout_of`, and the constants, such as a cloud's 8 buckets.
 
 ## What's checked as it's built or run
 
@@ -207,7 +232,7 @@ The claims share a few small helpers with the code, and those are only tested: `
   has wasted lengths.
 - That a label can be read at full size, by mouse or finger, with no change to the gutters.
 - That no stream's label covers another, and that a touch screen always has room to scroll.
-- Dragging, touch, the keyboard, Undo, showing hints, scores, saving, and two tabs at once.
+- Dragging, touch, the keyboard, Undo, showing hints, scores, saving, and two tabs that take turns.
 - The workshop's tools and fields, copying a link, removing a town, and hiding the labels.
 
 ## The code
