@@ -1,6 +1,9 @@
-import test_tabs { css, open_blank_tab, open_tab }
+import test_tabs { css, open_blank_tab, open_tab, role }
 import ./drafting { ember_lane }
-import ./playing { draw, gutter_path, heading, let_it_rain, link_for, saves, supply, travel }
+import ./playing {
+  draw, gutter_path, heading, let_it_rain, link_for, made_towns, saves, supply, travel,
+}
+import ./racing { Write, deliver, tab_beside, writes_of }
 
 with test_tabs
 
@@ -68,4 +71,52 @@ test "a link's town can be played when storage is full" {
   draw(tab, [(1, 0), (2, 1)])
   let_it_rain(tab)
   expect heading(tab) == "Ember Lane" and tab.is_visible("The town is in color!")
+}
+
+test "five links that open at once each show their town, and a sixth keeps its star" {
+  set_time_limit(120s)
+  first = open_tab(link_for(ember_lane()))
+  draw(first, [(1, 0), (2, 1)])
+  let_it_rain(first)
+  names = ["Ash", "Birch", "Cedar", "Dogwood", "Elm"]
+  tabs = names.map(name => tab_beside(first, name))
+  var writes = List<Write>()
+  for i, tab in tabs {
+    writes += writes_of(tab, () => tab.visit(link_for(ember_lane(names[i]))))
+  }
+
+  all_six = (names.map(name => "{name}: Still gray") + ["Ember Lane: ★ Solved in 1"]).sorted()
+  for i, tab in tabs {
+    deliver(tab, writes)
+    expect heading(tab) == names[i] and supply(tab) == "0 of 3 lengths used"
+    expect made_towns(tab).sorted() == all_six
+    tab.reload()
+    expect made_towns(tab).sorted() == all_six
+  }
+
+  travel(tabs[0], "Ember Lane")
+  expect gutter_path(tabs[0]) == "M140 100L220 154"
+}
+
+test "a link that two tabs open at once is listed once, and stays removed" {
+  set_time_limit(120s)
+  tabs = [open_blank_tab(browser: "first"), open_blank_tab(browser: "second")]
+  opening = tabs.flat_map(tab => writes_of(tab, () => tab.visit(link_for(ember_lane()))))
+  for tab in tabs {
+    deliver(tab, opening)
+    expect heading(tab) == "Ember Lane" and made_towns(tab) == ["Ember Lane: Still gray"]
+  }
+
+  removal = writes_of(tabs[0], () => {
+    tabs[0].click("Towns")
+    tabs[0].click("Remove Ember Lane")
+    tabs[0].click(role(:button, "Remove"))
+  })
+
+  deliver(tabs[1], removal)
+  for tab in tabs {
+    expect heading(tab) == "First Drops"
+    tab.reload()
+    expect heading(tab) == "First Drops" and made_towns(tab) == []
+  }
 }

@@ -1,0 +1,60 @@
+#!/usr/bin/env node
+// Tabs that really race. site/src/racing.tests imitates this, and these cases keep it honest.
+import { setTimeout as sleep } from "node:timers/promises"
+import { holdScript, runCases } from "./support/chromium.mjs"
+
+// Each is Ember Lane under another name.
+const codes = {
+  Ash: "hE8VbC1POj62oQK4FQHUgt8ndVkBAMAGVUNBc2gCg8ssdUpLpYP2YTZ3KMAEBwGhA7IK3zC7Y4LfJ3VZAgVGQmFrZXJ5grF7drGD9mE2dyjAAAABAWA9f12fe67",
+  Birch: "hE8VbC1POj62oQK4FQHUgt8ndVkBAMAGVUVCaXJjaAKDyyx1Skulg_ZhNncowAQHAaEDsgrfMLtjgt8ndVkCBUZCYWtlcnmCsXt2sYP2YTZ3KMAAAAEBYAf1ee40d2",
+  Cedar: "hE8VbC1POj62oQK4FQHUgt8ndVkBAMAGVUVDZWRhcgKDyyx1Skulg_ZhNncowAQHAaEDsgrfMLtjgt8ndVkCBUZCYWtlcnmCsXt2sYP2YTZ3KMAAAAEBYAf08b8496",
+  Dogwood: "hE8VbC1POj62oQK4FQHUgt8ndVkBAMAGVUdEb2d3b29kAoPLLHVKS6WD9mE2dyjABAcBoQOyCt8wu2OC3yd1WQIFRkJha2VyeYKxe3axg_ZhNncowAAAAQFgd8817113",
+  Elm: "hE8VbC1POj62oQK4FQHUgt8ndVkBAMAGVUNFbG0Cg8ssdUpLpYP2YTZ3KMAEBwGhA7IK3zC7Y4LfJ3VZAgVGQmFrZXJ5grF7drGD9mE2dyjAAAABAWAa376838e",
+  Ember: "hE8VbC1POj62oQK4FQHUgt8ndVkBAMAGVUpFbWJlciBMYW5lAoPLLHVKS6WD9mE2dyjABAcBoQOyCt8wu2OC3yd1WQIFRkJha2VyeYKxe3axg_ZhNncowAAAAQFg524e3bc6",
+}
+
+const linkTo = (name) => `/#town=${codes[name]}`
+const heading = "main > header h2", supply = ".supply strong"
+
+async function expectListed(tab, names) {
+  await tab.shows("h1", "Gutters for a Gray Town")
+  await tab.click("Towns")
+  await tab.shows(".made .tile strong", ...names)
+}
+
+// Each tab has to show its own town and list them all, before and after a reload.
+async function expectOpened(tabs, names, earlier = []) {
+  for (const [i, tab] of tabs.entries()) {
+    await expectListed(tab, [...earlier, ...names])
+    await tab.shows(heading, names[i])
+    await tab.shows(supply, "0 of 3 lengths used")
+  }
+  for (const tab of tabs) {
+    await tab.reload()
+    await expectListed(tab, [...earlier, ...names])
+  }
+}
+
+await runCases({
+  async "five links open at once, beside a town that's won"(first, a, b, c, d, e) {
+    await first.visit(linkTo("Ember"))
+    await first.shows(heading, "Ember Lane")
+    await first.press("ArrowLeft ArrowLeft ArrowLeft d r")
+    await first.shows(".victory p", "★ 1 length, right on par.")
+    const tabs = [a, b, c, d, e], names = ["Ash", "Birch", "Cedar", "Dogwood", "Elm"]
+    holdScript(500)
+    await Promise.all(tabs.map((tab, i) => tab.visit(linkTo(names[i]))))
+    await expectOpened(tabs, names, ["Ember Lane"])
+    await a.shows(".made .starred", "★ Solved in 1")
+    await a.click("Ember Lane")
+    await a.shows(supply, "1 of 3 lengths used")
+  },
+
+  async "two links open half a second apart, while the script is slow"(first, second) {
+    holdScript(1500)
+    await first.visit(linkTo("Ash"))
+    await sleep(500)
+    await second.visit(linkTo("Birch"))
+    await expectOpened([first, second], ["Ash", "Birch"])
+  },
+})
