@@ -1,8 +1,17 @@
-// Steps for tabs that act at the same instant. Each tab of a real browser has its own copy of what's
-// saved, and hears of the others' writes a little late. A test's tabs share one copy, so here each
-// gets a browser to itself, and the test says when the writes arrive.
-import test_tabs { BrowserTab, open_blank_tab }
-import ./playing { saves }
+// Steps for tabs that act at the same instant. Each tab of a real browser has its own copy of
+// what's saved, and hears of the others' writes a little late. A test's tabs share one copy, so
+// here each gets a browser to itself, and the test says when the writes arrive.
+import json
+import test_tabs { BrowserTab, open_blank_tab, role }
+import ./drafting { ember_lane, finished }
+import ./grid { Gutter }
+import ./playing {
+  click_at, draw, first_score, let_it_rain, link_for, made_towns, saves, solve_first_town, supply,
+  travel,
+}
+import ./town_code { code_of }
+
+with test_tabs
 
 // A key and its new text, which is none if it was removed.
 pub type Write = (Text, Text?)
@@ -25,4 +34,96 @@ pub fn writes_of(tab: BrowserTab, steps: fn()) -> List<Write> {
 // Of two writes to one key, the later stands.
 pub fn deliver(tab: BrowserTab, writes: [Write]) {
   for key, text in Map.of(writes, write => write) { tab.store(:local, key, text) }
+}
+
+// What a player may do. Ash is from an older page's save, Birch came by a link, and Cedar is new.
+type Deed = win(Text) | remove(Text) | win_town_1
+
+const deeds: List<Deed> = [
+  :win("Ash"), :win("Birch"), :win("Cedar"), :remove("Ash"), :remove("Birch"), :win_town_1,
+]
+
+// Ash and Birch are each won in 2, and have those gutters hanging.
+fn ash_and_birch() -> BrowserTab {
+  gutters = json.encode([Gutter(1, 0, :right), Gutter(2, 1, :down)])
+  visit = "\{\"gutters\":{gutters},\"best\":2,\"best_gutters\":{gutters}}"
+  tab = open_blank_tab()
+  tab.store(
+    :local,
+    "made_towns",
+    "\{\"visits\":\{\"{code_of(finished(ember_lane("Ash")))}\":{visit}}}",
+  )
+  tab.visit(link_for(ember_lane("Birch")))
+  draw(tab, [(1, 0), (2, 1), (2, 2)])
+  let_it_rain(tab)
+  tab
+}
+
+fn writes_of_deed(origin: BrowserTab, deed: Deed, name: Str) -> List<Write> {
+  tab = tab_beside(origin, name)
+  writes = writes_of(tab, () => match deed {
+    :win(town) => {
+      tab.visit(link_for(ember_lane(town)))
+      if town == "Cedar" { draw(tab, [(1, 0), (2, 1)]) } else { click_at(tab, 2.0, 1.5) }
+      let_it_rain(tab)
+    }
+    :remove(town) => {
+      tab.visit("/")
+      tab.click("Towns")
+      tab.click("Remove {town}")
+      tab.click(role(:button, "Remove"))
+    }
+    :win_town_1 => {
+      tab.visit("/")
+      travel(tab, "1. First Drops")
+      solve_first_town(tab)
+      let_it_rain(tab)
+    }
+  })
+
+  tab.close()
+  writes
+}
+
+// Opens the page on what's saved once the writes have arrived, and checks that each deed stands,
+// and that every other town is as it was.
+fn expect_outcome(origin: BrowserTab, writes: [Write], done: [Deed]) {
+  tab = tab_beside(origin, "witness")
+  deliver(tab, writes)
+  tab.visit("/")
+  var listed = List<Text>()
+  for town in ["Ash", "Birch", "Cedar"] {
+    if done.has(:remove(town)) { continue }
+    (score, lengths) = if done.has(:win(town)) {
+      ("★ Solved in 1", 1)
+    } else if town == "Cedar" {
+      ("Still gray", 0)
+    } else {
+      ("Solved in 2, par 1", 2)
+    }
+
+    listed.push("{town}: {score}")
+    travel(tab, town)
+    expect supply(tab) == "{lengths} of 3 lengths used"
+    expect tab.is_visible("My best") == (lengths > 0)
+  }
+
+  expect made_towns(tab) == listed
+  expect first_score(tab) == if done.has(:win_town_1) { "★ Solved in 2" } else { "Still gray" }
+  for key in tab.stored_keys(:local) { tab.store(:local, key, none, is_heard: false) }
+  tab.close()
+}
+
+test "whatever a player does as links open, and whichever is saved last, nothing is lost" {
+  set_time_limit(120s)
+  origin = ash_and_birch()
+  deed = deeds[each(0..deeds.size)]
+  played = writes_of_deed(origin, deed, "player")
+  opened = ["Ash", "Birch", "Cedar"].flat_map(town => {
+    tab = tab_beside(origin, town)
+    writes_of(tab, () => tab.visit(link_for(ember_lane(town))))
+  })
+
+  expect_outcome(origin, played + opened, [deed])
+  expect_outcome(origin, opened + played, [deed])
 }
