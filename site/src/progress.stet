@@ -1,11 +1,13 @@
 // What the browser remembers between visits.
 import json
 import storage
+import widgets/toasts
 import ./atlas { TownNumber }
+import ./damage { mend }
 import ./draft { Draft }
+import ./entry_store
 import ./grid { Gutter }
 import ./made_town { MadeTown }
-import ./notice
 import ./place { Place }
 import ./plan { Plan }
 import ./salvage { salvage, salvage_shelf, salvage_sketch }
@@ -19,13 +21,19 @@ const key = "progress"
 const shelf_key = "made_towns"
 const draft_key = "draft"
 
-live saved =
-  storage.slot(key, Progress {}, from_text: read_save, on.outside_change: check_save(last_town()))
+live saved = storage.slot(
+  key,
+  Progress {},
+  from_text: read_save,
+  shows_notice: false,
+  on.outside_change: check_save(last_town()),
+)
 
 live shelf = storage.slot(
   shelf_key,
   Shelf {},
   from_text: read_shelf,
+  shows_notice: false,
   on.outside_change: check_shelf(last_choice()),
 )
 
@@ -33,17 +41,22 @@ live drafted = storage.slot(
   draft_key,
   sketch_of(Draft()),
   from_text: read_sketch,
+  shows_notice: false,
   on.outside_change: check_draft(),
 )
-
-// The damaged saves that there was no room to mend, by their keys.
-var unmended = Map<Text, Text>()
 
 fn read_save(text: Str) -> Progress? { read_whole<Progress>(text) else salvage(text) }
 
 fn read_shelf(text: Str) -> Shelf? { read_whole<Shelf>(text) else salvage_shelf(text) }
 
 fn read_sketch(text: Str) -> Sketch? { read_whole<Sketch>(text) else salvage_sketch(text) }
+
+// This isn't a `notice`, since it lasts until a save succeeds or the player puts it away.
+task warn_of_failure {
+  run while @saved.has_failed or @shelf.has_failed or @drafted.has_failed or entry_store.has_failed
+
+  _ = await toasts.show_with_button(wording.not_saved, "Dismiss", kind: :error, duration: 0s)
+}
 
 task check_on_opening {
   check_save(last_town())
@@ -76,31 +89,15 @@ fn check_draft() {
   if whole != kept { mend(draft_key, text, json.encode(kept)) }
 }
 
-// Puts a damaged save aside, and saves what's left of it, so that the player is only told once.
-fn mend(slot_key: Str, damaged: Str, kept: Str, is_all_lost: Bool = false) {
-  if @unmended.get(slot_key) == damaged { return }
+fn has_made_anything() -> Bool { not @made_codes.is_empty() or saved_draft() != Draft() }
 
-  // The slot wouldn't write a value that it has already.
-  if Storage.set(:local, "{slot_key}.unread", damaged) and Storage.set(:local, slot_key, kept) {
-    _ = @unmended.swap_remove(slot_key)
-  } else {
-    @unmended[slot_key] = damaged
-  }
-
-  notice.show(wording.damage(is_all_lost), kind: :warning, duration: 0s)
-}
-
-fn has_made_anything() -> Bool {
-  not @shelf.value.visits.is_empty() or saved_draft() != Draft()
-}
-
-fn last_choice() -> Choice { @shelf.value.last }
+fn last_choice() -> Choice { entry_store.current.last_choice() else @shelf.value.last }
 
 fn last_town() -> TownNumber { @saved.value.last_town }
 
 pub fn last_place() -> Place {
   match last_choice() {
-    :made(code) if @shelf.value.visits.has(code) and town_in(code) is some(made) => :made(made)
+    :made(code) if @made_codes.has(code) and town_in(code) is some(made) => :made(made)
     :workshop => :workshop
     else => :numbered(last_town())
   }
@@ -126,26 +123,33 @@ pub fn solved() -> List<TownNumber> {
   visited().filter(number => best_in(:numbered(number)) is not none)
 }
 
-live made_codes = @shelf.value.visits.keys()
+live made_codes = Set.of(@shelf.value.visits.keys() + entry_store.current.codes()).keys()
 pub live made_towns = @made_codes.filter_map(code => town_in(code))
 
-pub fn is_removed(place: Place) -> Bool { place is :made(_) and visit_to(place) is none }
+pub fn is_removed(place: Place) -> Bool {
+  place is :made(made) and not @made_codes.has(code_of(made))
+}
 
-pub fn remove(made: MadeTown) { @shelf.change(it => it.remove(code_of(made))) }
+pub fn remove(made: MadeTown) {
+  code = code_of(made)
+  if @shelf.value.visits.has(code) { @shelf.change(it => it.remove(code)) }
+  entry_store.change(it => it.remove(code))
+}
 
 pub fn save_last_place(place: Place) {
   match place {
     :numbered(number) => {
       check_save(number)
       @saved.change(it => it.last_town = number)
-      @shelf.change(it => it.last = :numbered)
+      entry_store.change(it => it.choose(:numbered))
     }
     :made(made) => {
       code = code_of(made)
       check_shelf(:made(code))
-      @shelf.change(it => it.open(code))
+      is_shelved = @shelf.value.visits.has(code)
+      entry_store.change(it => if is_shelved { it.choose(:made(code)) } else { it.open(code) })
     }
-    :workshop => @shelf.change(it => it.last = :workshop)
+    :workshop => entry_store.change(it => it.choose(:workshop))
   }
 }
 
@@ -153,9 +157,9 @@ pub fn save_last_place(place: Place) {
 fn change_visit(place: Place, change: pure fn(edit Visit)) {
   match place {
     :numbered(number) => @saved.change(it => change(edit it.visits.get_or_insert(number, Visit {})))
-    :made(made) => @shelf.change(it => {
-      if edit it.visits.get(code_of(made)) is some(visit) { change(edit visit) }
-    })
+    :made(made) => if not is_removed(place) {
+      @shelf.change(it => change(edit it.visits.get_or_insert(code_of(made), Visit {})))
+    }
     :workshop => panic("the workshop has a draft, and no visit")
   }
 }

@@ -122,7 +122,7 @@ fn sound_shelf() -> Shelf {
   var shelf = Shelf {}
   for i, name in ["Ember Lane", `[2,{"best":1}] <b>é`, `"last":}}`] {
     code = code_of(finished(ember_lane(name)))
-    shelf.open(code)
+    shelf.last = :made(code)
     won = Visit { gutters: [red, Gutter(i, 8, :down)], best: 1, best_gutters: [red] }
     shelf.visits[code] = if i == 1 { Visit { gutters: [blue] } } else { won }
   }

@@ -1,9 +1,12 @@
-import test_tabs { BrowserTab, css, open_tab, role }
-import ./drafting { ember_lane, unsolvable_code }
+import json
+import test_tabs { BrowserTab, css, open_blank_tab, open_tab, role }
+import ./drafting { ember_lane, finished, unsolvable_code }
+import ./grid { Gutter }
 import ./playing {
   click_made_town, copied_link, draw, first_score, gutter_path, heading, let_it_rain, link_for,
   made_towns, saves, supply, travel,
 }
+import ./town_code { code_of }
 
 with test_tabs
 
@@ -89,10 +92,12 @@ const partly_read = "Part of your saved game couldn't be read, but the rest has 
 
 test "damage to a made town's gutter or code costs only that, and the player is told once" {
   set_time_limit(120s)
-  tab = two_ember_lanes()
-  draw(tab, [(4, 0), (4, 2)])
+  code = code_of(finished(ember_lane(minimum: 4)))
+  won: List<Gutter> = [Gutter(1, 0, :right)]
+  var shelf = Shelf { last: :made(code) }
+  shelf.visits[code_of(finished(ember_lane()))] = Visit { gutters: won, best: 1, best_gutters: won }
+  shelf.visits[code] = Visit { gutters: [Gutter(4, 0, :down), Gutter(4, 1, :down)] }
   gutter = `{"from":{"column":4,"row":1},"slope":"down"}`
-  code = link_for(ember_lane(minimum: 4)).cut('=').1 else ""
 
   // The second gutter leads on from a roof, and the last code is of a town that can't be solved.
   (sound, junk) = each(
@@ -101,10 +106,11 @@ test "damage to a made town's gutter or code costs only that, and the player is 
     (code, code[1..]),
     (code, unsolvable_code()),
   )
-  damaged = (tab.stored(:local, "made_towns") else "").replace(sound, junk)
-  tab.store(:local, "made_towns", damaged, is_heard: false)
+  damaged = json.encode(shelf).replace(sound, junk)
+  tab = open_blank_tab()
+  tab.store(:local, "made_towns", damaged)
   for is_first_opening in [true, false] {
-    tab.reload()
+    if is_first_opening { tab.visit("/") } else { tab.reload() }
     expect tab.is_visible(partly_read) == is_first_opening
     expect tab.stored(:local, "made_towns.unread") == damaged
     if sound == gutter {

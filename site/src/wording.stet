@@ -132,6 +132,8 @@ pub table damage(is_all_lost: Bool) -> Str {
   false => "Part of your saved game couldn't be read, but the rest has been kept."
 }
 
+pub const not_saved = "Your changes couldn't be saved on this device."
+
 pub const broken_link = "This link can't be read as a town, so ask for it again."
 
 // What a screen reader says of a hint. Pegs are counted from 1, as `describe` counts them.
