@@ -57,4 +57,23 @@ await runCases({
     await second.visit(linkTo("Birch"))
     await expectOpened([first, second], ["Ash", "Birch"])
   },
+
+  async "Undo and Redo are held down beside a slow tab that's raining"(first, second) {
+    await first.visit("/")
+    await first.shows(heading, "First Drops")
+    await first.press(`${"ArrowLeft ".repeat(3)}d ArrowUp ${"ArrowRight ".repeat(5)}a ArrowUp`)
+    await first.press("ArrowLeft ".repeat(6) + "s ".repeat(10))
+    await second.visit("/")
+    await second.shows(supply, "12 of 22 lengths used")
+    await second.press("r")
+    await second.shows(".victory p", "12 lengths. Do it in 2 for a star.")
+    await second.send("Emulation.setCPUThrottlingRate", { rate: 4 })
+    for (const shift of [false, true, false, true, false]) {
+      for (let step = 0; step < 10; step++) {
+        await Promise.all([first.press("z", { ctrl: true, shift }), sleep(33)])
+      }
+      for (const tab of [second, first]) await tab.shows(supply, `${shift ? 12 : 2} of 22 lengths used`)
+      await first.shows(".tools button:disabled", shift ? "Redo" : "Hint")
+    }
+  },
 })

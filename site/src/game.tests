@@ -1,7 +1,8 @@
 import test_tabs { css, open_tab, wait }
 import ./playing {
-  click_at, drag_through, draw, gutter_path, let_it_rain, solve_first_town, supply,
+  board, click_at, drag_through, draw, gutter_path, let_it_rain, solve_first_town, supply,
 }
+import ./racing { deliver, tab_beside, writes_of }
 
 with test_tabs
 
@@ -41,6 +42,33 @@ test "Undo can't erase another tab's work" {
   expect first.is_enabled("Undo")
   draw(second, [(8, 0), (8, 1)])
   expect first.is_disabled("Undo")
+}
+
+test "a slow tab that's left raining on a win doesn't fight Undo or Redo" {
+  set_time_limit(120s)
+  first = open_tab("/")
+  solve_first_town(first)
+  for key in ["left", "left", "left", "left"] { first.press_in(board, key) }
+  for _ in 0..10 { first.press("s") }
+  second = tab_beside(first, "slow")
+  second.visit("/")
+  deliver(first, writes_of(second, () => let_it_rain(second)))
+  expect second.texts(css(".victory p")) == ["12 lengths. Do it in 2 for a star."]
+  for (key, left) in [("ctrl+z", 2), ("ctrl+shift+z", 12)] {
+    // The second tab only hears of the first step once the last has been taken.
+    steps = List.filled_by(10, _ => writes_of(first, () => first.press(key)))
+    for step in steps {
+      deliver(
+        first,
+        writes_of(second, () => deliver(second, step)).filter(write => not step.has(write)),
+      )
+    }
+
+    expect supply(first) == "{left} of 22 lengths used" and supply(second) == supply(first)
+    expect first.is_enabled("Undo") and first.is_enabled("Redo") == (left == 2)
+  }
+
+  expect playing.first_score(first) == "★ Solved in 2"
 }
 
 test "hints outline the lengths that are missing, until they're hung" {
