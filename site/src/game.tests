@@ -2,7 +2,7 @@ import test_tabs { css, open_tab, wait }
 import ./playing {
   board, click_at, drag_through, draw, gutter_path, let_it_rain, solve_first_town, supply,
 }
-import ./racing { deliver, tab_beside, writes_of }
+import ./racing { deliver, replies_to, tab_beside, writes_of }
 
 with test_tabs
 
@@ -57,13 +57,7 @@ test "a slow tab that's left raining on a win doesn't fight Undo or Redo" {
   for (key, left) in [("ctrl+z", 2), ("ctrl+shift+z", 12)] {
     // The second tab only hears of the first step once the last has been taken.
     steps = List.filled_by(10, _ => writes_of(first, () => first.press(key)))
-    for step in steps {
-      deliver(
-        first,
-        writes_of(second, () => deliver(second, step)).filter(write => not step.has(write)),
-      )
-    }
-
+    for step in steps { deliver(first, replies_to(second, step)) }
     expect supply(first) == "{left} of 22 lengths used" and supply(second) == supply(first)
     expect first.is_enabled("Undo") and first.is_enabled("Redo") == (left == 2)
   }
