@@ -2,19 +2,49 @@
 // text again can wipe out what another has just put in it. Each entry therefore holds one fact,
 // and is only written by whoever changes that fact.
 import json
-import ./save { read_whole }
+import ./atlas { TownNumber }
+import ./grid { Gutter }
+import ./plan { Plan }
+import ./puzzle { is_solved, winning_plan }
+import ./salvage { salvage_gutters }
+import ./save { Visit, read_whole }
 import ./shelf { Choice }
+import ./town { Town }
 import ./town_code { town_in }
 
 pub const prefix = "entry/"
 
-// A listing says that a made town is in Towns, and holds its position there.
-pub type Key = last_choice | listing(code: Text)
+pub type TownId = numbered(TownNumber) | made(code: Text)
+
+pub type Key =
+  | last_choice
+  // A made town is in Towns. This holds its position there.
+  | listing(code: Text)
+  | gutters(TownId)
+  // Each length has its own, so a slow tab's longer win can't land on a shorter one.
+  | win(TownId, lengths: Size)
+
+fn TownId.name(self) -> Text {
+  match self {
+    :numbered(number) => "{number}"
+    :made(code) => code
+  }
+}
+
+fn town_named(name: Str) -> TownId {
+  if name.to_int() is some(digits) and TownNumber.of(digits) is some(number) {
+    :numbered(number)
+  } else {
+    :made(name)
+  }
+}
 
 pub fn Key.name(self) -> Text {
   match self {
     :last_choice => "{prefix}last_choice"
     :listing(code) => "{prefix}listing/{code}"
+    :gutters(id) => "{prefix}gutters/{id.name()}"
+    :win(id, lengths) => "{prefix}win/{id.name()}/{lengths}"
   }
 }
 
@@ -23,7 +53,17 @@ pub fn key_named(name: Str) -> Key? {
   match (try name.strip_prefix(prefix)).split('/').list() {
     ["last_choice"] => :last_choice
     ["listing", code] => :listing(code)
+    ["gutters", id] => :gutters(town_named(id))
+    ["win", id, lengths] => :win(town_named(id), try Size.of(try lengths.to_int()))
     else => none
+  }
+}
+
+fn Key.town(self) -> TownId? {
+  match self {
+    :last_choice => none
+    :listing(code) => :made(code)
+    :gutters(id) | :win(id, _) => id
   }
 }
 
@@ -31,7 +71,12 @@ pub fn is_readable(key: Key, text: Str) -> Bool {
   match key {
     :last_choice => read_whole<Choice>(text) is not none
     :listing(code) => read_whole<Size>(text) is not none and town_in(code) is not none
+    :gutters(_) | :win(_, _) => read_whole<List<Gutter>>(text) is not none
   }
+}
+
+fn read_gutters(text: Str) -> List<Gutter> {
+  read_whole<List<Gutter>>(text) else salvage_gutters(text)
 }
 
 pub data Entries { texts: Map<Key, Text> = Map() }
@@ -84,10 +129,75 @@ pub fn Entries.open(edit self, code: Str) {
   @choose(:made(code))
 }
 
+// Removes a made town, with all its progress.
 pub fn Entries.remove(edit self, code: Str) {
+  claim not @texts.has(:listing(code)) and not @texts.has(:gutters(:made(code)))
   claim every key: Key {
-    @texts.get(key) == if key == :listing(code) { none } else { (old @texts).get(key) }
+    @texts.get(key) == if key.town() == some(:made(code)) { none } else { (old @texts).get(key) }
   }
 
-  @texts.retain((key, _) => key != :listing(code))
+  removed = TownId.made(code)
+  @texts.retain((key, _) => key.town() != removed)
+}
+
+pub fn Entries.gutters_in(self, id: TownId) -> List<Gutter>? {
+  read_gutters(try @texts.get(:gutters(id)))
+}
+
+pub fn Entries.save_gutters(edit self, id: TownId, take gutters: List<Gutter>) {
+  claim every key: Key {
+    key == :gutters(id) or @texts.get(key) == (old @texts).get(key)
+  }
+
+  @texts[:gutters(id)] = json.encode(gutters)
+}
+
+// A tab that nobody touches may be showing a win, so this must leave the gutters alone.
+pub fn Entries.save_win(edit self, id: TownId, won: Plan) {
+  require is_solved(won)
+  claim every any_town: TownId { @gutters_in(any_town) == old @gutters_in(any_town) }
+  claim @texts.has(:win(id, won.gutters.size))
+  claim every key: Key {
+    key == :win(id, won.gutters.size) or @texts.get(key) == (old @texts).get(key)
+  }
+
+  @texts[:win(id, won.gutters.size)] = json.encode(won.gutters)
+}
+
+// The towns that have any entry, each with its best score if it's been won.
+pub fn Entries.scores(self) -> Map<TownId, Size?> {
+  var scores = Map<TownId, Size?>()
+  for key, _ in @texts {
+    edit best = scores.get_or_insert(key.town() else continue, none)
+    if key is :win(_, lengths) { best = min(lengths, best else lengths) }
+  }
+
+  scores
+}
+
+// The gutters of the town's shortest win, counting the one that an older save has.
+pub fn Entries.best_gutters_in(self, id: TownId, town: Town, take older: Visit) -> List<Gutter> {
+  for key, text in @texts {
+    if key is :win(won_in, _)
+        and won_in == id
+        and winning_plan(town, read_gutters(text)) is some(won) {
+      older.record_win(won)
+    }
+  }
+
+  older.best_gutters
+}
+
+// The town's entries that have a gutter which it doesn't allow, or a win that doesn't solve it.
+pub fn Entries.impossible_in(self, id: TownId, town: Town) -> Map<Key, Text> {
+  @texts.filter((key, text) => {
+    if key.town() != id { return false }
+    visit = match key {
+      :gutters(_) => Visit { gutters: read_gutters(text) }
+      :win(_, _) => Visit { best_gutters: read_gutters(text) }
+      :last_choice | :listing(_) => return false
+    }
+
+    visit.possible_in(town) != visit
+  })
 }

@@ -1,6 +1,11 @@
+import json
 import test_tabs { BrowserTab, css, open_tab, role }
 import ./drafting { ember_lane, finished, unsolvable_code }
-import ./playing { board, heading, link_for, made_towns, supply }
+import ./grid { Gutter }
+import ./playing {
+  board, draw, first_score, gutter_path, gutters_key, heading, let_it_rain, solve_first_town,
+  travel, link_for, made_towns, supply,
+}
 import ./town_code { code_of }
 
 with test_tabs
@@ -54,10 +59,81 @@ test "a failed save is reported once, and made good by the next that there's roo
   tab.press_in(board, "s")
   expect tab.is_visible(not_saved) and tab.count(css(".toast")) == 1
   tab.set_storage_full(false)
-  playing.travel(tab, "1. First Drops")
-  playing.travel(tab, "Ember Lane")
   tab.press_in(board, "s")
   expect not tab.is_visible(not_saved)
   tab.reload()
   expect heading(tab) == "Ember Lane" and supply(tab) == "2 of 3 lengths used"
+}
+
+test "a damaged gutter costs only itself, in either kind of town, and the player is told once" {
+  set_time_limit(120s)
+  tab = open_links(["Ash"])
+  draw(tab, [(4, 0), (4, 2)])
+  travel(tab, "1. First Drops")
+  draw(tab, [(4, 0), (4, 2)])
+  (id, name) = each(("1", "1. First Drops"), (code_of(finished(ember_lane("Ash"))), "Ash"))
+
+  // The second leads on from a roof.
+  junk = each(`{"from":{"column":4,"row":1,"slo`, json.encode(Gutter(2, 5, :down)))
+  key = gutters_key(id)
+  damaged = (tab.stored(:local, key) else "").replace(json.encode(Gutter(4, 1, :down)), junk)
+  tab.store(:local, key, damaged, is_heard: false)
+  for is_first_opening in [true, false] {
+    tab.reload()
+    for town in ["1. First Drops", "Ash"] {
+      travel(tab, town)
+      expect supply(tab).starts_with(if town == name { "1 of" } else { "2 of" })
+    }
+
+    expect tab.is_visible(partly_read) == is_first_opening
+    expect tab.stored(:local, "{key}.unread") == damaged
+  }
+}
+
+test "a damaged win keeps its score, and the next win gives My best back" {
+  set_time_limit(120s)
+  tab = open_tab("/")
+  solve_first_town(tab)
+  let_it_rain(tab)
+  tab.click("Stop the rain")
+  tab.store(:local, "entry/win/1/2", each("[\{", json.encode([Gutter(1, 0, :right)])))
+  expect tab.is_visible(partly_read) and not tab.is_visible("My best")
+  draw(tab, [(0, 0), (0, 1)])
+  let_it_rain(tab)
+  tab.click("Clear")
+  tab.click("My best")
+  expect supply(tab) == "3 of 22 lengths used" and first_score(tab) == "★ Solved in 2"
+}
+
+test "damage that a move is about to replace is put aside first" {
+  tab = open_tab("/")
+  tab.store(:local, gutters_key("1"), "[x", is_heard: false)
+  tab.press_in(board, "s")
+  expect tab.is_visible(partly_read) and tab.stored(:local, "{gutters_key("1")}.unread") == "[x"
+  expect gutter_path(tab) == "M380 100L380 154"
+}
+
+test "numbered towns that were played since outlast an older save that can't be read at all" {
+  tab = open_tab("/")
+  tab.press_in(board, "s")
+  tab.store(:local, "progress", "\{", is_heard: false)
+  tab.reload()
+  expect tab.is_visible(partly_read) and supply(tab) == "1 of 22 lengths used"
+}
+
+test "a town in an older save is removed with its progress, old and new" {
+  set_time_limit(120s)
+  code = code_of(finished(ember_lane()))
+  tab = open_tab("/")
+  tab.store(:local, "made_towns", "\{\"visits\":\{\"{code}\":\{\"best\":3}}}")
+  travel(tab, "Ember Lane")
+  draw(tab, [(1, 0), (2, 1)])
+  let_it_rain(tab)
+  tab.click("Towns")
+  tab.click("Remove Ember Lane")
+  tab.click(role(:button, "Remove"))
+  tab.reload()
+  expect made_towns(tab) == []
+  tab.visit(link_for(ember_lane()))
+  expect made_towns(tab) == ["Ember Lane: Still gray"] and supply(tab) == "0 of 3 lengths used"
 }

@@ -1,6 +1,7 @@
 // The state of the town that's being played or made.
 import extra/undo { History }
 import ./draft { Change, Draft, Objection }
+import ./entry_store
 import ./grid { Gutter, Peg }
 import ./hint { Hint, hints_for }
 import ./made_town { MadeTown, finish, lacks_of }
@@ -70,7 +71,7 @@ pub live marked_gutters =
 
 pub live next_hint = @needed_hints.first_where(hint => not @given_hints.has(hint))
 
-live best_gutters = progress.best_gutters_in(@place)
+live best_gutters = progress.best_gutters_in(@place, @town)
 pub live best_plan: Plan? = if @puzzle is none { none } else { winning_plan(@town, @best_gutters) }
 
 // The rules are proved of a plan's own town, so that has to be the puzzle's.
@@ -84,6 +85,12 @@ task record_win {
   restart on @is_won, @plan
 
   if @is_won { progress.save_win(@place, @plan) }
+}
+
+task check_saved_town {
+  restart on @place, entry_store.current
+
+  progress.check_entries(@place, @town)
 }
 
 // An outline comes back if its gutter is taken down again, but a mark is gone for good.

@@ -49,6 +49,9 @@ pub fn wall_color(tab: BrowserTab, house: Str) -> Text {
   tab.attribute(css(".house[data-name='{house}'] .paint"), "fill") else ""
 }
 
+// The key that holds the gutters that hang in a town, by its number or its code.
+pub fn gutters_key(town: Str) -> Text { "entry/gutters/{town}" }
+
 pub fn open_save(text: Str) -> BrowserTab {
   tab = open_blank_tab()
   tab.store(:local, "progress", text)

@@ -1,10 +1,12 @@
-// What the browser remembers between visits.
+// What the browser remembers between visits. Moves, wins and new towns are saved as entries. The
+// visits in `progress` and `made_towns` are those that older pages saved, and entries add to them.
 import json
 import storage
 import widgets/toasts
 import ./atlas { TownNumber }
 import ./damage { mend }
 import ./draft { Draft }
+import ./entries { Entries, TownId }
 import ./entry_store
 import ./grid { Gutter }
 import ./made_town { MadeTown }
@@ -14,6 +16,7 @@ import ./salvage { salvage, salvage_shelf, salvage_sketch }
 import ./save { Progress, Visit, read_whole }
 import ./shelf { Choice, Shelf }
 import ./sketch { Sketch, sketch_of }
+import ./town { Town }
 import ./town_code { code_of, town_in }
 import ./wording
 
@@ -70,7 +73,7 @@ fn check_save(opened: TownNumber) {
   var kept = copy whole else salvage(text)
   kept.check_town(opened)
   if whole != kept {
-    mend(key, text, json.encode(kept), is_all_lost: kept == Progress {} and not has_made_anything())
+    mend(key, text, json.encode(kept), is_all_lost: kept == Progress {} and not has_other_saves())
   }
 }
 
@@ -86,10 +89,20 @@ fn check_draft() {
   text = Storage.get(:local, draft_key) else return
   whole = read_whole<Sketch>(text)
   kept = sketch_of((copy whole else salvage_sketch(text)).draft())
-  if whole != kept { mend(draft_key, text, json.encode(kept)) }
+  if whole != kept { damage.report(draft_key, text) }
 }
 
-fn has_made_anything() -> Bool { not @made_codes.is_empty() or saved_draft() != Draft() }
+// Inventing a town takes a while, so its entries are only checked against it while it's open.
+pub fn check_entries(place: Place, town: Town) {
+  id = id_of(place) else return
+  for entry, text in entry_store.current.impossible_in(id, town) {
+    damage.report(entry.name(), text)
+  }
+}
+
+fn has_other_saves() -> Bool {
+  not @made_codes.is_empty() or not @scores.is_empty() or saved_draft() != Draft()
+}
 
 fn last_choice() -> Choice { entry_store.current.last_choice() else @shelf.value.last }
 
@@ -103,21 +116,42 @@ pub fn last_place() -> Place {
   }
 }
 
-fn visit_to(place: Place) -> Visit? {
+fn id_of(place: Place) -> TownId? {
   match place {
-    :numbered(number) => @saved.value.visits.get(number)
-    :made(made) => @shelf.value.visits.get(code_of(made))
+    :numbered(number) => :numbered(number)
+    :made(made) => :made(code_of(made))
     :workshop => none
   }
 }
 
-pub fn gutters_in(place: Place) -> List<Gutter> { visit_to(place)?.gutters else [] }
+fn older_visit_to(id: TownId) -> Visit {
+  match id {
+    :numbered(number) => @saved.value.visits.get(number) else Visit {}
+    :made(code) => @shelf.value.visits.get(code) else Visit {}
+  }
+}
 
-pub fn best_in(place: Place) -> Size? { (try visit_to(place)).best }
+pub fn gutters_in(place: Place) -> List<Gutter> {
+  id = id_of(place) else return []
+  entry_store.current.gutters_in(id) else older_visit_to(id).gutters
+}
 
-pub fn best_gutters_in(place: Place) -> List<Gutter> { visit_to(place)?.best_gutters else [] }
+live scores = entry_store.current.scores()
 
-pub fn visited() -> List<TownNumber> { @saved.value.visits.keys() }
+pub fn best_in(place: Place) -> Size? {
+  id = try id_of(place)
+  [@scores.get(id) else none, older_visit_to(id).best].filter_map(score => score).min()
+}
+
+pub fn best_gutters_in(place: Place, town: Town) -> List<Gutter> {
+  id = id_of(place) else return []
+  entry_store.current.best_gutters_in(id, town, older_visit_to(id))
+}
+
+pub fn visited() -> List<TownNumber> {
+  numbers = @scores.filter_map((id, _) => if id is :numbered(number) { some(number) } else { none })
+  Set.of(@saved.value.visits.keys() + numbers).keys()
+}
 
 pub fn solved() -> List<TownNumber> {
   visited().filter(number => best_in(:numbered(number)) is not none)
@@ -130,8 +164,15 @@ pub fn is_removed(place: Place) -> Bool {
   place is :made(made) and not @made_codes.has(code_of(made))
 }
 
+// A tab that was frozen may not have heard of a change to the older saves.
+fn catch_up() {
+  @saved.read_again()
+  @shelf.read_again()
+}
+
 pub fn remove(made: MadeTown) {
   code = code_of(made)
+  catch_up()
   if @shelf.value.visits.has(code) { @shelf.change(it => it.remove(code)) }
   entry_store.change(it => it.remove(code))
 }
@@ -145,6 +186,7 @@ pub fn save_last_place(place: Place) {
     }
     :made(made) => {
       code = code_of(made)
+      catch_up()
       check_shelf(:made(code))
       is_shelved = @shelf.value.visits.has(code)
       entry_store.change(it => if is_shelved { it.choose(:made(code)) } else { it.open(code) })
@@ -153,22 +195,24 @@ pub fn save_last_place(place: Place) {
   }
 }
 
-// A late move in a made town doesn't bring it back, if another tab has just removed it.
-fn change_visit(place: Place, change: pure fn(edit Visit)) {
-  match place {
-    :numbered(number) => @saved.change(it => change(edit it.visits.get_or_insert(number, Visit {})))
-    :made(made) => if not is_removed(place) {
-      @shelf.change(it => change(edit it.visits.get_or_insert(code_of(made), Visit {})))
-    }
-    :workshop => panic("the workshop has a draft, and no visit")
-  }
+// A late move in a made town saves nothing, if another tab has just removed it.
+fn change_town(place: Place, change: fn(edit Entries, TownId)) {
+  id = id_of(place) else panic("the workshop has a draft, and no entries")
+  catch_up()
+  is_shelved = id is :made(code) and @shelf.value.visits.has(code)
+  entry_store.change(it => {
+    if id is :made(code) and not is_shelved and not it.texts.has(:listing(code)) { return }
+    change(edit it, id)
+  })
 }
 
 pub fn save_gutters(place: Place, gutters: [Gutter]) {
-  change_visit(place, visit => visit.gutters = gutters)
+  change_town(place, (saves, id) => saves.save_gutters(id, gutters))
 }
 
-pub fn save_win(place: Place, won: Plan) { change_visit(place, visit => visit.record_win(won)) }
+pub fn save_win(place: Place, won: Plan) {
+  change_town(place, (saves, id) => saves.save_win(id, won))
+}
 
 pub fn saved_draft() -> Draft { @drafted.value.draft() }
 

@@ -155,8 +155,10 @@ fn number_after<T: Json>(text: Str, name: Str) -> T? {
 fn gutters_after(part: Str, name: Str) -> List<Gutter> {
   var list = part.cut_text(name).1 else return []
   for next in [gutters_name, best_name, best_gutters_name] { list = list.cut_text(next).0 }
-  pieces_in<Gutter>(list, depth: 2)
+  salvage_gutters(list)
 }
+
+pub fn salvage_gutters(text: Str) -> List<Gutter> { pieces_in<Gutter>(text, depth: 2) }
 
 // Tries each pair of braces as a T, which is only so many braces deep.
 fn pieces_in<T: Json + Owned>(text: Str, depth: Size) -> List<T> {
@@ -187,7 +189,7 @@ pub fn salvage_sketch(damaged: Str) -> Sketch {
       houses: pieces_in<House>(text, depth: 3),
       chimneys: pieces_in<Chimney>(text, depth: 1),
     },
-    gutters: pieces_in<Gutter>(text, depth: 2),
+    gutters: salvage_gutters(text),
     spare: number_after<Spare>(text, `"spare":`) else blank.spare,
   }
 }

@@ -1,5 +1,4 @@
-// What's saved of the made towns. It's kept apart from Progress, since a tab that still runs the
-// page from before the workshop would take it for damage there, and erase it.
+// What older pages saved of the made towns. It's still read, and a town can be removed from it.
 import json { Json }
 import ./save { Visit }
 import ./town_code { town_in }

@@ -259,8 +259,9 @@ test "a name that looks like a save or like markup is only a name, even when a s
   expect heading(tab) == name and heading(open_tab(copied_link(tab), browser: "friend")) == name
   travel(tab, "1. First Drops")
   playing.solve_first_town(tab)
-  damaged = (tab.stored(:local, "progress") else "").replace(`"slope":"left"}`, `"slope":"le`)
-  tab.store(:local, "progress", damaged, is_heard: false)
+  key = playing.gutters_key("1")
+  damaged = (tab.stored(:local, key) else "").replace(`"slope":"left"}`, `"slope":"le`)
+  tab.store(:local, key, damaged, is_heard: false)
   tab.reload()
   expect tab.is_visible(partly_read) and gutter_path(tab) == "M140 100L220 154"
   expect made_towns(tab) == ["{name}: ★ Solved in 1"]
