@@ -36,6 +36,23 @@ pub fn click_at(tab: BrowserTab, column: F64, row: F64) {
   tab.pointer_up()
 }
 
+pub fn open_touch_screen(width: Int, height: Int = 800) -> BrowserTab {
+  tab = open_blank_tab()
+  tab.add_touch_screen()
+  tab.resize(width, height)
+  tab.visit("/")
+  tab
+}
+
+// A finger lands on the grid, slides to each offset in turn, and lifts. They're in screen pixels.
+pub fn slide(tab: BrowserTab, column: F64, row: F64, offsets: [(F64, F64)]) {
+  (x, y) = pixel(column, row)
+  scale = 760.0 / tab.bounding_box(board).width
+  tab.finger_down(board, x, y)
+  for (right, down) in offsets { tab.finger_move(board, x + right * scale, y + down * scale) }
+  tab.finger_up()
+}
+
 pub fn supply(tab: BrowserTab) -> Text { tab.texts(css(".supply strong")).join("") }
 
 pub fn gutter_path(tab: BrowserTab) -> Text { tab.attribute(css(".trough"), "d") else "" }

@@ -1,5 +1,7 @@
 import test_tabs { css, open_blank_tab, open_tab }
-import ./playing { board, click_at, drag_through, draw, gutter_path, pixel, supply }
+import ./playing {
+  board, click_at, drag_through, draw, gutter_path, open_touch_screen, pixel, slide, supply,
+}
 
 with test_tabs
 
@@ -151,4 +153,28 @@ test "quick taps on neighboring gutters take down each of them" {
   }
 
   expect gutter_path(tab) == "M300 208L300 262"
+}
+
+test "on a phone, a tap that slips takes down its gutter, and hangs none" {
+  set_time_limit(120s)
+  (width, slip) = each(
+    (390, (0.0, 8.0)),
+    (390, (0.0, -8.0)),
+    (390, (8.0, 0.0)),
+    (390, (-8.0, 0.0)),
+    (320, (0.0, 11.0)),
+    (360, (0.0, 11.0)),
+  )
+  tab = open_touch_screen(width)
+  draw(tab, [(4, 1), (5, 2)])
+
+  // At 390 wide, this is 1 pixel right of the gutter's middle, and 3 above.
+  slide(tab, 4.525, 1.39, [slip])
+  expect supply(tab) == "0 of 22 lengths used" and tab.count(css(".toast")) == 0
+}
+
+test "on the smallest phone, a finger's drag of one length hangs it" {
+  tab = open_touch_screen(320)
+  slide(tab, 1.0, 0.0, [(0.0, 22.0)])
+  expect gutter_path(tab) == "M140 100L140 154"
 }
