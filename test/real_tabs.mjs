@@ -1,5 +1,5 @@
 #!/usr/bin/env node
-// Tabs that really race. site/src/racing.tests imitates this, and these cases keep it honest.
+// What a page test can only imitate: tabs that really race, and a phone that sends no click.
 import { setTimeout as sleep } from "node:timers/promises"
 import { holdScript, runCases } from "./support/chromium.mjs"
 
@@ -75,5 +75,23 @@ await runCases({
       for (const tab of [second, first]) await tab.shows(supply, `${shift ? 12 : 2} of 22 lengths used`)
       await first.shows(".tools button:disabled", shift ? "Redo" : "Hint")
     }
+  },
+
+  async "a tap that slips counts on a phone that sends no click for it"(tab) {
+    const screen = { width: 390, height: 800, deviceScaleFactor: 2, mobile: true }
+    await tab.send("Emulation.setDeviceMetricsOverride", screen)
+    await tab.send("Emulation.setTouchEmulationEnabled", { enabled: true })
+    await tab.visit("/")
+    await tab.shows(heading, "First Drops")
+    await tab.press("ArrowDown d")
+    await tab.shows(supply, "1 of 22 lengths used")
+    await tab.run(`addEventListener("touchend", event => event.preventDefault())`)
+    const box = await tab.run(`document.getElementById("board").getBoundingClientRect().toJSON()`)
+    const [x, y] = [box.x + box.width * 420 / 760, box.y + box.width * 181 / 760]
+    const touch = (type, ...touchPoints) => tab.send("Input.dispatchTouchEvent", { type, touchPoints })
+    await touch("touchStart", { x, y })
+    await touch("touchMove", { x, y: y + 11 })
+    await touch("touchEnd")
+    await tab.shows(supply, "0 of 22 lengths used")
   },
 })

@@ -36,8 +36,8 @@ pub fn click_at(tab: BrowserTab, column: F64, row: F64) {
   tab.pointer_up()
 }
 
-pub fn open_touch_screen(width: Int, height: Int = 800) -> BrowserTab {
-  tab = open_blank_tab()
+pub fn open_touch_screen(width: Int, height: Int = 800, browser: Str = "tab") -> BrowserTab {
+  tab = open_blank_tab(browser: browser)
   tab.add_touch_screen()
   tab.resize(width, height)
   tab.visit("/")

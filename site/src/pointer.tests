@@ -1,6 +1,8 @@
-import test_tabs { css, open_blank_tab, open_tab }
+import random
+import test_tabs { BrowserTab, css, open_blank_tab, open_tab, wait }
 import ./playing {
-  board, click_at, drag_through, draw, gutter_path, open_touch_screen, pixel, slide, supply,
+  board, click_at, drag_through, draw, gutter_path, let_it_rain, open_touch_screen, open_workshop,
+  pixel, saves, slide, supply,
 }
 
 with test_tabs
@@ -177,4 +179,80 @@ test "on the smallest phone, a finger's drag of one length hangs it" {
   tab = open_touch_screen(320)
   slide(tab, 1.0, 0.0, [(0.0, 22.0)])
   expect gutter_path(tab) == "M140 100L140 154"
+}
+
+// All that a tap can change or bring up.
+fn outcome(tab: BrowserTab) -> (List<(Text, Text?)>, List<Text>) {
+  (saves(tab), tab.texts(css(".toast, #enlarged, #tool-report, .supply")))
+}
+
+// These are all within 12 pixels, and the first four are just that far.
+const slips: List<(F64, F64)> = [
+  (0.0, 12.0), (0.0, -12.0), (12.0, 0.0), (-7.2, 9.6), (8.0, 8.0), (-11.0, -3.0), (2.0, 5.0),
+]
+
+test "on any screen, a finger that stays within 12 pixels does what a steady one would" {
+  set_time_limit(120s)
+  (width, height) = each((320, 800), (414, 800), (667, 375), (1024, 1366))
+  tabs = ["steady", "slipping"].map(name => open_touch_screen(width, height, browser: name))
+  for tab in tabs {
+    draw(tab, [(1, 0), (4, 3), (4, 4)])
+    let_it_rain(tab)
+  }
+
+  // The first two are on a label's edges, and then come gutters and the bare hill.
+  taps: List<(Text, F64, F64)> = [
+    ("", 4.0, 3.3), ("", 4.4, 2.7), ("", 4.0, 3.6), ("", 1.5, 0.5), ("", 6.4, 1.4),
+    ("House", 2.4, 3.4), ("Chimney", 6.0, 2.4), ("", 5.6, 3.6), ("Move", 2.0, 3.0), ("", 3.4, 2.4),
+    ("Remove", 6.4, 3.0),
+  ]
+
+  var rng = random.new(width)
+  for (tool, column, row) in taps {
+    path = List.filled_by(2, _ => slips[rng.below(slips.size)])
+    for i, tab in tabs {
+      if tool == "House" { open_workshop(tab) }
+      if not tool.is_empty() { tab.click(tool) }
+      wait(1s)
+      slide(tab, column, row, path[..2 * i])
+    }
+
+    expect outcome(tabs[1]) == outcome(tabs[0])
+    for tab in tabs {
+      for button in [css("#enlarged button"), css(".toast button", text: "OK")] {
+        if tab.is_visible(button) { tab.click(button) }
+      }
+    }
+  }
+
+  expect tabs[1].count(css(".house[transform='translate(300 208)']")) == 1
+  expect tabs[1].count(css(".chimney")) == 0
+}
+
+test "on a small screen, a mouse that moves 9 pixels is still dragging" {
+  tab = open_tab("/")
+  tab.resize(320, 800)
+  playing.point(tab, 1.0, 0.3)
+  tab.pointer_down()
+  playing.point(tab, 1.0, 0.7)
+  tab.pointer_up()
+  expect gutter_path(tab) == "M140 100L140 154"
+}
+
+test "a double tap on a town's tile doesn't take down the gutter behind it, even if it slips" {
+  tab = open_touch_screen(390)
+  playing.travel(tab, "3. Two Forks")
+  wait(1s)
+  draw(tab, [(3, 0), (3, 4)])
+  tab.click("Towns")
+  tile = css(".tile", showing: "3. Two Forks")
+  (picture, place) = (tab.bounding_box(board), tab.bounding_box(tile))
+  (x, y) = (picture.x + picture.width * 300.0 / 760.0, place.y + place.height - 10.0)
+  wait(1s)
+  tab.finger_down(tile, x - place.x, y - place.y)
+  tab.finger_up()
+  row = ((y - picture.y) * 760.0 / picture.width - 100.0) / 54.0
+  expect 0.0 < row < 4.0
+  slide(tab, 3.0, row, [(0.0, each(0.0, 9.0))])
+  expect supply(tab).starts_with("4 of") and tab.count(css(".toast")) == 0
 }
