@@ -8,10 +8,13 @@ import ./mix { Pigment }
 import ./notice
 import ./toolbox
 
-// A press that never strays further than this is a click.
+// A press that never strays further than this in the picture is a click.
 const click_slack = 14.0
 
-data Press { pointer_id: Int, origin: Point, is_drag: Bool = false }
+// A finger may also stray this many pixels of the screen, however small the picture is.
+const tap_slack = 12.0
+
+data Press { pointer_id: Int, origin: Point, may_be_double: Bool, is_drag: Bool = false }
 
 var press: Press? = none
 
@@ -61,9 +64,23 @@ fn is_another_pointer(event: PointerEvent) -> Bool {
 pub fn down(event: PointerEvent) {
   if event.button != 0 or is_another_pointer(event) { return }
   origin = point_of(event)
-  @press = Press { pointer_id: event.id, origin }
+  @press = Press { pointer_id: event.id, origin, may_be_double: allow_for_double_tap.running }
   @pointed_label = label_under(origin)
   if not toolbox.is_building { game.begin_stroke(starting_peg(origin)) }
+}
+
+// The window hears of a press after the board has, and hears of those in a dialog too.
+task notice_presses_elsewhere {
+  loop {
+    await Window.wait_for(["pointerdown"])
+    if @press is none { allow_for_double_tap() }
+  }
+}
+
+action allow_for_double_tap() {
+  restart if running
+
+  await sleep(500ms)
 }
 
 fn starting_peg(point: Point) -> Peg {
@@ -71,18 +88,27 @@ fn starting_peg(point: Point) -> Peg {
   sources.first_where(peg => point.is_on_cloud_above(peg)) else point.nearest_peg()
 }
 
+fn has_strayed(origin: Point, event: PointerEvent) -> Bool {
+  distance = origin.distance_to(point_of(event))
+  pixels = (distance * event.width / geometry.width).round()
+  distance > click_slack and (not event.touch or pixels > tap_slack)
+}
+
 pub fn move(event: PointerEvent) {
   if is_another_pointer(event) { return }
-  point = point_of(event)
-  @position = point
-  if edit @press is some(press)
-      and not press.is_drag
-      and press.origin.distance_to(point) > click_slack {
-    press.is_drag = true
-    toolbox.hold(starting_peg(press.origin))
+  if edit @press is some(press) and not press.is_drag {
+    if has_strayed(press.origin, event) {
+      press.is_drag = true
+      toolbox.hold(starting_peg(press.origin))
+    } else if event.touch {
+      return  // So far it's a tap where the finger landed.
+    }
   }
 
-  // A finger that shakes keeps its label, and a drag doesn't enlarge those that it passes.
+  point = point_of(event)
+  @position = point
+
+  // A press that shakes keeps its label, and a drag doesn't enlarge those that it passes.
   label = label_under(point)
   @pointed_label = if @press is none or label == @pointed_label { label } else { none }
 
@@ -97,7 +123,7 @@ pub fn up(event: PointerEvent) {
     if released.is_drag {
       toolbox.release_at(point_of(event).nearest_peg())
     } else {
-      @clicked = released.origin
+      end_without_drag(released, event)
     }
 
     return
@@ -109,8 +135,15 @@ pub fn up(event: PointerEvent) {
     game.finish_stroke()
   } else {
     game.cancel_stroke()
-    @clicked = released.origin
+    end_without_drag(released, event)
   }
+}
+
+// A phone may send no click for a finger that has slipped, so a tap counts as the finger lifts.
+// One that follows a press elsewhere waits for its click, which Stet drops if it's a double tap.
+fn end_without_drag(released: Press, event: PointerEvent) {
+  @clicked = released.origin
+  if event.touch and not released.may_be_double { click(event) }
 }
 
 // The first half of a double click may remove what was aimed at, and the second mustn't take down
