@@ -154,3 +154,30 @@ test "typing that's no longer in the fields doesn't hold up Finish" {
   tab.click("Finish")
   expect heading(tab) == "Ember Lane" and wants(tab) == "Wants pure red, at least {minimum} buckets"
 }
+
+test "a typo isn't a blank, so it holds up Finish until it's emptied or corrected" {
+  set_time_limit(120s)
+  tab = open_draft(ember_lane())
+  for typo in ["2-", "1-2", "-", "e"] {
+    tab.type(fields[1], typo)
+    expect readiness(tab) == unset
+    tab.click("Finish")
+    expect tab.is_visible("Not yet. {unset}") and heading(tab) == "Workshop"
+    tab.click("OK")
+  }
+
+  expect made_towns(tab) == []
+  tab.type(fields[1], each("", "00"))
+  expect readiness(tab) == ready
+  tab.click("Finish")
+  expect heading(tab) == "Ember Lane" and wants(tab) == "Wants pure red, at least 8 buckets"
+}
+
+test "Set order refuses a typo, and the order stays" {
+  tab = open_draft(ember_lane())
+  type_order(tab, ["1", "2"])
+  tab.type(fields[1], "3-")
+  tab.click("Set order")
+  expect tab.has_text(css(".toast"), "0 to 8 whole parts") and readiness(tab).ends_with(unset)
+  expect wants(tab) == "Wants 1 red : 2 yellow, at least 8 buckets"
+}
