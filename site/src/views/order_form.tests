@@ -181,3 +181,27 @@ test "Set order refuses a typo, and the order stays" {
   expect tab.has_text(css(".toast"), "0 to 8 whole parts") and readiness(tab).ends_with(unset)
   expect wants(tab) == "Wants 1 red : 2 yellow, at least 8 buckets"
 }
+
+test "in any field, and whatever it held, text that's no number is never taken for one" {
+  set_time_limit(120s)
+  tab = open_draft(ember_lane())
+  i = each(0..4)
+  typos = ["-", "+", "e", "e-"].flat_map(mark => [mark, "0{mark}", "1{mark}"]) + [".", "1+1", "e1"]
+  for n, typo in typos {
+    // The browser gives the page the same text for a typo as for a blank.
+    if n % 2 == 1 { tab.type(fields[i], "") }
+    tab.type(fields[i], typo)
+    expect readiness(tab) == unset
+    tab.press("enter")
+    expect tab.has_text(css(".toast"), if i == 3 { "1 to 24" } else { "0 to 8" })
+    expect readiness(tab) == unset and tab.is_disabled("Undo")
+    tab.click("OK")
+    if n % 3 == 0 {
+      tab.click("Order what arrives")
+    } else {
+      tab.type(fields[i], ["1", "", "0", "8"][i])
+    }
+
+    expect readiness(tab) == ready
+  }
+}
