@@ -1,4 +1,5 @@
 // The fields in which a maker sets a house's order.
+import browser
 import ../game
 import ../mix { Pigment }
 import ../town { House }
@@ -9,17 +10,23 @@ pub view OrderForm(house: House) {
   live ordered: List<Text> =
     Pigment.all.map(pigment => "{house.order.recipe.amount(pigment)}") + ["{house.order.minimum}"]
   var typed = @ordered
-  live numbers = numbers_in(@typed)
+  var has_typo = [false; 4]
+  live numbers = List.filled_by(4, i => if @has_typo[i] { none } else { number_in(@typed[i]) })
+
+  fn show_order() {
+    @typed = @ordered
+    @has_typo.fill(false)
+  }
 
   task follow_order {
     restart on @ordered
 
-    @typed = @ordered
+    show_order()
   }
 
   // This also stops when the form goes, and takes what was typed with it.
   task hold_up_finish {
-    run while @numbers != numbers_in(@ordered)
+    run while @numbers != @ordered.map(number_in)
 
     name = house.name
     game.mark_unset(name)
@@ -30,7 +37,7 @@ pub view OrderForm(house: House) {
   fn set_order() {
     [some(red), some(yellow), some(blue), last] = @numbers else return game.refuse(:wrong_parts)
     minimum = last else return game.refuse(:wrong_minimum)
-    if game.change_draft(:set_order(house.name, red, yellow, blue, minimum)) { @typed = @ordered }
+    if game.change_draft(:set_order(house.name, red, yellow, blue, minimum)) { show_order() }
   }
 
   <form novalidate aria-label="{house.name}'s order" on.submit={set_order()}>
@@ -43,6 +50,7 @@ pub view OrderForm(house: House) {
           max="8"
           aria-label="Parts of {pigment.name} for {house.name}"
           value={edit @typed[i]}
+          on.input={@has_typo[i] = is_unreadable(event.handle)}
         />
       </label>
     }
@@ -54,19 +62,26 @@ pub view OrderForm(house: House) {
         max="24"
         aria-label="Buckets at least for {house.name}"
         value={edit @typed[3]}
+        on.input={@has_typo[3] = is_unreadable(event.handle)}
       />
     </label>
     <button class="small" class.primary={@typed != @ordered}>"Set order"</button>
     <button
       type="button"
       class="small"
-      on.click={if game.change_draft(:order_what_arrives(house.name)) { @typed = @ordered }}
+      on.click={if game.change_draft(:order_what_arrives(house.name)) { show_order() }}
     >
       "Order what arrives"
     </button>
   </form>
 }
 
-fn numbers_in(fields: [Text]) -> List<Int?> {
-  fields.map(text => if text.is_blank() { some(0) } else { text.trim().to_int() })
+fn number_in(text: Str) -> Int? {
+  if text.is_blank() { 0 } else { text.trim().to_int() }
+}
+
+// A number field's value is blank whenever the browser can't read it, whatever the field shows.
+fn is_unreadable(input: EventHandle) -> Bool {
+  field = browser.event_of(input)?.target?.as<HTMLInputElement>() else panic("it's a field's event")
+  field.validity.bad_input
 }

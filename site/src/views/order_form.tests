@@ -23,6 +23,13 @@ fn type_order(tab: BrowserTab, numbers: [Str]) {
   tab.press("enter")
 }
 
+// `type` alone wouldn't empty a field that has a typo, since its value is blank already.
+fn retype(tab: BrowserTab, field: Str, text: Str) {
+  tab.press_in(field, "ctrl+a")
+  tab.press("backspace")
+  tab.type(field, text)
+}
+
 fn typed(tab: BrowserTab) -> List<Text> { fields.map(field => tab.value(field)) }
 
 test "an order is what arrives or what's typed, in lowest terms, and is one step for Undo" {
@@ -167,7 +174,7 @@ test "a typo isn't a blank, so it holds up Finish until it's emptied or correcte
   }
 
   expect made_towns(tab) == []
-  tab.type(fields[1], each("", "00"))
+  retype(tab, fields[1], each("", "00"))
   expect readiness(tab) == ready
   tab.click("Finish")
   expect heading(tab) == "Ember Lane" and wants(tab) == "Wants pure red, at least 8 buckets"
@@ -199,7 +206,7 @@ test "in any field, and whatever it held, text that's no number is never taken f
     if n % 3 == 0 {
       tab.click("Order what arrives")
     } else {
-      tab.type(fields[i], ["1", "", "0", "8"][i])
+      retype(tab, fields[i], ["1", "", "0", "8"][i])
     }
 
     expect readiness(tab) == ready
