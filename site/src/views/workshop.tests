@@ -102,6 +102,38 @@ test "Ember Lane is built, finished once it's solved, and opened by its link in 
   }
 }
 
+const wrong_name = "A name needs 1 to 30 characters, and can't be all spaces."
+
+test "a town that's finished just after a refusal opens with none on show" {
+  set_time_limit(120s)
+  tab = open_draft(ember_lane(minimum: 1))
+  tab.type("Buckets at least for Bakery", "4")
+  tab.click("Finish")
+  expect tab.is_visible("Not yet. The Bakery's order is typed but not set.")
+  tab.click("Set order")
+  tab.click("Finish")
+  expect heading(tab) == "Ember Lane" and wants(tab) == "Wants pure red, at least 4 buckets"
+  expect tab.count(css(".toast")) == 0
+}
+
+test "a refused name stays in its field, and holds up Finish until it's corrected" {
+  set_time_limit(120s)
+  tab = open_draft(ember_lane())
+  for name in ["The Long and Winding Gutter Road", ""] {
+    tab.type("Town's name", name)
+    for _ in 0..2 {
+      tab.click("Finish")
+      expect heading(tab) == "Workshop" and tab.value("Town's name") == name
+      expect readiness(tab) == wrong_name and tab.is_visible("Not yet. {wrong_name}")
+    }
+  }
+
+  expect made_towns(tab) == []
+  tab.type("Town's name", "The Long and Winding Gutter")
+  tab.click("Finish")
+  expect heading(tab) == "The Long and Winding Gutter" and tab.count(css(".toast")) == 0
+}
+
 test "with no spare lengths, the limit is par" {
   tab = open_draft(drafted([:rename("Orange Row"), :add_house(Peg(3, 8))], orange_gutters))
   tab.click("Order what arrives")
