@@ -1,3 +1,4 @@
+import random
 import test_tabs { BrowserTab, css, open_tab, role }
 import ../draft { Change }
 import ../drafting { code_with_waste, drafted, ember_lane, orange_gutters, two_roofs }
@@ -132,6 +133,48 @@ test "a refused name stays in its field, and holds up Finish until it's correcte
   tab.type("Town's name", "The Long and Winding Gutter")
   tab.click("Finish")
   expect heading(tab) == "The Long and Winding Gutter" and tab.count(css(".toast")) == 0
+}
+
+test "whatever is typed or refused first, Finish gives what the fields show, or is refused" {
+  set_time_limit(120s)
+  (name_field, minimum_field) = ("Town's name", "Buckets at least for Bakery")
+  good_names: List<Text> = ["Ember Lane", " Ash ", "x".repeat(30)]
+  names = good_names + ["", "  ", "x".repeat(31)]
+  tab = open_draft(ember_lane())
+  tab.resize(1280, 1100)
+  var rng = random.new(each(0..3)), finishes = 0
+  for _ in 0..10 {
+    for _ in 0..3 {
+      match rng.below(8) {
+        0 | 1 => tab.type(name_field, names[rng.below(names.size)])
+        2 => name_town(tab, names[rng.below(names.size)])
+        3 => tab.type(minimum_field, ["4", "8", "25"][rng.below(3)])
+        4 => tab.click("Set order")
+        5 => tab.click("Order what arrives")
+        6 => tab.press_in(playing.board, "ctrl+z")
+        else => draw(tab, [(3, 4), (3, 1)])
+      }
+    }
+
+    name = tab.value(name_field)
+    order = "Wants pure red, at least {tab.value(minimum_field)} buckets"
+    can_finish = good_names.has(name) and wants(tab) == order
+
+    // On some phones, a tap on a button leaves the focus in the field.
+    if rng.below(2) == 0 { tab.click("Finish") } else { tab.fire_event("Finish", "click") }
+    if can_finish {
+      expect heading(tab) == name.trim() and wants(tab) == order and tab.count(css(".toast")) == 0
+      finishes += 1
+      open_workshop(tab)
+    } else {
+      expect heading(tab) == "Workshop" and tab.has_text(css(".toast"), "Not yet.")
+      expect not readiness(tab).starts_with("Ready")
+    }
+
+    expect tab.value(name_field) == name
+  }
+
+  expect 0 < finishes < 10
 }
 
 test "with no spare lengths, the limit is par" {
@@ -321,4 +364,11 @@ test "a damaged draft loses only the piece that's damaged, and the maker is told
     expect tab.value("Town's name") == "Ember Lane" and gutter_path(tab) == "M140 100L220 154"
     expect wants(tab) == "Wants pure red, at least 8 buckets"
   }
+}
+
+test "Finish leaves the news of a damaged save on show" {
+  tab = open_draft(ember_lane())
+  tab.store(:local, "progress", "\{")
+  tab.click("Finish")
+  expect heading(tab) == "Ember Lane" and tab.is_visible(partly_read)
 }
