@@ -1,6 +1,6 @@
 // The state of the town that's being played or made.
 import extra/undo { History }
-import ./draft { Change, Draft, Objection }
+import ./draft { Change, Draft, Objection, is_name }
 import ./entry_store
 import ./grid { Gutter, Peg }
 import ./hint { Hint, hints_for }
@@ -125,15 +125,19 @@ pub fn travel_to(destination: Place) {
 }
 
 // If the town was finished before, Undo brings back the gutters that were hanging in it.
-pub fn finish_draft() -> Bool {
+pub fn finish_draft(typed_name: Str) -> Bool {
+  // A phone may not have left the name's field yet.
+  if is_name(typed_name) { change_draft(:rename(typed_name)) }
   finished = @draft else return false
-  offered = if @unset_houses.is_empty() { finish(finished) } else { none }
+  has_wrong_name = typed_name != finished.name
+  offered = if has_wrong_name or not @unset_houses.is_empty() { none } else { finish(finished) }
   made = offered else {
-    missing = wording.whats_missing(lacks_of(finished), @unset_houses)
+    missing = wording.whats_missing(lacks_of(finished), has_wrong_name, @unset_houses)
     notice.show("Not yet. {missing}", kind: :warning)
     return false
   }
 
+  notice.withdraw()
   travel_to(:made(made))
   clear()
   true

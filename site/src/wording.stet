@@ -115,9 +115,11 @@ pub table cite(breach: Breach) -> Str {
   :overlap               => "Buildings can't overlap, and a house needs room for its wall and its sign."
 }
 
-pub fn whats_missing(lacks: [Lack], unset_houses: [Text]) -> Text {
+pub fn whats_missing(lacks: [Lack], has_wrong_name: Bool, unset_houses: [Text]) -> Text {
+  var sentences = lacks.map(lack => Text(need(lack)))
+  if has_wrong_name { sentences.push(object(:wrong_name)) }
   reminders = unset_houses.map(name => "The {name}'s order is typed but not set.")
-  (lacks.map(lack => Text(need(lack))) + reminders).join(" ")
+  (sentences + reminders).join(" ")
 }
 
 table need(lack: Lack) -> Str {

@@ -43,12 +43,21 @@ test "the draft begins empty, outlasts a reload and a trip, and can be started o
 
 test "a name that's refused changes nothing, and one that's taken is one step for Undo" {
   tab = open_draft(ember_lane())
-  name_town(tab, each("", "   ", "x".repeat(31)))
+  refused = each("", "   ", "x".repeat(31))
+  name_town(tab, refused)
   expect tab.is_visible("A name needs 1 to 30 characters, and can't be all spaces.")
-  expect tab.value("Town's name") == "Ember Lane" and tab.is_disabled("Undo")
+  expect tab.value("Town's name") == refused and tab.is_disabled("Undo")
   name_town(tab, "Cinder Row")
   tab.click("Undo")
   expect tab.value("Town's name") == "Ember Lane" and tab.is_disabled("Undo")
+}
+
+test "Start over clears a refused name, even from a draft that had none" {
+  tab = open_draft(drafted([:add_house(Peg(2, 5))]))
+  name_town(tab, "x".repeat(31))
+  tab.click("Start over")
+  expect tab.value("Town's name") == ""
+  expect readiness(tab) == "The town needs a name. The town needs a house."
 }
 
 test "the workshop has rain and 30 lengths, but no hints or scores" {
