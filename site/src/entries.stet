@@ -166,8 +166,21 @@ pub fn Entries.save_win(edit self, id: TownId, won: Plan) {
 
 // The towns that have any entry, each with its best score if it's been won.
 pub fn Entries.scores(self) -> Map<TownId, Size?> {
+  // A score is that of a win, and no win in its town is shorter.
+  claim every id, score in result {
+    if score is some(best) { @texts.has(:win(id, best)) }
+  }
+
+  claim every key, _ in @texts { is_counted(key, result) }
+
   var scores = Map<TownId, Size?>()
   for key, _ in @texts {
+    invariant every id, score in scores {
+      if score is some(best) { @texts.has(:win(id, best)) }
+    }
+
+    invariant every other, _ in @texts { _rest.has(other) or is_counted(other, scores) }
+
     edit best = scores.get_or_insert(key.town() else continue, none)
     if key is :win(_, lengths) { best = min(lengths, best else lengths) }
   }
@@ -175,17 +188,41 @@ pub fn Entries.scores(self) -> Map<TownId, Size?> {
   scores
 }
 
+spec fn is_counted(key: Key, scores: Map<TownId, Size?>) -> Bool {
+  if key is :win(id, lengths) { scores.get(id) is some(some(best)) and best <= lengths }
+}
+
 // The gutters of the town's shortest win, counting the one that an older save has.
-pub fn Entries.best_gutters_in(self, id: TownId, town: Town, take older: Visit) -> List<Gutter> {
+pub fn Entries.best_gutters_in(self, id: TownId, town: Town, older: Visit) -> List<Gutter> {
+  claim is_as_good(town, result, older.best_gutters)
+  claim every key, text in @texts {
+    if key is :win(won_in, _) and won_in == id { is_as_good(town, result, read_gutters(text)) }
+  }
+
+  var visit = older
   for key, text in @texts {
+    invariant is_as_good(town, visit.best_gutters, older.best_gutters)
+    invariant every other, saved in @texts {
+      if not _rest.has(other) and other is :win(won_in, _) and won_in == id {
+        is_as_good(town, visit.best_gutters, read_gutters(saved))
+      }
+    }
+
     if key is :win(won_in, _)
         and won_in == id
         and winning_plan(town, read_gutters(text)) is some(won) {
-      older.record_win(won)
+      visit.record_win(won)
     }
   }
 
-  older.best_gutters
+  visit.best_gutters
+}
+
+// If the rival gutters solve the town, these do too, and with no more lengths.
+spec fn is_as_good(town: Town, gutters: [Gutter], rival: [Gutter]) -> Bool {
+  if winning_plan(town, rival) is some(won) {
+    winning_plan(town, gutters) is some(best) and best.gutters.size <= won.gutters.size
+  }
 }
 
 // The town's entries that have a gutter which it doesn't allow, or a win that doesn't solve it.
