@@ -1,5 +1,5 @@
 #!/usr/bin/env node
-// What a page test can only imitate: tabs that really race, and a phone that sends no click.
+// What a page test can only imitate: tabs that really race, a large save, and a phone's taps.
 import { setTimeout as sleep } from "node:timers/promises"
 import { holdScript, runCases } from "./support/chromium.mjs"
 
@@ -75,6 +75,25 @@ await runCases({
       for (const tab of [second, first]) await tab.shows(supply, `${shift ? 12 : 2} of 22 lengths used`)
       await first.shows(".tools button:disabled", shift ? "Redo" : "Hint")
     }
+  },
+
+  async "a thousand towns open, half of them from an older page's save"(tab) {
+    await tab.visit("/")
+    await tab.shows(heading, "First Drops")
+    await tab.run(`{
+      const gutters = [0, 1].map(row => ({ from: { column: 0, row }, slope: "down" }))
+      const visits = Array.from({ length: 500 }, (_, i) => [i + 1, { gutters, best: 20 }])
+      localStorage.progress = JSON.stringify({ visits })
+      for (let town = 501; town <= 1000; town++) {
+        localStorage["entry/gutters/" + town] = JSON.stringify(gutters)
+      }
+    }`)
+    await tab.reload()
+    await tab.shows(supply, "2 of 22 lengths used")
+    await tab.press("s")
+    await tab.reload()
+    await tab.shows(supply, "3 of 22 lengths used")
+    await tab.shows(".toast")
   },
 
   async "a tap that slips counts on a phone that sends no click for it"(tab) {
