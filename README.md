@@ -8,14 +8,15 @@ It's written in Stet, whose pages are experimental, and has only been tried in C
 
     stet run --watch    # serves it at http://127.0.0.1:8080 (needs Node 22.15 or later)
     stet prove          # proves the claims
-    stet test           # runs the tests (needs Chromium)
+    stet test           # runs the tests (needs Chromium), and with --scripts races real tabs too
     stet release        # writes the site to site/dist
 
 ## Playing
 
 - **Drag downhill** to hang gutters, **click** one to take it down, and press **Start the rain**. You
   can go on building while it rains. A drag to a house bends to reach its roof, and a double click with
-  a mouse takes down just one gutter.
+  a mouse takes down just one gutter. A finger that stays within 12 screen pixels of where it landed is
+  a tap there, on any screen and in the workshop too.
 - A house's sign gives its recipe in parts, and its roof gives the fewest buckets that it will accept.
 - On clouds, signs and labels alike, red is a triangle, yellow a circle and blue a square.
 - **Point at a stream's label, or tap it,** to read it at full size. That never changes a gutter, so
@@ -37,8 +38,8 @@ It's written in Stet, whose pages are experimental, and has only been tried in C
   or **Remove** something. A chimney and a move take two pegs, so drag, or click one and then the other.
   On the keyboard, 1 to 5 choose the tool, Enter is a click at the cursor, and Escape lets go.
 - Type each house's order and press **Set order**, or hang gutters and press **Order what arrives**.
-  Then **Finish** the town, and share it with **Copy link**. A name is taken at Enter, or when you leave
-  its field.
+  Then **Finish** the town, and share it with **Copy link**. A name is taken at Enter, when you leave
+  its field, or at Finish.
 
 ## The rules
 
@@ -56,10 +57,9 @@ It's written in Stet, whose pages are experimental, and has only been tried in C
    gutters and scores are saved by that number. An invented town's par needn't be the shortest.
 9. **A damaged save** loses only the piece that can't be read, such as a gutter, a score or the last
    town. Damage to one town's part never costs anything in another town. If nothing can be read, the
-   game starts over. Either way the player is told once, and the damaged text stays in the browser as
-   `progress.unread`. A sound save brings no message.
-   - The made towns and the draft are saved apart from the rest, so theirs stays as `made_towns.unread`
-     or `draft.unread`. A made town is one piece, and if that's damaged, its progress goes with it.
+   game starts over. Either way the player is told once, and the damaged text stays in the browser under
+   its key and `.unread`, such as `progress.unread`. A sound save brings no message.
+   - A made town is one piece, and if that's damaged, its progress goes with it.
    - A save that's cut off before its first gutter or score counts as unreadable.
    - A gutter that its town doesn't allow, or a kept win that doesn't solve it, is damage too. That's
      found when the town is opened.
@@ -77,7 +77,7 @@ It's written in Stet, whose pages are experimental, and has only been tried in C
     1, 4 and 7, counted from 0. Each edit is one step for Undo, with any gutters that it took down, and
     so is Start over. A refused edit changes nothing, and says why.
     - A name has 1 to 30 characters (Unicode code points), on one line and not all spaces. It's kept as
-      it's typed.
+      it's typed. One that's refused stays in its field, to be corrected.
     - Clouds are at least two columns apart.
     - There are up to five houses, each with a different name, and with roofs in rows 2 to 9. Those in
       the same or neighboring columns have roofs at least three rows apart.
@@ -86,7 +86,8 @@ It's written in Stet, whose pages are experimental, and has only been tried in C
     - An order has 0 to 8 parts of each pigment, not all zero, in lowest terms, and a minimum of 1 to 24
       buckets. A new house wants pure red, at least 1. Order what arrives takes the mixture that the
       gutters bring, whether or not it's raining, and its amount rounded down. That's refused under one
-      bucket, or if a pigment needs more than 8 parts.
+      bucket, or if a pigment needs more than 8 parts. Set order takes a blank as 0, and is refused while a
+      field is neither blank nor a number.
     - Up to 30 lengths can hang, wasted or not. Placing or moving a building takes down just those that
       it forbids.
 13. **Finish** needs a name, a house, gutters that solve the town, and a town that isn't solved with
@@ -101,7 +102,10 @@ It's written in Stet, whose pages are experimental, and has only been tried in C
     - **Finish never counts a wasted length in par, and never leaves out any other.**
     - While a house's fields differ from its order, Finish is refused, and the house is named in place of
       "Ready". Fields are compared as the numbers that Set order would read, so a blank is 0 and 08 is 8,
-      but 2 red isn't 1 red until it's set.
+      but 2 red isn't 1 red until it's set. A typo such as `2-` differs from any order, and a refused name
+      holds up Finish in the same way.
+    - **A finished town has the name and the orders that its fields showed.** It opens with none of the
+      workshop's refusals on show.
 14. **Any made town that opens, from whatever link or save, can be solved at its par, within its
     limit.** Hint leads to the maker's solution. Winning one unlocks no numbered town.
 15. **A link gives everyone exactly the town that was finished,** and needs no server. One that's cut
@@ -112,6 +116,37 @@ It's written in Stet, whose pages are experimental, and has only been tried in C
       progress. Finishing its draft again makes a separate town, with the lower par.
 16. **Making, opening or removing one town never changes another, or the progress in it.** Removing a
     town asks first, and any tab that has it open goes to town 1.
+17. **Opening links, however close together, never loses a town or the progress in one.**
+18. **A tab that nobody touches never changes the gutters, or the Undo and Redo, of another.** It does
+    record any win that it shows.
+
+## Limits
+
+- If you change one town, or the draft, in two tabs at the same instant, either change may stand.
+- Choosing the town that's already on show may not count for a reload.
+- Only the latest damaged text of a save is kept, and damage found later is reported again.
+- A saved score that can be read is trusted.
+- A link that has lost its `#town=` is an ordinary visit.
+- The letter keys need a Latin layout, and a pinch on the board doesn't zoom.
+- An invented town's par may count a wasted length.
+
+## What's saved
+
+A browser has no lock on its storage, so each fact has a key of its own, and a tab writes only what it
+changed. If there's no room, the player is told, and the tab tries again with its next move.
+
+| Key | Holds |
+|-|-|
+| `entry/gutters/TOWN` | The gutters that hang in a town, which goes by its number or its link's code |
+| `entry/win/TOWN/LENGTHS` | The town's latest win with that many lengths |
+| `entry/listing/CODE` | A made town's position in Towns |
+| `entry/last_choice` | Whether a numbered town, a made one or the workshop was chosen last |
+| `draft` | The workshop's draft |
+| `progress` | The last numbered town, and the gutters and wins that older pages saved |
+| `made_towns` | The made towns that older pages saved, with their gutters and wins |
+
+A town's entries add to what older pages saved of it, and its gutters replace those. An older page doesn't
+see entries. Its made towns share one key, so of two that are removed at the same instant, one may stay.
 
 ## What's proved
 
@@ -152,20 +187,22 @@ proved never to crash or hang. The other proofs don't rule that out, unless they
 
 ### Saves
 
-These are proved of one tab at a time. If two tabs save at the same moment, one's change can be lost,
-so two links that open at once can lose a town, against rules 15 and 16 (see REVIEWS.md).
+These are proved of one tab's copy of the saves. How it reads and writes the browser's is only tested.
 
 - Hanging a player's list of gutters again in the same town gives them all back (plan.stet). Keeping
   that list in the browser is only tested.
 - Saved gutters count as a win if and only if they solve the town, once any that it doesn't allow are
-  left out (puzzle.stet). Recording a win keeps the shorter of it and the one before, or the new one if
-  they're equal, and keeps the better score (save.stet). That each win is recorded, and that My best
-  hangs it, are only tested.
+  left out (puzzle.stet). Of a town's entries, its score is that of the shortest win, and My best solves
+  it with no more lengths than any true win, old or new (entries.stet). Counting an older save's score,
+  that each win is recorded, and that My best hangs it, are only tested.
+- Recording a win changes no town's gutters, and no other entry. Saving a town's gutters changes no other
+  entry either. The entries that are picked for writing are just those that differ (entries.stet).
 - Checking one town's part of a readable save changes no other town's (save.stet). Reading a damaged
   save is only tested.
-- Adding, removing or opening a made town changes nothing that's saved of any other, unless that one
-  can't be read. Adding one again keeps its progress (shelf.stet). That a move or a win is saved to the
-  right town is only tested.
+- Opening a made town changes only the last choice, and that town's listing if it had none. So it keeps
+  all progress, its own included. Removing one takes its entries and no others (entries.stet).
+- Removing or checking a made town in an older save changes no other, unless that one can't be read
+  (shelf.stet). That a move or a win is saved to the right town is only tested.
 
 ### Making a town
 
@@ -175,14 +212,13 @@ so two links that open at once can lose a town, against rules 15 and 16 (see REV
 - An edit other than Start over takes down just the gutters that are then forbidden (draft.stet). That
   each edit does what was asked, and the reason given for a refusal, are only tested.
 - An order's four numbers are taken if and only if they're in range, and the recipe is then in lowest
-  terms (draft.stet). Reading the numbers from the fields is only tested, and a typo such as `2-` is
-  read as 0 (see REVIEWS.md).
+  terms (draft.stet). Reading the numbers from the fields, and noticing a typo there, are only tested.
 - Order what arrives is refused just when rule 12 says. Otherwise it makes an order that the water meets,
   with the largest minimum that it can (draft.stet). That it uses the right roof's water is only tested.
 - A finished town has the draft's name, clouds, houses and chimneys, and just those of its gutters that
   aren't wasted, with the par and the limit of rule 13. What a draft is said to lack is just what it
   lacks (made_town.stet). That a draft which lacks nothing can always be finished is only tested, and so
-  is refusing Finish for an order that's typed but not set.
+  is refusing Finish for a refused name, or an order that's typed but not set.
 - Leaving out the wasted lengths changes the water at no peg, so at no roof or drain, and none of the
   lengths that remain is then wasted (waste.stet). So a finished town's solution brings the water that
   its draft did (made_town.stet). That drafts which differ only in wasted lengths get one link, and the
@@ -200,7 +236,8 @@ are only tested:
 - That a mixture is reduced as far as it can be (`Mix.lowest_terms`), which decides whether Order what
   arrives needs too many parts.
 - The lookups `Mix.amount`, `Outflow.along`, `Clouds.column`, `Peg.new`, `Peg.gutter`, `outflow_at` and
-  `layout_of`, and the constants, such as a cloud's 8 buckets.
+  `layout_of`, which town an entry belongs to (`Key.town`), reading an entry's gutters (`read_gutters`),
+  and the constants, such as a cloud's 8 buckets.
 
 ## What's checked as it's built or run
 
@@ -232,7 +269,9 @@ are only tested:
   has wasted lengths.
 - That a label can be read at full size, by mouse or finger, with no change to the gutters.
 - That no stream's label covers another, and that a touch screen always has room to scroll.
-- Dragging, touch, the keyboard, Undo, showing hints, scores, saving, and two tabs that take turns.
+- Dragging, touch, the keyboard, Undo, showing hints, scores and saving. Touch is only emulated.
+- Rules 17 and 18 as a whole. racing.tests gives each tab its own copy of the saves, and delivers their
+  writes late and in different orders. test/real_tabs.mjs races real tabs in Chromium.
 - The workshop's tools and fields, copying a link, removing a town, and hiding the labels.
 
 ## The code
@@ -244,9 +283,9 @@ It's all in site/src.
 | The rules | mix, order, grid, town, plan, spout, rain, tally, puzzle and hint, with lemmas in proofs/ |
 | The towns | tour, far_towns, atlas and place |
 | Making a town | zoning, draft, waste, sketch, made_town and town_code |
-| What's saved | save, shelf and salvage |
+| What's saved | entries, save, shelf and salvage |
 | Plain functions for the page | stroke, tool, streams, geometry, paint and wording |
-| The state | game, weather, progress, link, notice, toolbox, pointer and keyboard |
+| The state | game, weather, progress, entry_store, damage, link, notice, toolbox, pointer and keyboard |
 | The views | app and views/ |
 
 The page uses Stet's look, icons, dialog, toasts, shortcuts, floating and extra/undo. It leaves out
