@@ -129,6 +129,9 @@ It's written in Stet, whose pages are experimental, and has only been tried in C
 - A link that has lost its `#town=` is an ordinary visit.
 - The letter keys need a Latin layout, and a pinch on the board doesn't zoom.
 - An invented town's par may count a wasted length.
+- On a small screen, a notice may cover a button until it goes.
+- An older page doesn't see the progress that's made in this one.
+- If two made towns from an older page's save are removed at the same instant, one may stay.
 
 ## What's saved
 
@@ -145,8 +148,7 @@ changed. If there's no room, the player is told, and the tab tries again with it
 | `progress` | The last numbered town, and the gutters and wins that older pages saved |
 | `made_towns` | The made towns that older pages saved, with their gutters and wins |
 
-A town's entries add to what older pages saved of it, and its gutters replace those. An older page doesn't
-see entries. Its made towns share one key, so of two that are removed at the same instant, one may stay.
+A town's entries add to what older pages saved of it, and its gutters replace those.
 
 ## What's proved
 
