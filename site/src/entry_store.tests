@@ -1,10 +1,10 @@
 import json
-import test_tabs { BrowserTab, css, open_tab, role }
+import test_tabs { BrowserTab, css, open_blank_tab, open_tab, role }
 import ./drafting { ember_lane, finished, unsolvable_code }
 import ./grid { Gutter }
 import ./playing {
   board, draw, first_score, gutter_path, gutters_key, heading, let_it_rain, solve_first_town,
-  travel, link_for, made_towns, supply,
+  travel, link_for, made_towns, open_draft, open_workshop, supply,
 }
 import ./town_code { code_of }
 
@@ -49,6 +49,34 @@ test "a damaged listing or choice costs no town, and the player is told once" {
     expect tab.stored(:local, "{key}.unread") == damaged
     expect made_towns(tab) == ["Ash: Still gray", "Birch: Still gray"]
   }
+}
+
+test "if the last choice is damaged, the last numbered town opens, and the player is told once" {
+  set_time_limit(120s)
+  first = open_tab("/")
+  travel(first, "3. Two Forks")
+  open_workshop(first)
+  first.close()
+  tab = open_blank_tab()
+  tab.store(:local, "entry/last_choice", "x")
+  tab.visit("/")
+  expect heading(tab) == "Two Forks" and tab.is_visible(partly_read)
+  tab.reload()
+  expect heading(tab) == "Two Forks" and tab.count(css(".toast")) == 0
+}
+
+test "a draft that can't be saved is reported once, and saved whole when there's room" {
+  set_time_limit(120s)
+  tab = open_draft(ember_lane(minimum: 1))
+  tab.set_storage_full(true)
+  for row in [0, 1] { draw(tab, [(4, row), (4, row + 1)]) }
+  expect supply(tab) == "3 of 30 lengths used"
+  expect tab.is_visible(not_saved) and tab.count(css(".toast")) == 1
+  tab.set_storage_full(false)
+  draw(tab, [(4, 2), (4, 3)])
+  expect tab.count(css(".toast")) == 0
+  tab.reload()
+  expect heading(tab) == "Workshop" and supply(tab) == "4 of 30 lengths used"
 }
 
 test "a failed save is reported once, and made good by the next that there's room for" {

@@ -175,6 +175,13 @@ test "on a phone, a tap that slips takes down its gutter, and hangs none" {
   expect supply(tab) == "0 of 22 lengths used" and tab.count(css(".toast")) == 0
 }
 
+test "a finger that slides away and comes back is no tap, and changes nothing" {
+  tab = open_touch_screen(390)
+  draw(tab, [(4, 1), (5, 2)])
+  slide(tab, 4.3, 1.3, [(0.0, 30.0), (0.0, 0.0)])
+  expect gutter_path(tab) == "M380 154L460 208" and tab.count(css(".toast")) == 0
+}
+
 test "on the smallest phone, a finger's drag of one length hangs it" {
   tab = open_touch_screen(320)
   slide(tab, 1.0, 0.0, [(0.0, 22.0)])

@@ -84,3 +84,24 @@ test "a saved win that doesn't solve its town isn't offered, and doesn't keep a 
   win_in_three(tab)
   expect tab.is_disabled("My best") and first_score(tab) == "★ Solved in 2"
 }
+
+test "an older save's gutters stay cleared, and its win is My best until an equal one comes" {
+  set_time_limit(120s)
+  won = json.encode([Gutter(1, 0, :right), Gutter(7, 0, :left)])
+  tab = open_save("\{\"visits\":[[1,\{\"gutters\":{won},\"best\":2,\"best_gutters\":{won}}]]}")
+  tab.click("Clear")
+  tab.reload()
+  expect supply(tab) == "0 of 22 lengths used" and tab.count(css(".toast")) == 0
+  expect first_score(tab) == "★ Solved in 2"
+  tab.click("My best")
+  expect gutter_path(tab) == "M140 100L220 154M620 100L540 154"
+
+  tab.click("Clear")
+  draw(tab, [(1, 3), (2, 4)])
+  draw(tab, [(7, 0), (6, 1)])
+  let_it_rain(tab)
+  tab.click("Clear")
+  tab.reload()
+  tab.click("My best")
+  expect gutter_path(tab) == "M140 262L220 316M620 100L540 154"
+}

@@ -129,3 +129,18 @@ test "made towns outlast a save of the numbered ones that can't be read at all" 
   tab.reload()
   expect tab.is_visible(partly_read) and heading(tab) == "Ember Lane" and made_towns(tab).size == 2
 }
+
+test "an older save's made towns open as they were left, and stay ahead of new ones" {
+  set_time_limit(120s)
+  codes = ["Ember Lane", "Coal Yard"].map(name => code_of(finished(ember_lane(name))))
+  shelf = Shelf { visits: Map.of(codes, code => (code, Visit {})), last: :made(codes[1]) }
+  tab = open_blank_tab()
+  tab.store(:local, "made_towns", json.encode(shelf))
+  tab.visit("/")
+  expect heading(tab) == "Coal Yard"
+  for name in ["Ash Row", "Ember Lane"] { tab.visit(link_for(ember_lane(name))) }
+  tab.reload()
+  expect heading(tab) == "Ember Lane" and tab.count(css(".toast")) == 0
+  expect made_towns(tab)
+    == ["Ember Lane: Still gray", "Coal Yard: Still gray", "Ash Row: Still gray"]
+}

@@ -144,6 +144,19 @@ test "a refused name stays in its field, and holds up Finish until it's correcte
   expect heading(tab) == "The Long and Winding Gutter" and tab.count(css(".toast")) == 0
 }
 
+test "a refused name and an unset order are both named, and both go on leaving the workshop" {
+  set_time_limit(120s)
+  tab = open_draft(ember_lane(minimum: 1))
+  name_town(tab, "The Long and Winding Gutter Road")
+  tab.type("Buckets at least for Bakery", "4")
+  expect readiness(tab) == "{wrong_name} The Bakery's order is typed but not set."
+  travel(tab, "1. First Drops")
+  open_workshop(tab)
+  expect tab.value("Town's name") == "Ember Lane"
+    and tab.value("Buckets at least for Bakery") == "1"
+  expect readiness(tab) == "Ready, with par 1 and a limit of 3."
+}
+
 test "whatever is typed or refused first, Finish gives what the fields show, or is refused" {
   set_time_limit(120s)
   (name_field, minimum_field) = ("Town's name", "Buckets at least for Bakery")
