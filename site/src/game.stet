@@ -1,7 +1,7 @@
 // The state of the town that's being played or made.
 import extra/undo { History }
 import ./draft { Change, Draft, Objection, is_name }
-import ./entry_store
+import ./saves/entry_store
 import ./grid { Gutter, Peg }
 import ./hint { Hint, hints_for }
 import ./made_town { MadeTown, finish, lacks_of }
@@ -9,7 +9,7 @@ import ./mix { Mix }
 import ./notice
 import ./place { Place }
 import ./plan { Plan }
-import ./progress
+import ./saves/progress
 import ./puzzle { is_solved, winning_plan }
 import ./rain
 import ./streams { changes_in, streams_of }

@@ -1,4 +1,7 @@
+import json
 import test_tabs { BrowserTab, css, open_tab }
+import ./grid { Gutter }
+import ./saves/older/forms { Visit }
 import ./playing {
   draw, first_score, gutter_path, let_it_rain, open_save, solve_first_town, supply, travel,
 }

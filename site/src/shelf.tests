@@ -1,5 +1,6 @@
 import json
 import test_tabs { BrowserTab, css, open_blank_tab, open_tab, role }
+import ./saves/older/forms { Shelf, Visit }
 import ./drafting { ember_lane, finished, unsolvable_code }
 import ./grid { Gutter }
 import ./playing {

@@ -7,7 +7,7 @@ import ../made_town { MadeTown }
 import ../mix { Mix }
 import ../paint { color_of }
 import ../place { Place }
-import ../progress
+import ../saves/progress
 import ../town_code { code_of }
 import ./sharing { CopyLink }
 

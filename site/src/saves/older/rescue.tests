@@ -1,6 +1,7 @@
-import ./drafting { ember_lane, finished, largest_draft }
-import ./town_code { code_of }
-import ./tour { tour }
+import json
+import ../../drafting { ember_lane, finished }
+import ../../town_code { code_of }
+import ../../tour { tour }
 
 const red = Gutter(1, 0, :right)
 const blue = Gutter(7, 0, :left)
@@ -17,7 +18,7 @@ fn sound_parts() -> List<Text> { [1, 2, 3].map(town => json.encode((town, visit_
 test "a sound save has nothing that salvage leaves out, however it's spaced" (progress: Progress) {
   text = json.encode(progress)
   expect read_whole<Progress>(text) == progress
-  expect salvage(text) == progress and salvage(json.pretty(text)) == progress
+  expect salvage_progress(text) == progress and salvage_progress(json.pretty(text)) == progress
 }
 
 test "damage at any place in a town's part changes no other town, nor the last town" {
@@ -29,7 +30,7 @@ test "damage at any place in a town's part changes no other town, nor the last t
       for width in [0, 1, 25, part.size] {
         var parts = sound_parts()
         parts[hurt] = "{part[..from]}{scrap}{part[min(from + width, part.size)..]}"
-        kept = salvage(save_of(parts))
+        kept = salvage_progress(save_of(parts))
         expect kept.last_town == 3
         for town in 1..=3 {
           expect town == hurt + 1 or kept.visits.get(town) == visit_to(town)
@@ -57,31 +58,32 @@ test "whatever takes the place of a gutter, only that gutter is lost" {
   gutters.insert(each(0..=2), junk)
   text = save_of(["[1,\{\"gutters\":[{gutters.join(",")}],\"best\":2}]"])
   expect read_whole<Progress>(text) is none
-  expect salvage(text).visits.values() == [Visit { gutters: [red, blue], best: 2 }]
+  expect salvage_progress(text).visits.values() == [Visit { gutters: [red, blue], best: 2 }]
 }
 
 test "a score or a last town that can't be read is all that's lost" {
   junk = each("-1", "2.5", `"2"`, "2x", "[2]", "", "99999999999999999999")
   gutters = "\"gutters\":{json.encode([red])}"
-  expect salvage(save_of(["[1,\{\"best\":{junk},{gutters}}]"])).visits.get(1)
+  expect salvage_progress(save_of(["[1,\{\"best\":{junk},{gutters}}]"])).visits.get(1)
     == Visit { gutters: [red] }
   sound = save_of(sound_parts())
-  expect salvage(sound.replace(`"last_town":3`, "\"last_town\":{junk}"))
-    == Progress { ..salvage(sound), last_town: 1 }
+  expect salvage_progress(sound.replace(`"last_town":3`, "\"last_town\":{junk}"))
+    == Progress { ..salvage_progress(sound), last_town: 1 }
 }
 
 test "a win that has lost a gutter is only kept if it still solves the town" {
   spare = Gutter(6, 1, :down)
   lost = each(red, blue, spare)
   part = json.encode((1, Visit { best: 3, best_gutters: [red, blue, spare] }))
-  expect salvage(save_of([part.replace(json.encode(lost), "null")])).visits.get(1)
+  expect salvage_progress(save_of([part.replace(json.encode(lost), "null")])).visits.get(1)
     == Visit { best: 3, best_gutters: if lost == spare { [red, blue] } else { [] } }
 }
 
 test "a damaged name is noticed, and doesn't take the towns with it" {
   sound = save_of(sound_parts())
   text = sound.replace("visits", "visitz")
-  expect read_whole<Progress>(text) is none and salvage(text) == read_whole<Progress>(sound)
+  expect read_whole<Progress>(text) is none
+    and salvage_progress(text) == read_whole<Progress>(sound)
 }
 
 test "a town whose number turns into another's takes nothing from that town" {
@@ -90,7 +92,7 @@ test "a town whose number turns into another's takes nothing from that town" {
     each(0..=3),
     json.encode((2, Visit { gutters: [red], best: 9, best_gutters: [red] })),
   )
-  visit = salvage(save_of(parts)).visits.get(2) else Visit {}
+  visit = salvage_progress(save_of(parts)).visits.get(2) else Visit {}
   expect visit.best == 5 and tour[1].solution.all(gutter => visit.gutters.has(gutter))
   expect visit.best_gutters == tour[1].solution
 }
@@ -99,7 +101,7 @@ test "a save that's cut off anywhere keeps the towns before that, and invents no
   parts = [12, 1].map(town => json.encode((town, visit_to(town))))
   whole = save_of(parts)
   for size in 0..whole.size {
-    kept = salvage(whole[..size])
+    kept = salvage_progress(whole[..size])
     if whole[..size].contains(parts[0]) {
       expect kept.last_town == 3 and kept.visits.get(12) == visit_to(12)
     }
@@ -110,11 +112,13 @@ test "a save that's cut off anywhere keeps the towns before that, and invents no
   }
 }
 
-expect salvage(`{"last_town":3,"vis`) == Progress {}
-expect salvage(`{"last_town":3,"visits":7}`) == Progress { last_town: 3 }
+expect salvage_progress(`{"last_town":3,"vis`) == Progress {}
+expect salvage_progress(`{"last_town":3,"visits":7}`) == Progress { last_town: 3 }
 
 test "no text makes salvage panic" (pieces: List<(Text, Bool)>) {
-  _ = salvage(pieces.map(((text, is_town)) => if is_town { "[1,\{{text}" } else { text }).join(""))
+  _ = salvage_progress(
+    pieces.map(((text, is_town)) => if is_town { "[1,\{{text}" } else { text }).join("")
+  )
 }
 
 // The middle town has no score, so it would show if it took its neighbor's.
@@ -173,36 +177,4 @@ test "a made town's bad gutter or score is all that it loses" {
 
 test "no text makes the made towns' salvage panic" (pieces: List<Text>) {
   _ = salvage_shelf(pieces.join(code_of(finished(ember_lane()))))
-}
-
-test "a draft loses nothing by being salvaged, whatever its title" (seed: u16, title: Text) {
-  for name in [title, `{"spare":0} ","clouds":`, `,a\`, `"title":`, json.encode(blue)] {
-    sketch = Sketch { ..sketch_of(drafting.random_draft(seed)), title: name }
-    text = json.encode(sketch)
-    expect salvage_sketch(text) == sketch and salvage_sketch(json.pretty(text)) == sketch
-  }
-}
-
-// Each piece of a draft, as text.
-fn pieces_of(draft: Draft) -> List<Text> {
-  town = draft.plan.town
-  ["title {draft.name}", json.encode(town.clouds), "spare {draft.spare}"]
-    + town.houses.map(house => json.encode(house))
-    + town.chimneys.map(chimney => json.encode(chimney))
-    + draft.plan.gutters.map(gutter => json.encode(gutter))
-}
-
-test "one wrong character anywhere in a draft costs at most one piece of it" {
-  set_time_limit(120s)
-  draft = largest_draft().changed(:rename("Ember Lane")).changed(:move_cloud(:red, 0))
-  (text, pieces) = (json.encode(sketch_of(draft)), pieces_of(draft))
-  for at in 0..text.size {
-    scrap = ["", "x", `"`, "\{", "}"][at % 5]
-    kept = pieces_of(salvage_sketch("{text[..at]}{scrap}{text[at + 1..]}").draft())
-    expect pieces.count(piece => not kept.has(piece)) <= 1
-  }
-}
-
-test "no text makes a draft's salvage panic" (text: Text) {
-  _ = salvage_sketch("\"title\":{text}\"clouds\":{text}").draft()
 }

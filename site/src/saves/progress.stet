@@ -3,22 +3,22 @@
 import json
 import storage
 import widgets/toasts
-import ./atlas { TownNumber }
+import ../atlas { TownNumber }
 import ./damage { mend }
-import ./draft { Draft }
-import ./entries { Entries, TownId }
+import ../draft { Draft }
+import ./entries { Choice, Entries, TownId }
 import ./entry_store
-import ./grid { Gutter }
-import ./made_town { MadeTown }
-import ./place { Place }
-import ./plan { Plan }
-import ./salvage { salvage, salvage_shelf, salvage_sketch }
-import ./save { Progress, Visit, read_whole }
-import ./shelf { Choice, Shelf }
-import ./sketch { Sketch, sketch_of }
-import ./town { Town }
-import ./town_code { code_of, town_in }
-import ./wording
+import ../grid { Gutter }
+import ../made_town { MadeTown }
+import ../place { Place }
+import ../plan { Plan }
+import ./salvage { read_whole, salvage_sketch }
+import ./older/forms { Progress, Shelf, Visit }
+import ./older/rescue { salvage_progress, salvage_shelf }
+import ../sketch { Sketch, sketch_of }
+import ../town { Town }
+import ../town_code { code_of, town_in }
+import ../wording
 
 const key = "progress"
 const shelf_key = "made_towns"
@@ -48,7 +48,7 @@ live drafted = storage.slot(
   on.outside_change: check_draft(),
 )
 
-fn read_save(text: Str) -> Progress? { read_whole<Progress>(text) else salvage(text) }
+fn read_save(text: Str) -> Progress? { read_whole<Progress>(text) else salvage_progress(text) }
 
 fn read_shelf(text: Str) -> Shelf? { read_whole<Shelf>(text) else salvage_shelf(text) }
 
@@ -70,7 +70,7 @@ task check_on_opening {
 fn check_save(opened: TownNumber) {
   text = Storage.get(:local, key) else return
   whole = read_whole<Progress>(text)
-  var kept = copy whole else salvage(text)
+  var kept = copy whole else salvage_progress(text)
   kept.check_town(opened)
   if whole != kept {
     mend(key, text, json.encode(kept), is_all_lost: kept == Progress {} and not has_other_saves())

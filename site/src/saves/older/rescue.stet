@@ -1,21 +1,14 @@
-// Reads what it can of a damaged save. One stray character would stop a JSON parser for good, so
-// this looks for each town by itself, and then for each piece of that town. A save looks like
-//
-//     {"last_town":1,"visits":[[1,{"gutters":[{…},{…}],"best":2}],[2,{"gutters":[]}]]}
-import json { Json }
-import ./atlas { TownNumber }
-import ./draft { Draft, Spare }
-import ./grid { Gutter }
-import ./plan { Plan }
-import ./puzzle { winning_plan }
-import ./save { Progress, Visit, read_whole }
-import ./shelf { Shelf }
-import ./sketch { Sketch, sketch_of }
-import ./town { Chimney, Clouds, House, Town }
-import ./town_code { town_in }
-import ./zoning { Layout }
+// Reads what it can of an older save that's damaged. It looks for each town by itself, and then for
+// each piece of that town.
+import ../../atlas { TownNumber }
+import ../../grid { Gutter }
+import ../../plan { Plan }
+import ../../puzzle { winning_plan }
+import ../../town { Town }
+import ../../town_code { town_in }
+import ../salvage { digits, number_after, read_whole, salvage_gutters, until_closed }
+import ./forms { Progress, Shelf, Visit }
 
-const digits = ascii_set("0123456789")
 const code_letters = ascii_set_where(c => c is 'a'..='z' | 'A'..='Z' | '0'..='9' | '-' | '_')
 
 // Every town's code is longer than this, and no other word of a save is.
@@ -25,7 +18,10 @@ const gutters_name = `"gutters":`
 const best_name = `"best":`
 const best_gutters_name = `"best_gutters":`
 
-pub fn salvage(damaged: Str) -> Progress {
+// The numbered towns' save looks like
+//
+//     {"last_town":1,"visits":[[1,{"gutters":[{…},{…}],"best":2}],[2,{"gutters":[]}]]}
+pub fn salvage_progress(damaged: Str) -> Progress {
   text = damaged.words().list().join("")
   var progress = Progress { last_town: number_after<TownNumber>(text, `"last_town":`) else 1 }
   for (town, part) in town_parts(text) {
@@ -125,86 +121,9 @@ fn town_starting_at(text: Str, start: Size) -> TownNumber? {
   TownNumber.of(try text[start + 1..end].to_int())
 }
 
-// Both kinds of bracket have to be closed, so that one stray bracket doesn't end a part early.
-fn until_closed(part: Str) -> Str {
-  var lists = 0, objects = 0
-  for i, byte in part.bytes {
-    match byte {
-      '[' => lists += 1
-      ']' => lists -= 1
-      '{' => objects += 1
-      '}' => objects -= 1
-      else => continue
-    }
-
-    if lists <= 0 and objects <= 0 { return part[..i + 1] }
-  }
-
-  part
-}
-
-// A number has to be seen to end, or a score of 12 that was cut short would be read as 1.
-fn number_after<T: Json>(text: Str, name: Str) -> T? {
-  rest = try text.cut_text(name).1
-  end = rest.bytes.skip(0, digits)
-  if rest.bytes.get(end) is not some(',' | '}') { return none }
-  json.try_decode<T>(rest[..end])
-}
-
 // The gutters between this name and the next.
 fn gutters_after(part: Str, name: Str) -> List<Gutter> {
   var list = part.cut_text(name).1 else return []
   for next in [gutters_name, best_name, best_gutters_name] { list = list.cut_text(next).0 }
   salvage_gutters(list)
-}
-
-pub fn salvage_gutters(text: Str) -> List<Gutter> { pieces_in<Gutter>(text, depth: 2) }
-
-// Tries each pair of braces as a T, which is only so many braces deep.
-fn pieces_in<T: Json + Owned>(text: Str, depth: Size) -> List<T> {
-  var pieces = List<T>(), openings = List<Size>()
-  for i, byte in text.bytes {
-    if byte == '{' { openings.push(i) }
-
-    // Trying deeper ones would read the text over and over.
-    if openings.size > depth { _ = openings.remove(0) }
-    if byte == '}' and openings.pop() is some(start) {
-      pieces.push(json.decode_strict<T>(text[start..i + 1]) catch _ { continue })
-    }
-  }
-
-  pieces
-}
-
-// No piece of a draft can be taken for another kind, or be spelled inside its title, where JSON
-// escapes the quotes. A recipe does look like the clouds, so those are found by their name.
-pub fn salvage_sketch(damaged: Str) -> Sketch {
-  text = damaged.words().list().join("")
-  blank = sketch_of(Draft())
-  clouds = json.try_decode<Clouds>(until_closed(text.cut_text(`"clouds":`).1 else ""))
-  Sketch {
-    title: title_in(damaged) else blank.title,
-    layout: Layout {
-      clouds: clouds else blank.layout.clouds,
-      houses: pieces_in<House>(text, depth: 3),
-      chimneys: pieces_in<Chimney>(text, depth: 1),
-    },
-    gutters: salvage_gutters(text),
-    spare: number_after<Spare>(text, `"spare":`) else blank.spare,
-  }
-}
-
-// Like a number, a title has to be seen to end.
-fn title_in(text: Str) -> Text? {
-  rest = try text.cut_text(`"title":`).1
-  var is_escaped = false
-  for i, byte in rest.bytes {
-    if byte == '"' and not is_escaped and rest.bytes.get(i + 1) == ',' and rest[..i].has('"') {
-      return json.try_decode<Text>(rest[..i + 1])
-    }
-
-    is_escaped = byte == '\\' and not is_escaped
-  }
-
-  none
 }

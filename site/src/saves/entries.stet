@@ -1,20 +1,23 @@
 // What's saved under keys of its own. A browser has no lock on its storage, so a tab that saves a
 // text again can wipe out what another has just put in it. Each entry therefore holds one fact,
 // and is only written by whoever changes that fact.
-import json
-import ./atlas { TownNumber }
-import ./grid { Gutter }
-import ./plan { Plan }
-import ./puzzle { is_solved, winning_plan }
-import ./salvage { salvage_gutters }
-import ./save { Visit, read_whole }
-import ./shelf { Choice }
-import ./town { Town }
-import ./town_code { town_in }
+import json { Json }
+import ../atlas { TownNumber }
+import ../grid { Gutter }
+import ../plan { Plan }
+import ../puzzle { is_solved, winning_plan }
+import ./salvage { read_whole, salvage_gutters }
+import ./older/forms { Visit }
+import ../town { Town }
+import ../town_code { town_in }
 
 pub const prefix = "entry/"
 
 pub type TownId = numbered(TownNumber) | made(code: Text)
+
+// What was chosen last. A numbered town's number is saved apart, under `progress`.
+pub type Choice = numbered | made(code: Text) | workshop
+pub Choice is Json
 
 pub type Key =
   | last_choice

@@ -1,11 +1,11 @@
 import json
 import random
 import test_tabs { css, open_tab, wait }
-import ./playing {
+import ../playing {
   click_at, drag_through, draw, first_score, gutter_path, let_it_rain, open_save, open_town,
   solve_first_town, supply, travel,
 }
-import ./tour { tour }
+import ../tour { tour }
 
 with test_tabs
 

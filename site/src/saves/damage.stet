@@ -1,6 +1,6 @@
 // Puts a damaged save aside, and tells the player once.
-import ./notice
-import ./wording
+import ../notice
+import ../wording
 
 // The damaged saves that there was no room to deal with, by their keys.
 var unmended = Map<Text, Text>()

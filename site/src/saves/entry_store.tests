@@ -1,12 +1,12 @@
 import json
 import test_tabs { BrowserTab, css, open_blank_tab, open_tab, role }
-import ./drafting { ember_lane, finished, unsolvable_code }
-import ./grid { Gutter }
-import ./playing {
+import ../drafting { ember_lane, finished, unsolvable_code }
+import ../grid { Gutter }
+import ../playing {
   board, draw, first_score, gutter_path, gutters_key, heading, let_it_rain, solve_first_town,
   travel, link_for, made_towns, open_draft, open_workshop, supply,
 }
-import ./town_code { code_of }
+import ../town_code { code_of }
 
 with test_tabs
 

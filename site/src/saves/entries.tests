@@ -1,5 +1,5 @@
-import ./drafting { finished, largest_draft }
-import ./town_code { code_of }
+import ../drafting { finished, largest_draft }
+import ../town_code { code_of }
 
 test "every key is read back from its name, and a copy that's put aside isn't one" (
   number: TownNumber,
