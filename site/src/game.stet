@@ -10,7 +10,7 @@ import ./notice
 import ./place { Place }
 import ./plan { Plan }
 import ./saves/progress
-import ./puzzle { is_solved, winning_plan }
+import ./puzzle { is_solved }
 import ./rain
 import ./streams { changes_in, streams_of }
 import ./stroke { Stroke }
@@ -24,8 +24,10 @@ pub type Work = playing(Plan) | making(Draft)
 pub var place: Place = progress.last_place()
 pub live puzzle = @place.puzzle()
 
+live town_record = progress.record_of(@place)
+
 live saved_work: Work = match @puzzle {
-  some(played) => :playing(Plan.from(played.town, progress.gutters_in(@place)))
+  some(played) => :playing(Plan.from(played.town, @town_record.gutters))
   none => :making(progress.saved_draft())
 }
 
@@ -71,8 +73,7 @@ pub live marked_gutters =
 
 pub live next_hint = @needed_hints.first_where(hint => not @given_hints.has(hint))
 
-live best_gutters = progress.best_gutters_in(@place, @town)
-pub live best_plan: Plan? = if @puzzle is none { none } else { winning_plan(@town, @best_gutters) }
+pub live best_plan = @town_record.best_win(@town)
 
 // The rules are proved of a plan's own town, so that has to be the puzzle's.
 tested claim if @puzzle is some(played) {

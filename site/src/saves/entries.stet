@@ -1,13 +1,14 @@
 // What's saved under keys of its own. A browser has no lock on its storage, so a tab that saves a
 // text again can wipe out what another has just put in it. Each entry therefore holds one fact,
-// and is only written by whoever changes that fact.
+// and is only written by whoever changes that fact. Entries add to whatever was saved before there
+// were any, so each question takes the `earlier` answer and brings it up to date.
 import json { Json }
 import ../atlas { TownNumber }
 import ../grid { Gutter }
 import ../plan { Plan }
 import ../puzzle { is_solved, winning_plan }
 import ./salvage { read_whole, salvage_gutters }
-import ./older/forms { Visit }
+import ./town_record { TownRecord }
 import ../town { Town }
 import ../town_code { town_in }
 
@@ -96,12 +97,16 @@ pub fn Entries.changes_to(self, others: Entries) -> List<(Key, Text?)> {
     .map(key => (key, others.texts.get(key)))
 }
 
+pub fn Entries.has_towns(self) -> Bool { @texts.any((key, _) => key.town() is not none) }
+
 pub fn Entries.put(edit self, key: Key, text: Text?) {
   if text is some(written) { @texts[key] = written } else { @texts.swap_remove(key) }
 }
 
-pub fn Entries.last_choice(self) -> Choice? {
-  read_whole<Choice>(try @texts.get(:last_choice)) else :numbered
+// A choice that can't be read still replaces the earlier one.
+pub fn Entries.last_choice(self, earlier: Choice) -> Choice {
+  text = @texts.get(:last_choice) else return earlier
+  read_whole<Choice>(text) else :numbered
 }
 
 pub fn Entries.choose(edit self, choice: Choice) { @texts[:last_choice] = json.encode(choice) }
@@ -114,8 +119,11 @@ fn Entries.listings(self) -> List<(Size, Text)> {
   })
 }
 
-// Towns that were added at the same moment share a position, and go by their codes.
-pub fn Entries.codes(self) -> List<Text> { @listings().sorted().map(((_, code)) => copy code) }
+// The made towns, after the earlier ones. Towns that were added at the same moment share a
+// position, and go by their codes.
+pub fn Entries.made_codes(self, earlier: [Text]) -> List<Text> {
+  Set.of(earlier + @listings().sorted().map(((_, code)) => copy code)).keys()
+}
 
 // Chooses a made town, and lists it after the others if it's new.
 pub fn Entries.open(edit self, code: Str) {
@@ -143,7 +151,7 @@ pub fn Entries.remove(edit self, code: Str) {
   @texts.retain((key, _) => key.town() != removed)
 }
 
-pub fn Entries.gutters_in(self, id: TownId) -> List<Gutter>? {
+fn Entries.gutters_in(self, id: TownId) -> List<Gutter>? {
   read_gutters(try @texts.get(:gutters(id)))
 }
 
@@ -167,22 +175,28 @@ pub fn Entries.save_win(edit self, id: TownId, won: Plan) {
   @texts[:win(id, won.gutters.size)] = json.encode(won.gutters)
 }
 
-// The towns that have any entry, each with its best score if it's been won.
-pub fn Entries.scores(self) -> Map<TownId, Size?> {
-  // A score is that of a win, and no win in its town is shorter.
+// The towns that have an earlier score or any entry, each with its best score if it's been won.
+pub fn Entries.scores(self, earlier: Map<TownId, Size?>) -> Map<TownId, Size?> {
+  // A score is that of a win, or the earlier one, and none of those in its town is lower.
   claim every id, score in result {
-    if score is some(best) { @texts.has(:win(id, best)) }
+    if score is some(best) { @texts.has(:win(id, best)) or earlier.get(id) == some(score) }
   }
 
   claim every key, _ in @texts { is_counted(key, result) }
+  claim every id, score in earlier {
+    if score is some(lengths) { is_counted(:win(id, lengths), result) }
+  }
 
-  var scores = Map<TownId, Size?>()
+  var scores = earlier
   for key, _ in @texts {
     invariant every id, score in scores {
-      if score is some(best) { @texts.has(:win(id, best)) }
+      if score is some(best) { @texts.has(:win(id, best)) or earlier.get(id) == some(score) }
     }
 
     invariant every other, _ in @texts { _rest.has(other) or is_counted(other, scores) }
+    invariant every id, score in earlier {
+      if score is some(lengths) { is_counted(:win(id, lengths), scores) }
+    }
 
     edit best = scores.get_or_insert(key.town() else continue, none)
     if key is :win(_, lengths) { best = min(lengths, best else lengths) }
@@ -195,49 +209,34 @@ spec fn is_counted(key: Key, scores: Map<TownId, Size?>) -> Bool {
   if key is :win(id, lengths) { scores.get(id) is some(some(best)) and best <= lengths }
 }
 
-// The gutters of the town's shortest win, counting the one that an older save has.
-pub fn Entries.best_gutters_in(self, id: TownId, town: Town, older: Visit) -> List<Gutter> {
-  claim is_as_good(town, result, older.best_gutters)
+// The town's gutters replace the earlier ones, and its wins follow the earlier wins.
+pub fn Entries.record_of(self, id: TownId, earlier: TownRecord) -> TownRecord {
+  claim every gutters in earlier.wins { result.wins.has(gutters) }
   claim every key, text in @texts {
-    if key is :win(won_in, _) and won_in == id { is_as_good(town, result, read_gutters(text)) }
+    if key is :win(won_in, _) and won_in == id { result.wins.has(read_gutters(text)) }
   }
 
-  var visit = older
+  var wins = earlier.wins
   for key, text in @texts {
-    invariant is_as_good(town, visit.best_gutters, older.best_gutters)
+    invariant every gutters in earlier.wins { wins.has(gutters) }
     invariant every other, saved in @texts {
       if not _rest.has(other) and other is :win(won_in, _) and won_in == id {
-        is_as_good(town, visit.best_gutters, read_gutters(saved))
+        wins.has(read_gutters(saved))
       }
     }
 
-    if key is :win(won_in, _)
-        and won_in == id
-        and winning_plan(town, read_gutters(text)) is some(won) {
-      visit.record_win(won)
-    }
+    if key is :win(won_in, _) and won_in == id { wins.push(read_gutters(text)) }
   }
 
-  visit.best_gutters
-}
-
-// If the rival gutters solve the town, these do too, and with no more lengths.
-spec fn is_as_good(town: Town, gutters: [Gutter], rival: [Gutter]) -> Bool {
-  if winning_plan(town, rival) is some(won) {
-    winning_plan(town, gutters) is some(best) and best.gutters.size <= won.gutters.size
-  }
+  TownRecord { gutters: @gutters_in(id) else earlier.gutters, wins }
 }
 
 // The town's entries that have a gutter which it doesn't allow, or a win that doesn't solve it.
 pub fn Entries.impossible_in(self, id: TownId, town: Town) -> Map<Key, Text> {
   @texts.filter((key, text) => {
-    if key.town() != id { return false }
-    visit = match key {
-      :gutters(_) => Visit { gutters: read_gutters(text) }
-      :win(_, _) => Visit { best_gutters: read_gutters(text) }
-      :last_choice | :listing(_) => return false
-    }
-
-    visit.possible_in(town) != visit
+    if key.town() != id or key is :listing(_) { return false }
+    gutters = read_gutters(text)
+    if key is :gutters(_) { return Plan.from(copy town, gutters).gutters != gutters }
+    (winning_plan(town, gutters)?.gutters else []) != gutters
   })
 }

@@ -13,7 +13,8 @@ import ../made_town { MadeTown }
 import ../place { Place }
 import ../plan { Plan }
 import ./salvage { read_whole, salvage_sketch }
-import ./older/forms { Progress, Shelf, Visit }
+import ./older/forms { Progress, Shelf }
+import ./town_record { TownRecord }
 import ./older/rescue { salvage_progress, salvage_shelf }
 import ../sketch { Sketch, sketch_of }
 import ../town { Town }
@@ -101,10 +102,10 @@ pub fn check_entries(place: Place, town: Town) {
 }
 
 fn has_other_saves() -> Bool {
-  not @made_codes.is_empty() or not @scores.is_empty() or saved_draft() != Draft()
+  not @made_codes.is_empty() or entry_store.current.has_towns() or saved_draft() != Draft()
 }
 
-fn last_choice() -> Choice { entry_store.current.last_choice() else @shelf.value.last }
+fn last_choice() -> Choice { entry_store.current.last_choice(@shelf.value.last) }
 
 fn last_town() -> TownNumber { @saved.value.last_town }
 
@@ -124,40 +125,40 @@ fn id_of(place: Place) -> TownId? {
   }
 }
 
-fn older_visit_to(id: TownId) -> Visit {
-  match id {
-    :numbered(number) => @saved.value.visits.get(number) else Visit {}
-    :made(code) => @shelf.value.visits.get(code) else Visit {}
+fn older_record_of(id: TownId) -> TownRecord {
+  visit = match id {
+    :numbered(number) => @saved.value.visits.get(number) else return TownRecord {}
+    :made(code) => @shelf.value.visits.get(code) else return TownRecord {}
   }
+
+  TownRecord { gutters: visit.gutters, wins: [visit.best_gutters] }
 }
 
-pub fn gutters_in(place: Place) -> List<Gutter> {
-  id = id_of(place) else return []
-  entry_store.current.gutters_in(id) else older_visit_to(id).gutters
+fn older_scores() -> Map<TownId, Size?> {
+  var found = Map<TownId, Size?>()
+  for number, visit in @saved.value.visits { found[:numbered(number)] = visit.best }
+  for code, visit in @shelf.value.visits { found[:made(code)] = visit.best }
+  found
 }
 
-live scores = entry_store.current.scores()
-
-pub fn best_in(place: Place) -> Size? {
-  id = try id_of(place)
-  [@scores.get(id) else none, older_visit_to(id).best].filter_map(score => score).min()
+pub fn record_of(place: Place) -> TownRecord {
+  id = id_of(place) else return TownRecord {}
+  entry_store.current.record_of(id, older_record_of(id))
 }
 
-pub fn best_gutters_in(place: Place, town: Town) -> List<Gutter> {
-  id = id_of(place) else return []
-  entry_store.current.best_gutters_in(id, town, older_visit_to(id))
-}
+live scores = entry_store.current.scores(older_scores())
+
+pub fn score_in(place: Place) -> Size? { @scores.get(try id_of(place)) else none }
 
 pub fn visited() -> List<TownNumber> {
-  numbers = @scores.filter_map((id, _) => if id is :numbered(number) { some(number) } else { none })
-  Set.of(@saved.value.visits.keys() + numbers).keys()
+  @scores.filter_map((id, _) => if id is :numbered(number) { some(number) } else { none })
 }
 
 pub fn solved() -> List<TownNumber> {
-  visited().filter(number => best_in(:numbered(number)) is not none)
+  visited().filter(number => score_in(:numbered(number)) is not none)
 }
 
-live made_codes = Set.of(@shelf.value.visits.keys() + entry_store.current.codes()).keys()
+live made_codes = entry_store.current.made_codes(@shelf.value.visits.keys())
 pub live made_towns = @made_codes.filter_map(code => town_in(code))
 
 pub fn is_removed(place: Place) -> Bool {

@@ -5,6 +5,7 @@ import ../playing {
   click_at, drag_through, draw, first_score, gutter_path, let_it_rain, open_save, open_town,
   solve_first_town, supply, travel,
 }
+import ./older/forms { Progress, Visit }
 import ../tour { tour }
 
 with test_tabs

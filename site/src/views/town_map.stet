@@ -87,7 +87,7 @@ view MadeTile(made: MadeTown, on.choose) {
 
 view Tile(place: Place, on.choose) {
   live puzzle = place.puzzle() else panic("the workshop has no tile")
-  live best = progress.best_in(place)
+  live best = progress.score_in(place)
   live left = 70 - 13 * @puzzle.town.houses.size
 
   <button

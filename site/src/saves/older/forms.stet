@@ -3,7 +3,7 @@ import json { Json }
 import ../../atlas { TownNumber }
 import ../../grid { Gutter }
 import ../../plan { Plan }
-import ../../puzzle { is_solved, winning_plan }
+import ../../puzzle { winning_plan }
 import ../../town { Town }
 import ../../town_code { town_in }
 import ../entries { Choice }
@@ -21,35 +21,9 @@ pub Progress is Json
 pub data Shelf { visits: Map<Text, Visit> = Map(), last: Choice = :numbered }
 pub Shelf is Json
 
-pub fn Visit.record_win(edit self, won: Plan) {
-  require is_solved(won)
-
-  // The shortest win is kept, and the latest among equals.
-  spec earlier = winning_plan(won.town, old @best_gutters)
-  claim @best_gutters
-    == if earlier is some(kept) and kept.gutters.size < won.gutters.size {
-      old @best_gutters
-    } else {
-      won.gutters
-    }
-
-  claim @best == min(won.gutters.size, old @best else won.gutters.size)
-  claim @gutters == old @gutters
-
-  // After a win there's always a best to hang, and it's no longer than this win or the last best.
-  claim winning_plan(won.town, @best_gutters) is some(best)
-    and best.gutters.size <= won.gutters.size
-    and if earlier is some(kept) { best.gutters.size <= kept.gutters.size }
-
-  lengths = won.gutters.size
-  @best = min(lengths, @best else lengths)
-  if winning_plan(won.town, @best_gutters) is some(kept) and kept.gutters.size < lengths { return }
-  @best_gutters = won.gutters
-}
-
 // Leaves out what's well formed but impossible in the town, such as a gutter through a chimney, or
 // a win that doesn't solve it.
-pub fn Visit.possible_in(self, town: Town) -> Visit {
+fn Visit.possible_in(self, town: Town) -> Visit {
   claim result.gutters == Plan.from(town, @gutters).gutters and result.best == @best
   claim result.best_gutters == (winning_plan(town, @best_gutters)?.gutters else [])
 
