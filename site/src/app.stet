@@ -1,6 +1,9 @@
 import icons { Icon }
 import widgets/dialog
 import widgets/toasts
+
+// Tasks start in the order of the imports, and the saves are checked before a link adds to them.
+import ./saves/alerts
 import ./game
 import ./keyboard
 import ./link { BrowserCopier, Copier }

@@ -1,7 +1,6 @@
 // The state of the town that's being played or made.
 import extra/undo { History }
 import ./draft { Change, Draft, Objection, is_name }
-import ./saves/entry_store
 import ./grid { Gutter, Peg }
 import ./hint { Hint, hints_for }
 import ./made_town { MadeTown, finish, lacks_of }
@@ -9,9 +8,11 @@ import ./mix { Mix }
 import ./notice
 import ./place { Place }
 import ./plan { Plan }
-import ./saves/progress
 import ./puzzle { is_solved }
 import ./rain
+import ./saves/draft_store
+import ./saves/entry_store
+import ./saves/progress
 import ./streams { changes_in, streams_of }
 import ./stroke { Stroke }
 import ./weather
@@ -28,7 +29,7 @@ live town_record = progress.record_of(@place)
 
 live saved_work: Work = match @puzzle {
   some(played) => :playing(Plan.from(played.town, @town_record.gutters))
-  none => :making(progress.saved_draft())
+  none => :making(draft_store.current)
 }
 
 var work = @saved_work
@@ -91,7 +92,7 @@ task record_win {
 task check_saved_town {
   restart on @place, entry_store.current
 
-  progress.check_entries(@place, @town)
+  progress.check_town(@place, @town)
 }
 
 // An outline comes back if its gutter is taken down again, but a mark is gone for good.
@@ -161,7 +162,7 @@ fn enter(destination: Place) {
 fn save_work() {
   match @work {
     :playing(played) => progress.save_gutters(@place, played.gutters)
-    :making(made) => progress.save_draft(made)
+    :making(made) => draft_store.save(made)
   }
 }
 

@@ -1,9 +1,25 @@
-// Puts a damaged save aside, and tells the player once.
+// Finds a damaged save, puts it aside, and tells the player once.
+import json { Json }
 import ../notice
 import ../wording
+import ./salvage { read_whole }
 
 // The damaged saves that there was no room to deal with, by their keys.
 var unmended = Map<Text, Text>()
+
+// If the key's text is damaged, returns it with what's left of it. `check` takes out whatever can
+// be read but breaks a rule.
+pub fn find<T: Json + Copy + Equal + Owned>(
+  key: Str,
+  salvage: fn(Str) -> T,
+  check: fn(edit T),
+) -> (Text, T)? {
+  text = try Storage.get(:local, key)
+  whole = read_whole<T>(text)
+  var kept = copy whole else salvage(text)
+  check(edit kept)
+  if whole == kept { none } else { (text, kept) }
+}
 
 // Saves what's left in the damaged text's place.
 pub fn mend(key: Str, damaged: Str, kept: Str, is_all_lost: Bool = false) {

@@ -1,7 +1,8 @@
 // Keeps the entries in the browser, and the same in every tab.
 import storage
+import ../town { Town }
 import ./damage
-import ./entries { Entries, is_readable, key_named, prefix }
+import ./entries { Entries, TownId, is_readable, key_named, prefix }
 
 // What the browser had when it was last read or written.
 var stored = read_all()
@@ -11,12 +12,6 @@ pub var current = @stored
 pub var has_failed = false
 
 live other_tabs = storage.watch(prefix, on.outside_change: read_again())
-
-task check_on_opening {
-  for key, text in @stored.texts {
-    if not is_readable(key, text) { damage.report(key.name(), text) }
-  }
-}
 
 fn read_all() -> Entries {
   var found = Entries {}
@@ -42,10 +37,24 @@ fn read_again() {
 // Makes the change to the newest entries, and writes just those that it changed.
 pub fn change(make_change: fn(edit Entries)) {
   read_again()
-  make_change(edit @current)
+
+  // Working on a copy leaves `make_change` free to ask about the entries as they were.
+  var changed = @current
+  make_change(edit changed)
+  @current = changed
   for (key, text) in @stored.changes_to(@current) {
     if Storage.set(:local, key.name(), text) { @stored.put(key, text) }
   }
 
   @has_failed = @stored != @current
+}
+
+pub fn check() {
+  for key, text in @stored.texts {
+    if not is_readable(key, text) { damage.report(key.name(), text) }
+  }
+}
+
+pub fn check_town(id: TownId, town: Town) {
+  for key, text in @current.impossible_in(id, town) { damage.report(key.name(), text) }
 }

@@ -1,11 +1,13 @@
 import json
 import random
 import test_tabs { css, open_tab, wait }
+import ../drafting
 import ../playing {
   click_at, drag_through, draw, first_score, gutter_path, let_it_rain, open_save, open_town,
   solve_first_town, supply, travel,
 }
 import ./older/forms { Progress, Visit }
+import ./salvage { read_whole }
 import ../tour { tour }
 
 with test_tabs
@@ -172,6 +174,14 @@ test "a save with nothing to read starts the game over, and the player is told o
   expect tab.count(css(".toast")) == 1 and tab.is_visible(not_read)
   tab.reload()
   expect tab.count(css(".toast")) == 0 and tab.stored(:local, "progress.unread") == damaged
+}
+
+test "a save with nothing to read starts the game over, even if the page opens on a link" {
+  tab = test_tabs.open_blank_tab()
+  tab.store(:local, "progress", "\{")
+  tab.visit(playing.link_for(drafting.ember_lane()))
+  expect playing.heading(tab) == "Ember Lane"
+  expect tab.count(css(".toast")) == 1 and tab.is_visible(not_read)
 }
 
 test "whatever damages one town's part of a save, the other towns open as they were" {

@@ -15,6 +15,11 @@ pub fn read_whole<T: Json + Owned>(text: Str) -> T? {
   json.decode_saved<T>(text) catch _ { return none }
 }
 
+// Reads all of a sound text, and what it can of a damaged one.
+pub fn read_or_salvage<T: Json + Owned>(text: Str, salvage: fn(Str) -> T) -> T {
+  read_whole<T>(text) else salvage(text)
+}
+
 // Both kinds of bracket have to be closed, so that one stray bracket doesn't end a part early.
 internal fn until_closed(part: Str) -> Str {
   var lists = 0, objects = 0
