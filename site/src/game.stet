@@ -1,9 +1,9 @@
 // The state of the town that's being played or made.
 import extra/undo { History }
-import ./draft { Change, Draft, Objection, is_name }
+import ./draft { Change, Draft, Objection }
 import ./grid { Gutter, Peg }
 import ./hint { Hint, hints_for }
-import ./made_town { MadeTown, finish, lacks_of }
+import ./made_town { MadeTown }
 import ./mix { Mix }
 import ./notice
 import ./place { Place }
@@ -39,9 +39,6 @@ var given_hints: List<Hint> = []
 pub var latest_hint: Hint? = none
 pub var hides_labels = false
 
-// The names of the houses whose fields differ from their orders.
-var retyped = Set<Text>()
-
 pub live draft: Draft? = if @work is :making(made) { made } else { none }
 
 pub live plan: Plan = match @work {
@@ -50,8 +47,6 @@ pub live plan: Plan = match @work {
 }
 
 pub live town = @plan.town
-
-pub live unset_houses = @town.houses.map(house => house.name).filter(name => @retyped.has(name))
 
 // The plan as it would be if the stroke ended now. This is the one that's drawn.
 pub live shown = with_stroke(@plan, @stroke)
@@ -124,25 +119,6 @@ fn load_work() {
 pub fn travel_to(destination: Place) {
   enter(destination)
   progress.save_last_place(destination)
-}
-
-// If the town was finished before, Undo brings back the gutters that were hanging in it.
-pub fn finish_draft(typed_name: Str) -> Bool {
-  // A phone may not have left the name's field yet.
-  if is_name(typed_name) { change_draft(:rename(typed_name)) }
-  finished = @draft else return false
-  has_wrong_name = typed_name != finished.name
-  offered = if has_wrong_name or not @unset_houses.is_empty() { none } else { finish(finished) }
-  made = offered else {
-    missing = wording.whats_missing(lacks_of(finished), has_wrong_name, @unset_houses)
-    notice.show("Not yet. {missing}", kind: :warning)
-    return false
-  }
-
-  notice.withdraw()
-  travel_to(:made(made))
-  clear()
-  true
 }
 
 pub fn remove_town(made: MadeTown) {
@@ -225,10 +201,6 @@ pub fn change_draft(change: Change) -> ignorable Bool {
   record(:making(changed))
   true
 }
-
-pub fn mark_unset(house: Str) { _ = @retyped.add(house) }
-
-pub fn unmark_unset(house: Str) { _ = @retyped.swap_remove(house) }
 
 pub fn refuse(objection: Objection) { notice.show(wording.object(objection), kind: :warning) }
 

@@ -180,6 +180,18 @@ test "a typo isn't a blank, so it holds up Finish until it's emptied or correcte
   expect heading(tab) == "Ember Lane" and wants(tab) == "Wants pure red, at least 8 buckets"
 }
 
+test "a field keeps its text and its caret while it's typed in, even through a typo" {
+  tab = open_draft(ember_lane())
+  tab.focus("Town's name")
+  for key in ["home", "o", "x"] { tab.press(key) }
+  expect tab.value("Town's name") == "oxEmber Lane"
+  tab.focus(fields[3])
+  for key in ["end", "-"] { tab.press(key) }
+  expect tab.count(css("input:invalid")) == 1
+  for key in ["backspace", "home", "0", "1"] { tab.press(key) }
+  expect typed(tab) == ["1", "0", "0", "018"]
+}
+
 test "Set order refuses a typo, and the order stays" {
   tab = open_draft(ember_lane())
   type_order(tab, ["1", "2"])

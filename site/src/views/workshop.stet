@@ -1,30 +1,24 @@
 // The workshop's own controls.
 import icons { Icon }
-import ../draft { Draft, is_name, most_spare }
+import ../draft { Draft, most_spare }
+import ../finishing
 import ../game
-import ../made_town { lacks_of }
 import ../waste { useful_gutters }
-import ../wording
+import ../workshop_fields
 
 pub view DraftDetails(draft: Draft) {
-  live lacks = lacks_of(draft)
   live par = useful_gutters(draft.plan).size
   live wasted = draft.plan.gutters.size - @par
-
-  // A name that's refused stays here, to be corrected.
-  var name = draft.name
-  live has_wrong_name = @name != draft.name and not is_name(@name)
-
-  task follow_name {
-    restart on draft.name
-
-    @name = draft.name
-  }
 
   <div class="details">
     <label>
       "Town's name"
-      <input autocomplete="off" value={edit @name} on.change={game.change_draft(:rename(@name))}/>
+      <input
+        autocomplete="off"
+        value={workshop_fields.name}
+        on.input={workshop_fields.type_name(value)}
+        on.change={workshop_fields.enter_name()}
+      />
     </label>
     <label>
       "Spare lengths"
@@ -37,26 +31,22 @@ pub view DraftDetails(draft: Draft) {
     <button
       class="primary"
       aria-describedby="readiness"
-      on.click={if game.finish_draft(@name) { Window.focus("board") }}
+      on.click={if finishing.finish_draft() { Window.focus("board") }}
     >
       <Icon name={icons.flag}/>"Finish"
     </button>
-    <button
-      class="ghost"
-      disabled={draft == Draft()}
-      on.click={if game.change_draft(:start_over) { @name = "" }}
-    >
+    <button class="ghost" disabled={draft == Draft()} on.click={workshop_fields.start_over()}>
       "Start over"
     </button>
   </div>
   <p id="readiness" class="muted">
-    if @lacks.is_empty() and not @has_wrong_name and game.unset_houses.is_empty() {
+    if finishing.hindrance is some(reason) {
+      {reason}
+    } else {
       "Ready, with par {@par} and a limit of {@par + draft.spare}."
       if @wasted > 0 {
         " {@wasted.with_noun("length is", "lengths are")} wasted, and won't count."
       }
-    } else {
-      {wording.whats_missing(@lacks, @has_wrong_name, game.unset_houses)}
     }
   </p>
 }
