@@ -7,6 +7,7 @@ import ./saves/alerts
 import ./game
 import ./keyboard
 import ./link { BrowserCopier, Copier }
+import ./other_tabs
 import ./pointer
 import ./views/board { Board }
 import ./views/help { Help }

@@ -2,7 +2,9 @@
 import ./draft { is_name }
 import ./game
 import ./made_town { Lack, finish, lacks_of }
+import ./moves
 import ./notice
+import ./travel
 import ./wording
 import ./workshop_fields
 
@@ -29,7 +31,7 @@ pub fn finish_draft() -> Bool {
 
   made = finish(draft) else panic("a draft that lacks nothing can be finished")
   notice.withdraw()
-  game.travel_to(:made(made))
-  game.clear()
+  travel.go_to(:made(made))
+  moves.clear()
   true
 }

@@ -2,6 +2,8 @@
 import widgets/shortcuts { Command, Listener }
 import ./game
 import ./grid { Peg, Slope, columns, rows }
+import ./hinting
+import ./moves
 import ./stroke { Stroke }
 import ./tool { Tool }
 import ./toolbox
@@ -59,7 +61,7 @@ pub fn press(event: KeyEvent, commands: [Command<Action>]) {
     :rain => weather.toggle()
     :undo => game.step_back()
     :redo => game.step_forward()
-    :hint => game.show_hint()
+    :hint => hinting.show_next()
     :move(across, down) => move_cursor(across, down)
     :toggle(slope) => toggle_gutter(slope)
     :choose(tool) => toolbox.choose(tool)
@@ -83,12 +85,12 @@ fn toggle_gutter(slope: Slope) {
   @is_in_use = true
   gutter = @cursor.gutter(slope) else return
   if game.plan.gutters.has(gutter) {
-    game.take_down(gutter)
+    moves.take_down(gutter)
     return
   }
 
   var step = Stroke(gutter.from)
   step.aim_at(gutter.to())
-  game.hang(step)
+  moves.hang(step)
   if game.plan.gutters.has(gutter) { @cursor = gutter.to() }
 }

@@ -2,9 +2,9 @@
 import browser
 import router
 import widgets/toasts
-import ./game
 import ./made_town { MadeTown }
 import ./town_code { code_of, town_in }
+import ./travel
 import ./wording
 
 const prefix = "town="
@@ -36,7 +36,7 @@ pub task follow {
   if not fragment.starts_with(prefix) and not is_cut_in_prefix { return }
   if town_in(fragment.strip_prefix(prefix) else "") is some(made) {
     refuse.stop()
-    game.travel_to(:made(made))
+    travel.go_to(:made(made))
   } else {
     refuse()
   }

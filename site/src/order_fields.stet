@@ -3,11 +3,11 @@ import ./draft { Change, Objection }
 import ./mix { Pigment }
 import ./order { Order }
 
-pub table Field | label: Str | pigment: Pigment? | least: Int | most: Int {
-  red | "Parts of red" | :red              | 0          | 8
-  yellow | "Parts of yellow" | :yellow           | 0          | 8
-  blue | "Parts of blue" | :blue             | 0          | 8
-  minimum | "Buckets at least" | none              | 1          | 24
+pub table Field | label: Str         | pigment: Pigment? | least: Int | most: Int {
+  red           | "Parts of red"     | :red              | 0          | 8
+  yellow        | "Parts of yellow"  | :yellow           | 0          | 8
+  blue          | "Parts of blue"    | :blue             | 0          | 8
+  minimum       | "Buckets at least" | none              | 1          | 24
 }
 
 fn Field.number_in(self, order: Order) -> Int {

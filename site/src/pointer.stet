@@ -4,7 +4,10 @@
 import ./game
 import ./geometry { Point, cross_radius, middle_of }
 import ./grid { Gutter, Peg }
+import ./hinting
+import ./labels
 import ./mix { Pigment }
+import ./moves
 import ./notice
 import ./toolbox
 
@@ -26,9 +29,9 @@ pub var position: Point? = none
 // The label that a mouse is on, or that a finger last touched.
 var pointed_label: Peg? = none
 
-pub live is_dragging = game.stroke is not none and (@press?.is_drag else false)
+pub live is_dragging = moves.stroke is not none and (@press?.is_drag else false)
 
-pub live enlarged_label = game.labeled_pegs.first_where(peg => peg == @pointed_label)
+pub live enlarged_label = labels.pegs.first_where(peg => peg == @pointed_label)
 
 // The gutter that a click would take down.
 pub live hovered_gutter: Gutter? = if @position is some(position)
@@ -46,14 +49,15 @@ fn point_of(event: PointerEvent) -> Point {
 
 fn label_under(point: Point) -> Peg? {
   if toolbox.is_building { return none }
-  game.labeled_pegs.first_where(peg => point.is_on_label_at(peg))
+  labels.pegs.first_where(peg => point.is_on_label_at(peg))
 }
 
 // A hint's cross stands for its own gutter, even where another passes under it.
 fn gutter_under(point: Point) -> Gutter? {
-  marked =
-    game.marked_gutters.first_where(gutter => point.distance_to(middle_of(gutter)) <= cross_radius)
-  if marked is none { point.gutter_under(game.shown.gutters) } else { marked }
+  marked = hinting.marked_gutters.first_where(
+    gutter => point.distance_to(middle_of(gutter)) <= cross_radius
+  )
+  if marked is none { point.gutter_under(moves.shown.gutters) } else { marked }
 }
 
 // A second finger is ignored while the first is drawing.
@@ -66,7 +70,7 @@ pub fn down(event: PointerEvent) {
   origin = point_of(event)
   @press = Press { pointer_id: event.id, origin, may_be_double: allow_for_double_tap.running }
   @pointed_label = label_under(origin)
-  if not toolbox.is_building { game.begin_stroke(starting_peg(origin)) }
+  if not toolbox.is_building { moves.begin_stroke(starting_peg(origin)) }
 }
 
 // The window hears of a press after the board has, and hears of those in a dialog too.
@@ -112,7 +116,7 @@ pub fn move(event: PointerEvent) {
   label = label_under(point)
   @pointed_label = if @press is none or label == @pointed_label { label } else { none }
 
-  if @is_dragging and point.is_over(point.nearest_peg()) { game.aim_stroke(point.nearest_peg()) }
+  if @is_dragging and point.is_over(point.nearest_peg()) { moves.aim_stroke(point.nearest_peg()) }
 }
 
 pub fn up(event: PointerEvent) {
@@ -129,12 +133,12 @@ pub fn up(event: PointerEvent) {
     return
   }
 
-  if game.stroke is none { return }
+  if moves.stroke is none { return }
   if released.is_drag {
-    game.aim_stroke(point_of(event).nearest_peg())
-    game.finish_stroke()
+    moves.aim_stroke(point_of(event).nearest_peg())
+    moves.finish_stroke()
   } else {
-    game.cancel_stroke()
+    moves.cancel_stroke()
     end_without_drag(released, event)
   }
 }
@@ -158,7 +162,7 @@ pub fn click(event: PointerEvent) {
     // A cloud is picked up by any part of it, but may be put down on a peg that it overhangs.
     toolbox.use_at(if toolbox.held is none { starting_peg(point) } else { point.nearest_peg() })
   } else if gutter_under(point) is some(gutter) {
-    game.take_down(gutter)
+    moves.take_down(gutter)
   } else {
     notice.show("To hang a gutter, drag downhill from a peg.")
   }
@@ -179,7 +183,7 @@ task abandon_on_blur {
 pub fn abandon_press() {
   @press = none
   toolbox.let_go()
-  game.cancel_stroke()
+  moves.cancel_stroke()
 }
 
 // A finger leaves as soon as it's lifted, which is just when the label can be seen.

@@ -1,7 +1,9 @@
 // The tool that the maker has in hand. The pointer and the keyboard both work it a peg at a time.
 import ./draft { Change }
+import ./editing
 import ./game
 import ./grid { Peg }
+import ./moves
 import ./notice
 import ./tool { Tool, thing_at }
 
@@ -26,7 +28,7 @@ task let_go_on_rebuilding {
 }
 
 pub fn choose(chosen: Tool) {
-  game.cancel_stroke()
+  moves.cancel_stroke()
   let_go()
   @tool = chosen
 }
@@ -50,9 +52,9 @@ pub fn change_at(peg: Peg) -> Change? {
 
 pub fn release_at(peg: Peg) {
   if change_at(peg) is some(change) {
-    game.change_draft(change)
+    editing.change_draft(change)
   } else if @tool == :remove {
-    game.refuse(:nothing_there)
+    editing.refuse(:nothing_there)
   }
 
   let_go()

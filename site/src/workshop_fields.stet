@@ -1,6 +1,7 @@
 // What the workshop's fields show. That differs from the draft until it's been taken, and what's
 // refused stays in its field, to be corrected.
 import ./draft { is_name }
+import ./editing
 import ./game
 import ./order_fields { Field, OrderFields, Typing }
 import ./town { House }
@@ -39,7 +40,7 @@ task follow_orders {
 
 pub fn type_name(text: Str) { @typed_name = text }
 
-pub fn enter_name() { game.change_draft(:rename(@name)) }
+pub fn enter_name() { editing.change_draft(:rename(@name)) }
 
 pub fn type_number(house: House, field: Field, typing: Typing) {
   @typed_orders.get_or_insert(house.name, OrderFields { order: house.order }).typed[field] = typing
@@ -47,18 +48,18 @@ pub fn type_number(house: House, field: Field, typing: Typing) {
 
 pub fn set_order(house: House) {
   change = fields_of(house).change_for(house.name) catch objection {
-    return game.refuse(objection)
+    return editing.refuse(objection)
   }
 
-  if game.change_draft(change) { _ = @typed_orders.swap_remove(house.name) }
+  if editing.change_draft(change) { _ = @typed_orders.swap_remove(house.name) }
 }
 
 pub fn order_what_arrives(house: House) {
-  if game.change_draft(:order_what_arrives(house.name)) {
+  if editing.change_draft(:order_what_arrives(house.name)) {
     _ = @typed_orders.swap_remove(house.name)
   }
 }
 
 pub fn start_over() {
-  if game.change_draft(:start_over) { @typed_name = none }
+  if editing.change_draft(:start_over) { @typed_name = none }
 }

@@ -2,9 +2,12 @@
 import ../game
 import ../geometry { height, placed_at, point_of, width }
 import ../grid { all_pegs }
+import ../hinting
 import ../keyboard
 import ../mix { Pigment }
+import ../moves
 import ../pointer
+import ../runoff
 import ../toolbox
 import ../town { Town }
 import ../wording
@@ -48,7 +51,9 @@ pub view Board() {
     <Gutters/>
     <Pegs town={@town}/>
     <Water/>
-    for i, house in @town.houses key i { <House house={house} water={game.water_at(house.roof)}/> }
+    for i, house in @town.houses key i {
+      <House house={house} water={runoff.water_at(house.roof)}/>
+    }
     for pigment in Pigment.all {
       <Cloud pigment={pigment} peg={@town.clouds.peg(pigment)}/>
     }
@@ -66,11 +71,11 @@ pub view Board() {
   <EnlargedGauge/>
   <p id="cursor-report" class="sr-only" role="status">
     if keyboard.is_in_use {
-      {wording.describe(game.shown, keyboard.cursor, game.water_at(keyboard.cursor))}
+      {wording.describe(moves.shown, keyboard.cursor, runoff.water_at(keyboard.cursor))}
     }
   </p>
   <p id="hint-report" class="sr-only" role="status">
-    if game.latest_hint is some(hint) { {wording.advise(hint)} }
+    if hinting.latest is some(hint) { {wording.advise(hint)} }
   </p>
 }
 

@@ -1,18 +1,19 @@
 // Labels that say how many buckets of each color a stream holds, wherever that changes.
 import widgets/floating
-import ../game
 import ../geometry { column_width, placed_at }
 import ../grid { Peg }
+import ../labels
 import ../pointer
+import ../runoff
 import ../wording
 import ./shapes { PigmentIcon, PigmentShape }
 
 pub view Gauges() {
-  for peg in game.labeled_pegs key placed_at(peg) { <Gauge peg={peg}/> }
+  for peg in labels.pegs key placed_at(peg) { <Gauge peg={peg}/> }
 }
 
 view Gauge(peg: Peg) {
-  live water = game.rainfall.at(peg)
+  live water = runoff.rainfall.at(peg)
   live cells = @water.pigments().map(pigment => (pigment, wording.buckets(@water.amount(pigment))))
   live cell_width = 13 + 10 * (@cells.map(((_, label)) => label.char_count()).max() else 0)
   live width = @cell_width * @cells.size
@@ -44,7 +45,7 @@ const above_gauge = floating.Placement { side: :top, align: :center, gap: 12 }
 
 pub view EnlargedGauge() {
   peg = pointer.enlarged_label else return
-  water = game.rainfall.at(peg)
+  water = runoff.rainfall.at(peg)
 
   <floating.Panel
     id="enlarged"

@@ -1,11 +1,12 @@
 // The gutters, and the marks that show what the pointer is about to do to them.
 import ../game
 import ../geometry { line_between, placed_at, point_of }
+import ../moves
 import ../pointer
 
 pub view Gutters() {
   // One path for them all makes their joints seamless.
-  live outline = game.shown.gutters.map(gutter => line_between(gutter.from, gutter.to())).join("")
+  live outline = moves.shown.gutters.map(gutter => line_between(gutter.from, gutter.to())).join("")
 
   <path class="shadow" d={@outline}/>
   <path class="rim" d={@outline}/>
@@ -14,7 +15,7 @@ pub view Gutters() {
 
 // Draws the middle of a gutter again, so that a crossing doesn't look like a junction.
 pub view Bridges() {
-  for i, gutter in game.shown.crossings() key i {
+  for i, gutter in moves.shown.crossings() key i {
     line = line_between(gutter.from, gutter.to())
     <path class="bridge-rim" d={line} pathLength="10"/>
     <path class="bridge" d={line} pathLength="10"/>
@@ -24,7 +25,7 @@ pub view Bridges() {
 pub view PointerMarks() {
   position = pointer.position else return
 
-  if pointer.is_dragging and game.stroke is some(stroke) {
+  if pointer.is_dragging and moves.stroke is some(stroke) {
     tip = point_of(stroke.tip())
     <path class="string" d="M{tip.x} {tip.y}L{position.x} {position.y}"/>
     <circle class="ring" transform={placed_at(stroke.tip())} r="13"/>

@@ -2,26 +2,28 @@
 import ../game
 import ../geometry { cross_radius, line_between, middle_of, placed_at }
 import ../grid { Peg }
+import ../hinting
+import ../moves
 
 // These go under the gutters. A mark is a glow along the whole length, since two gutters that cross
 // have the same middle.
 pub view Hints() {
-  for i, hint in game.hints key i {
+  for i, hint in hinting.shown key i {
     match hint {
-      :hang(gutter) => if not game.shown.gutters.has(gutter) {
+      :hang(gutter) => if not moves.shown.gutters.has(gutter) {
         <path class="outline hint" d={line_between(gutter.from, gutter.to())}/>
       }
       :take_down(gutter) => <path class="unwanted" d={line_between(gutter.from, gutter.to())}/>
     }
   }
-  if game.place == :numbered(1) and game.shown.gutters.is_empty() and game.hints.is_empty() {
+  if game.place == :numbered(1) and moves.shown.gutters.is_empty() and hinting.shown.is_empty() {
     <FirstStroke/>
   }
 }
 
 // These go over the gutters and their water.
 pub view HintCrosses() {
-  for i, gutter in game.marked_gutters key i {
+  for i, gutter in hinting.marked_gutters key i {
     middle = middle_of(gutter)
     <g class="strike" transform="translate({middle.x} {middle.y})">
       <circle r={cross_radius}/>

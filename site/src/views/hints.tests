@@ -1,6 +1,7 @@
 import random
 import test_tabs { BoundingBox, BrowserTab, css }
 import ../atlas
+import ../drafting
 import ../grid { Gutter, Slope, all_pegs }
 import ../plan { Plan }
 import ../playing { click_at, draw, let_it_rain, open_with, pixel, supply }
@@ -134,6 +135,15 @@ test "a mark stays in its own town, even if the next has the same gutter" {
   tab.click("Hint")
   playing.travel(tab, "2. Marmalade Row")
   expect tab.count(css(marks)) == 0 and report(tab) == ""
+}
+
+test "opening the link of the town that's on show puts its hints away" {
+  link = playing.link_for(drafting.ember_lane())
+  tab = test_tabs.open_tab(link)
+  tab.click("Hint")
+  expect tab.count(css(outlines)) == 1
+  tab.visit(link)
+  expect tab.count(css(outlines)) == 0 and report(tab) == ""
 }
 
 test "the first town acts out one length, and the rain falling from there to the Bakery" {

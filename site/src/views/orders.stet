@@ -1,6 +1,8 @@
 // What each house has ordered, beside what it's getting.
 import ../game
+import ../moves
 import ../paint { color_of }
+import ../runoff
 import ../tally { tally_of }
 import ../town { House }
 import ../weather
@@ -15,7 +17,7 @@ pub view Orders() {
 }
 
 view OrderCard(house: House) {
-  live water = game.water_at(house.roof)
+  live water = runoff.water_at(house.roof)
   live has_arrived = weather.has_reached(house.roof)
 
   <li class="order {house.order.judge(@water).name}">
@@ -39,7 +41,7 @@ view OrderCard(house: House) {
 }
 
 view Tally() {
-  live tally = tally_of(game.shown)
+  live tally = tally_of(moves.shown)
 
   <p class="tally">
     "Buckets to houses: {wording.buckets(@tally.delivered)}. "

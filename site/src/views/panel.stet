@@ -1,6 +1,9 @@
 // The controls and figures beside the board.
 import icons { Icon }
 import ../game
+import ../hinting
+import ../labels
+import ../moves
 import ../weather
 import ./orders { Orders }
 import ./sharing { CopyLink }
@@ -44,17 +47,17 @@ view Tools() {
     <button disabled={not game.history.can_redo()} on.click={game.step_forward()}>
       <Icon name={icons.redo_2}/>"Redo"
     </button>
-    <button disabled={game.plan.gutters.is_empty()} on.click={game.clear()}>
+    <button disabled={game.plan.gutters.is_empty()} on.click={moves.clear()}>
       <Icon name={icons.eraser}/>"Clear"
     </button>
     if game.puzzle is not none {
-      <button disabled={game.next_hint is none} on.click={game.show_hint()}>
+      <button disabled={hinting.next is none} on.click={hinting.show_next()}>
         <Icon name={icons.lightbulb}/>"Hint"
       </button>
     }
   </div>
   if game.best_plan is some(best) {
-    <button disabled={game.plan.has_same_gutters(best)} on.click={game.hang_best()}>
+    <button disabled={game.plan.has_same_gutters(best)} on.click={moves.hang_best()}>
       <Icon name={icons.trophy}/>"My best"
     </button>
   }
@@ -62,7 +65,7 @@ view Tools() {
 
 view Supply() {
   live limit = game.town.gutter_limit
-  live used = game.shown.gutters.size
+  live used = moves.shown.gutters.size
   live par = game.puzzle.map(puzzle => puzzle.par())
 
   <div class="supply">
@@ -80,12 +83,7 @@ view Supply() {
 
 view LabelSwitch() {
   <label>
-    <input
-      type="checkbox"
-      role="switch"
-      checked={game.hides_labels}
-      on.change={game.toggle_labels()}
-    />
+    <input type="checkbox" role="switch" checked={labels.are_hidden} on.change={labels.toggle()}/>
     "Hide labels"
   </label>
 }

@@ -9,6 +9,7 @@ import ../paint { color_of }
 import ../place { Place }
 import ../saves/progress
 import ../town_code { code_of }
+import ../travel
 import ./sharing { CopyLink }
 
 // A tile has to invent its town, so a map of hundreds would take seconds to open.
@@ -21,7 +22,7 @@ pub view TownMap(on.close) {
   var sheet = @towns.count(number => number < @current) / towns_per_sheet
 
   fn choose(place: Place) {
-    if place != game.place { game.travel_to(place) }
+    if place != game.place { travel.go_to(place) }
     on.close()
   }
 
@@ -72,7 +73,7 @@ view MadeTile(made: MadeTown, on.choose) {
       accept: "Remove",
       is_destructive: true,
     ) {
-      game.remove_town(made)
+      travel.remove_town(made)
     }
   }
 

@@ -1,6 +1,7 @@
 // The banner that appears when every house is satisfied.
 import icons { Icon }
 import ../game
+import ../travel
 import ../wording
 
 pub view Victory(par: Size) {
@@ -10,7 +11,7 @@ pub view Victory(par: Size) {
       <p>{wording.praise(game.plan.gutters.size, par)}</p>
     </div>
     if game.place is :numbered(number) {
-      <button class="primary" on.click={game.travel_to(:numbered(number + 1))}>
+      <button class="primary" on.click={travel.go_to(:numbered(number + 1))}>
         "Next town" <Icon name={icons.arrow_right}/>
       </button>
     }

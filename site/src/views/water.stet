@@ -1,15 +1,15 @@
 // The rain on its way down. A stream has the color of its mixture, and is wider if it carries more.
-import ../game
 import ../geometry { line_between }
 import ../mix { Mix, drops_per_cloud }
 import ../paint { color_of }
+import ../runoff
 import ../streams { Stream }
 import ../weather
 import ./gutters { Bridges }
 
 // Where two gutters cross, the one that slopes left goes over the other.
 pub view Water() {
-  live running = game.streams.filter(stream => weather.has_reached(stream.course.from))
+  live running = runoff.streams.filter(stream => weather.has_reached(stream.course.from))
 
   <Streams streams={@running.filter(stream => stream.course.slope != :left)}/>
   <Bridges/>

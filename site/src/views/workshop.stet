@@ -1,8 +1,8 @@
 // The workshop's own controls.
 import icons { Icon }
 import ../draft { Draft, most_spare }
+import ../editing
 import ../finishing
-import ../game
 import ../waste { useful_gutters }
 import ../workshop_fields
 
@@ -22,7 +22,7 @@ pub view DraftDetails(draft: Draft) {
     </label>
     <label>
       "Spare lengths"
-      <select value={draft.spare} on.change={game.change_draft(:set_spare(value))}>
+      <select value={draft.spare} on.change={editing.change_draft(:set_spare(value))}>
         for spare in 0..=most_spare { <option value="{spare}">"{spare}"</option> }
       </select>
     </label>
