@@ -37,13 +37,13 @@ pub view Board() {
     on.keydown={keyboard.press(event, keyboard.hillside_commands)}
     on.pointerdown={
       keyboard.put_away()
-      pointer.down(event)
+      pointer.on_down(event)
     }
-    on.pointermove={pointer.move(event)}
-    on.pointerup={pointer.up(event)}
-    on.click={pointer.click(event)}
-    on.pointercancel={pointer.cancel(event)}
-    on.pointerleave={pointer.leave(event)}
+    on.pointermove={pointer.on_move(event)}
+    on.pointerup={pointer.on_up(event)}
+    on.click={pointer.on_click(event)}
+    on.pointercancel={pointer.on_cancel(event)}
+    on.pointerleave={pointer.on_leave(event)}
   >
     <Scenery is_sunny={game.is_won}/>
     for i, chimney in @town.chimneys key i { <Chimney chimney={chimney}/> }

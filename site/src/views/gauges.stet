@@ -3,7 +3,6 @@ import widgets/floating
 import ../geometry { column_width, placed_at }
 import ../grid { Peg }
 import ../labels
-import ../pointer
 import ../runoff
 import ../wording
 import ./shapes { PigmentIcon, PigmentShape }
@@ -22,7 +21,7 @@ view Gauge(peg: Peg) {
   // A long gauge shrinks to fit its column, or it would cover its neighbor's figures.
   live scale = min(1.0, (column_width - 1.0) / F64(@frame_width))
 
-  <g class="gauge" class.chosen={pointer.enlarged_label == peg} transform={placed_at(peg)}>
+  <g class="gauge" class.chosen={labels.enlarged == peg} transform={placed_at(peg)}>
     <g transform="translate(0 -7) scale({@scale}) translate({-@width / 2} 2)">
       <rect class="frame" x="-2" y="-2" width={@frame_width} height="26" rx="7"/>
       for i, (pigment, label) in @cells key i {
@@ -44,7 +43,7 @@ view Gauge(peg: Peg) {
 const above_gauge = floating.Placement { side: :top, align: :center, gap: 12 }
 
 pub view EnlargedGauge() {
-  peg = pointer.enlarged_label else return
+  peg = labels.enlarged else return
   water = runoff.rainfall.at(peg)
 
   <floating.Panel
@@ -54,7 +53,7 @@ pub view EnlargedGauge() {
     placement={above_gauge}
   >
     // A tap puts it away, and doesn't reach the gutters that it hides.
-    <button class="plain amounts" on.click={pointer.close_label()}>
+    <button class="plain amounts" on.click={labels.close()}>
       for pigment in water.pigments() {
         <span class={pigment.name}>
           <PigmentIcon pigment={pigment}/>
