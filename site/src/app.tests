@@ -1,5 +1,5 @@
-import test_tabs { BrowserTab, css, open_blank_tab, wait }
-import ./playing { let_it_rain, open_town, solve_first_town }
+import test_tabs { css, wait }
+import ./playing { board, let_it_rain, open_touch_screen, open_town, solve_first_town }
 
 with test_tabs
 
@@ -60,17 +60,9 @@ test "the page fits a small phone, and a win is in sight there" {
   expect banner.y + banner.height <= 640.0
 }
 
-fn open_phone(width: Int, height: Int) -> BrowserTab {
-  tab = open_blank_tab()
-  tab.add_touch_screen()
-  tab.resize(width, height)
-  tab.visit("/")
-  tab
-}
-
 test "on a phone that's on its side, a thumb can scroll past the board to the buttons" {
   set_time_limit(120s)
-  tab = open_phone(667, 375)
+  tab = open_touch_screen(667, height: 375)
   page = css("main")
   for _ in 0..3 {
     scrolled = -tab.bounding_box(page).y
@@ -87,11 +79,11 @@ test "on a phone that's on its side, a thumb can scroll past the board to the bu
 test "on a touch screen of any shape, the board leaves a finger room to scroll" {
   set_time_limit(120s)
   finger = 44.0
-  tab = open_phone(320, 568)
+  tab = open_touch_screen(320, height: 568)
   for width in [320, 390, 568, 667, 740, 832, 844, 1024, 1366] {
     for height in [280, 360, 430, 568, 667, 740, 1024] {
       tab.resize(width, height)
-      picture = tab.bounding_box(playing.board)
+      picture = tab.bounding_box(board)
       expect picture.height + finger <= F64(height)
         or picture.x + picture.width + finger <= F64(width)
       expect not tab.overflows_horizontally(css("html"))

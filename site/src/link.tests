@@ -1,7 +1,7 @@
-import test_tabs { css, open_blank_tab, open_tab, role }
+import test_tabs { css, open_blank_tab, open_tab }
 import ./drafting { ember_lane }
 import ./playing {
-  draw, gutter_path, heading, let_it_rain, link_for, made_towns, saves, supply, travel,
+  draw, gutter_path, heading, let_it_rain, link_for, made_towns, remove_town, saves, supply, travel,
 }
 import ./racing { Write, deliver, tab_beside, writes_of }
 
@@ -107,12 +107,7 @@ test "a link that two tabs open at once is listed once, and stays removed" {
     expect heading(tab) == "Ember Lane" and made_towns(tab) == ["Ember Lane: Still gray"]
   }
 
-  removal = writes_of(tabs[0], () => {
-    tabs[0].click("Towns")
-    tabs[0].click("Remove Ember Lane")
-    tabs[0].click(role(:button, "Remove"))
-  })
-
+  removal = writes_of(tabs[0], () => remove_town(tabs[0], "Ember Lane"))
   deliver(tabs[1], removal)
   for tab in tabs {
     expect heading(tab) == "First Drops"

@@ -1,6 +1,6 @@
 // Steps and questions that the page's tests share. A peg is written as (column, row).
 import json
-import test_tabs { BrowserTab, css, open_blank_tab, wait }
+import test_tabs { BrowserTab, css, open_blank_tab, role, wait }
 import ./draft { Draft }
 import ./drafting { finished }
 import ./grid { Gutter }
@@ -8,6 +8,9 @@ import ./sketch { sketch_of }
 import ./town_code { code_of }
 
 pub const board = css("#board")
+
+// The tests spell out each sentence for themselves, apart from the page's wording.
+pub const partly_read = "Part of your saved game couldn't be read, but the rest has been kept."
 
 // Where a place on the grid is in the picture, worked out without the page's own geometry.
 pub fn pixel(column: F64, row: F64) -> (F64, F64) { (60.0 + 80.0 * column, 100.0 + 54.0 * row) }
@@ -36,7 +39,7 @@ pub fn click_at(tab: BrowserTab, column: F64, row: F64) {
   tab.pointer_up()
 }
 
-pub fn open_touch_screen(width: Int, height: Int = 800, browser: Str = "tab") -> BrowserTab {
+pub fn open_touch_screen(width: Int = 1280, height: Int = 800, browser: Str = "tab") -> BrowserTab {
   tab = open_blank_tab(browser: browser)
   tab.add_touch_screen()
   tab.resize(width, height)
@@ -52,6 +55,8 @@ pub fn slide(tab: BrowserTab, column: F64, row: F64, offsets: [(F64, F64)]) {
   for (right, down) in offsets { tab.finger_move(board, x + right * scale, y + down * scale) }
   tab.finger_up()
 }
+
+pub fn tap_at(tab: BrowserTab, column: F64, row: F64) { slide(tab, column, row, []) }
 
 pub fn supply(tab: BrowserTab) -> Text { tab.texts(css(".supply strong")).join("") }
 
@@ -129,6 +134,19 @@ pub fn made_towns(tab: BrowserTab) -> List<Text> {
 // Clicks a button of one of the map's made towns, which are counted from 1.
 pub fn click_made_town(tab: BrowserTab, position: Int, button: Str = ".tile") {
   tab.click(css(".made-town:nth-child({position}) {button}"))
+}
+
+// The position tells apart towns that have the same name.
+pub fn remove_town(tab: BrowserTab, name: Str, position: Int? = none) {
+  tab.click("Towns")
+  if position is some(nth) {
+    click_made_town(tab, nth, "[aria-label='Remove {name}']")
+  } else {
+    tab.click("Remove {name}")
+  }
+
+  tab.click(role(:button, "Remove"))
+  tab.click("Close")
 }
 
 // The path and the fragment of the link that was copied last.

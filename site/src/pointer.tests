@@ -1,8 +1,8 @@
 import random
-import test_tabs { BrowserTab, css, open_blank_tab, open_tab, wait }
+import test_tabs { BrowserTab, css, open_tab, wait }
 import ./playing {
-  board, click_at, drag_through, draw, gutter_path, let_it_rain, open_touch_screen, open_workshop,
-  pixel, saves, slide, supply,
+  board, click_at, drag_through, draw, gutter_path, let_it_rain, open_touch_screen, open_town,
+  open_workshop, pixel, saves, slide, supply, tap_at, travel,
 }
 
 with test_tabs
@@ -70,9 +70,7 @@ test "Escape abandons a drag" {
 }
 
 test "an interrupted touch hangs nothing, and a second finger is ignored" {
-  tab = open_blank_tab()
-  tab.add_touch_screen()
-  tab.visit("/")
+  tab = open_touch_screen()
   (start, end, elsewhere) = (pixel(4.0, 0.0), pixel(4.0, 1.0), pixel(7.0, 4.0))
   tab.finger_down(board, start.0, start.1)
   tab.finger_move(board, end.0, end.1)
@@ -88,7 +86,7 @@ test "an interrupted touch hangs nothing, and a second finger is ignored" {
 }
 
 test "a drag stops at a chimney, and when the gutter runs out" {
-  tab = playing.open_town(5)
+  tab = open_town(5)
   draw(tab, [(1, 0), (1, 4)])
   expect supply(tab) == "2 of 8 lengths used" and tab.is_visible("A chimney is in the way.")
   draw(tab, [(0, 0), (0, 9)])
@@ -114,9 +112,7 @@ test "leaving the window abandons a drag" {
 }
 
 test "a second finger that moves doesn't steer the first one's stroke" {
-  tab = open_blank_tab()
-  tab.add_touch_screen()
-  tab.visit("/")
+  tab = open_touch_screen()
   (start, end) = (pixel(4.0, 0.0), pixel(4.0, 1.0))
   (other_start, other_end) = (pixel(7.0, 2.0), pixel(7.0, 4.0))
   tab.finger_down(board, start.0, start.1)
@@ -144,16 +140,9 @@ test "a double click takes down the gutter under it, and not its neighbor too" {
 }
 
 test "quick taps on neighboring gutters take down each of them" {
-  tab = open_blank_tab()
-  tab.add_touch_screen()
-  tab.visit("/")
+  tab = open_touch_screen()
   draw(tab, [(3, 0), (3, 3)])
-  for row in [0.8, 1.2] {
-    (x, y) = pixel(3.0, row)
-    tab.finger_down(board, x, y)
-    tab.finger_up()
-  }
-
+  for row in [0.8, 1.2] { tap_at(tab, 3.0, row) }
   expect gutter_path(tab) == "M300 208L300 262"
 }
 
@@ -248,7 +237,7 @@ test "on a small screen, a mouse that moves 9 pixels is still dragging" {
 
 test "a double tap on a town's tile doesn't take down the gutter behind it, even if it slips" {
   tab = open_touch_screen(390)
-  playing.travel(tab, "3. Two Forks")
+  travel(tab, "3. Two Forks")
   wait(1s)
   draw(tab, [(3, 0), (3, 4)])
   tab.click("Towns")

@@ -3,12 +3,12 @@
 // here each gets a browser to itself, and the test says when the writes arrive.
 import json
 import random
-import test_tabs { BrowserTab, open_blank_tab, role }
+import test_tabs { BrowserTab, open_blank_tab, open_tab }
 import ./drafting { ember_lane, finished }
 import ./grid { Gutter }
 import ./playing {
-  board, click_at, draw, first_score, gutter_path, let_it_rain, link_for, made_towns, saves,
-  solve_first_town, supply, travel,
+  board, click_at, draw, first_score, gutter_path, let_it_rain, link_for, made_towns, open_draft,
+  open_workshop, remove_town, saves, solve_first_town, supply, travel,
 }
 import ./town_code { code_of }
 
@@ -75,9 +75,7 @@ fn writes_of_deed(origin: BrowserTab, deed: Deed, name: Str) -> List<Write> {
     }
     :remove(town) => {
       tab.visit("/")
-      tab.click("Towns")
-      tab.click("Remove {town}")
-      tab.click(role(:button, "Remove"))
+      remove_town(tab, town)
     }
     :win_town_1 => {
       tab.visit("/")
@@ -148,7 +146,7 @@ test "what's done at the same instant in different towns all stands" {
 }
 
 fn go_to(tab: BrowserTab, place: Str) {
-  if place == "Workshop" { playing.open_workshop(tab) } else { travel(tab, place) }
+  if place == "Workshop" { open_workshop(tab) } else { travel(tab, place) }
 }
 
 fn gutters_and_history(tab: BrowserTab) -> (Text, Bool, Bool) {
@@ -167,7 +165,7 @@ test "wherever a tab is left raining, and however late it is, the player's tab i
   )
 
   // Each town that's watched is solved, with lengths to spare, and its win hasn't been seen yet.
-  player = playing.open_draft(ember_lane())
+  player = open_draft(ember_lane())
   for town in ["Ash", "Birch"] {
     player.visit(link_for(ember_lane(town)))
     draw(player, [(1, 0), (2, 1)])
@@ -207,7 +205,7 @@ test "wherever a tab is left raining, and however late it is, the player's tab i
 
 test "a slow tab's longer win never replaces a shorter one" {
   set_time_limit(120s)
-  player = test_tabs.open_tab("/")
+  player = open_tab("/")
   solve_first_town(player)
   draw(player, [(0, 0), (0, 1)])
   slow = tab_beside(player, "slow")

@@ -1,12 +1,12 @@
 import json
-import test_tabs { BrowserTab, css, open_blank_tab, open_tab, role }
-import ./saves/older/forms { Shelf, Visit }
+import test_tabs { BrowserTab, css, open_blank_tab, open_tab }
 import ./drafting { ember_lane, finished, unsolvable_code }
 import ./grid { Gutter }
 import ./playing {
   click_made_town, copied_link, draw, first_score, gutter_path, heading, let_it_rain, link_for,
-  made_towns, saves, supply, travel,
+  made_towns, partly_read, remove_town, saves, supply, travel,
 }
+import ./saves/older/forms { Shelf, Visit }
 import ./town_code { code_of }
 
 with test_tabs
@@ -48,9 +48,8 @@ test "a town is only removed after a yes, and every tab that had it open goes to
   click_made_town(tab, 2, remove_button)
   tab.click("Cancel")
   expect saves(tab) == before and supply(other) == "1 of 3 lengths used"
-  click_made_town(tab, 2, remove_button)
-  tab.click(role(:button, "Remove"))
   tab.click("Close")
+  remove_town(tab, "Ember Lane", position: 2)
   expect heading(tab) == "First Drops" and heading(other) == "First Drops"
   tab.reload()
   expect heading(tab) == "First Drops" and made_towns(tab) == ["Ember Lane: ★ Solved in 1"]
@@ -66,10 +65,7 @@ test "removing a town that isn't open leaves the player where they are" {
   set_time_limit(120s)
   tab = two_ember_lanes()
   draw(tab, [(4, 0), (4, 1)])
-  tab.click("Towns")
-  click_made_town(tab, 1, remove_button)
-  tab.click(role(:button, "Remove"))
-  tab.click("Close")
+  remove_town(tab, "Ember Lane", position: 1)
   expect tab.is_enabled("Undo")
   tab.reload()
   expect tab.texts(css(".minimum")) == ["4+"] and gutter_path(tab) == "M380 100L380 154"
@@ -88,8 +84,6 @@ test "on a phone, Remove's question shows all of a long name that has no spaces"
   (outer, inner) = (tab.bounding_box(box), tab.bounding_box(question))
   expect 0.0 <= outer.x <= inner.x and inner.x + inner.width <= outer.x + outer.width <= 390.0
 }
-
-const partly_read = "Part of your saved game couldn't be read, but the rest has been kept."
 
 test "damage to a made town's gutter or code costs only that, and the player is told once" {
   set_time_limit(120s)

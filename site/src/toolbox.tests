@@ -1,8 +1,8 @@
-import test_tabs { BrowserTab, css, open_blank_tab, wait }
+import test_tabs { BrowserTab, css, wait }
 import ./drafting { drafted, orange_gutters }
 import ./playing {
-  board, click_at, drag_through, draw, gutter_path, open_draft, open_workshop, pixel, saves, supply,
-  travel,
+  board, click_at, drag_through, draw, gutter_path, open_draft, open_touch_screen, open_workshop,
+  pixel, saves, supply, tap_at, travel,
 }
 
 with test_tabs
@@ -81,10 +81,7 @@ test "a mouse moves and removes things, and sees where they'll go" {
 
 test "a finger builds by taps or by drags" {
   set_time_limit(120s)
-  tab = open_blank_tab()
-  tab.add_touch_screen()
-  tab.resize(340, 800)
-  tab.visit("/")
+  tab = open_touch_screen(340)
   open_workshop(tab)
   taps: List<(Text, List<(F64, F64)>)> = [
     ("House", [(2.0, 5.0)]),
@@ -96,9 +93,7 @@ test "a finger builds by taps or by drags" {
     tab.tap(tool)
     for (column, row) in pegs {
       wait(1s)
-      (x, y) = pixel(column, row)
-      tab.finger_down(board, x, y)
-      tab.finger_up()
+      tap_at(tab, column, row)
     }
   }
 

@@ -1,16 +1,15 @@
 import json
-import test_tabs { BrowserTab, css, open_blank_tab, open_tab, role }
+import test_tabs { BrowserTab, css, open_blank_tab, open_tab }
 import ../drafting { ember_lane, finished, unsolvable_code }
 import ../grid { Gutter }
 import ../playing {
-  board, draw, first_score, gutter_path, gutters_key, heading, let_it_rain, solve_first_town,
-  travel, link_for, made_towns, open_draft, open_workshop, supply,
+  board, draw, first_score, gutter_path, gutters_key, heading, let_it_rain, link_for, made_towns,
+  open_draft, open_workshop, partly_read, remove_town, solve_first_town, supply, travel,
 }
 import ../town_code { code_of }
 
 with test_tabs
 
-const partly_read = "Part of your saved game couldn't be read, but the rest has been kept."
 const not_saved = "Your changes couldn't be saved on this device."
 
 fn open_links(names: [Str]) -> BrowserTab {
@@ -22,13 +21,7 @@ fn open_links(names: [Str]) -> BrowserTab {
 test "made towns are listed in the order that they were added" {
   set_time_limit(120s)
   tab = open_links(["Elm", "Dogwood", "Cedar"])
-  tab.click("Towns")
-  for name in ["Elm", "Dogwood"] {
-    tab.click("Remove {name}")
-    tab.click(role(:button, "Remove"))
-  }
-
-  tab.click("Close")
+  for name in ["Elm", "Dogwood"] { remove_town(tab, name) }
   for name in ["Birch", "Ash", "Cedar"] { tab.visit(link_for(ember_lane(name))) }
   tab.reload()
   expect made_towns(tab) == ["Cedar: Still gray", "Birch: Still gray", "Ash: Still gray"]
@@ -157,9 +150,7 @@ test "a town in an older save is removed with its progress, old and new" {
   travel(tab, "Ember Lane")
   draw(tab, [(1, 0), (2, 1)])
   let_it_rain(tab)
-  tab.click("Towns")
-  tab.click("Remove Ember Lane")
-  tab.click(role(:button, "Remove"))
+  remove_town(tab, "Ember Lane")
   tab.reload()
   expect made_towns(tab) == []
   tab.visit(link_for(ember_lane()))

@@ -1,14 +1,14 @@
 import json
 import random
-import test_tabs { css, open_tab, wait }
-import ../drafting
+import test_tabs { css, open_blank_tab, open_tab, wait }
+import ../drafting { ember_lane }
 import ../playing {
-  click_at, drag_through, draw, first_score, gutter_path, let_it_rain, open_save, open_town,
-  solve_first_town, supply, travel,
+  click_at, drag_through, draw, first_score, gutter_path, heading, let_it_rain, link_for, open_save,
+  open_town, partly_read, solve_first_town, supply, travel,
 }
+import ../tour { tour }
 import ./older/forms { Progress, Visit }
 import ./salvage { read_whole }
-import ../tour { tour }
 
 with test_tabs
 
@@ -136,7 +136,6 @@ const red_aside = `{"from":{"column":1,"row":0},"slope":"right"}`
 const blue_aside = `{"from":{"column":7,"row":0},"slope":"left"}`
 const off_the_hill = `{"from":{"column":0,"row":0},"slope":"left"}`
 
-const partly_read = "Part of your saved game couldn't be read, but the rest has been kept."
 const not_read = "Your saved game couldn't be read, so you're starting over."
 
 test "one bad gutter in a save costs only that gutter, and the player is told once" {
@@ -177,10 +176,10 @@ test "a save with nothing to read starts the game over, and the player is told o
 }
 
 test "a save with nothing to read starts the game over, even if the page opens on a link" {
-  tab = test_tabs.open_blank_tab()
+  tab = open_blank_tab()
   tab.store(:local, "progress", "\{")
-  tab.visit(playing.link_for(drafting.ember_lane()))
-  expect playing.heading(tab) == "Ember Lane"
+  tab.visit(link_for(ember_lane()))
+  expect heading(tab) == "Ember Lane"
   expect tab.count(css(".toast")) == 1 and tab.is_visible(not_read)
 }
 
@@ -245,7 +244,7 @@ test "a town whose number is damaged into the largest there is doesn't take the 
 test "when storage is too full to mend a save, the player is still told only once" {
   set_time_limit(120s)
   damaged = `{"last_town":2,"visits":[[1,{"best":2}],[2,7]]}`
-  tab = test_tabs.open_blank_tab()
+  tab = open_blank_tab()
   tab.store(:local, "progress", damaged)
   tab.set_storage_full(true)
   tab.visit("/")

@@ -1,8 +1,11 @@
 import random
-import test_tabs { BrowserTab, css, open_blank_tab, open_tab, wait }
+import test_tabs { BrowserTab, css, open_tab, wait }
 import ../grid { Gutter, Peg, Slope }
 import ../plan { Plan }
-import ../playing { board, click_at, drag_through, draw, let_it_rain, pixel, store_gutters, supply }
+import ../playing {
+  board, click_at, drag_through, draw, let_it_rain, open_touch_screen, open_with, pixel, save_with,
+  store_gutters, supply, tap_at,
+}
 import ../tour { tour }
 
 with test_tabs
@@ -67,19 +70,11 @@ const terrace_forks: List<Gutter> = [
 const amounts = css("#enlarged strong")
 
 fn rain_on_phone(town: Int, gutters: List<Gutter>) -> BrowserTab {
-  tab = open_blank_tab()
-  tab.add_touch_screen()
-  tab.resize(390, 800)
-  tab.store(:local, "progress", playing.save_with(town, gutters))
-  tab.visit("/")
+  tab = open_touch_screen(390)
+  tab.store(:local, "progress", save_with(town, gutters))
+  tab.reload()
   let_it_rain(tab)
   tab
-}
-
-fn tap_at(tab: BrowserTab, column: F64, row: F64) {
-  (x, y) = pixel(column, row)
-  tab.finger_down(board, x, y)
-  tab.finger_up()
 }
 
 test "on a phone, a tap shows a label at the size of ordinary text, and changes no gutter" {
@@ -128,7 +123,7 @@ test "a tap at either end of any label shows what it says, within the screen" {
 
 test "a mouse reads a label by resting on it, and can still drag from there" {
   set_time_limit(120s)
-  tab = playing.open_with(12, terrace_forks)
+  tab = open_with(12, terrace_forks)
   let_it_rain(tab)
   playing.point(tab, 4.0, 6.0)
   expect tab.texts(amounts) == ["1½ red", "1½ yellow", "2 blue"] and tab.count(css(".doomed")) == 0

@@ -1,11 +1,12 @@
 import random
-import test_tabs { BrowserTab, css, open_tab, role }
+import test_tabs { BrowserTab, css, open_tab }
 import ../draft { Change }
 import ../drafting { code_with_waste, drafted, ember_lane, orange_gutters, two_roofs }
 import ../grid { Gutter, Peg }
 import ../playing {
-  click_at, click_made_town, copied_link, draw, first_score, gutter_path, heading, let_it_rain,
-  link_for, made_towns, name_town, open_draft, open_workshop, readiness, supply, travel, wants,
+  board, click_at, click_made_town, copied_link, draw, first_score, gutter_path, gutters_key,
+  heading, let_it_rain, link_for, made_towns, name_town, open_draft, open_workshop, partly_read,
+  readiness, remove_town, solve_first_town, supply, travel, wants,
 }
 
 with test_tabs
@@ -173,7 +174,7 @@ test "whatever is typed or refused first, Finish gives what the fields show, or 
         3 => tab.type(minimum_field, ["4", "8", "25"][rng.below(3)])
         4 => tab.click("Set order")
         5 => tab.click("Order what arrives")
-        6 => tab.press_in(playing.board, "ctrl+z")
+        6 => tab.press_in(board, "ctrl+z")
         else => draw(tab, [(3, 4), (3, 1)])
       }
     }
@@ -314,10 +315,7 @@ test "a draft that's changed and finished again is a second town, which leaves t
   expect wants(tab) == "Wants pure red, at least 4 buckets"
   tab.visit(link_for(ember_lane()))
   expect made_towns(tab) == ["Ember Lane: ★ Solved in 1", "Ember Lane: Still gray"]
-  tab.click("Towns")
-  click_made_town(tab, 2, "[aria-label^=Remove]")
-  tab.click(role(:button, "Remove"))
-  tab.click("Close")
+  remove_town(tab, "Ember Lane", position: 2)
   expect made_towns(tab) == ["Ember Lane: ★ Solved in 1"]
   expect wants(tab) == "Wants pure red, at least 8 buckets" and supply(tab) == "1 of 3 lengths used"
 }
@@ -342,8 +340,6 @@ test "clicking about the workshop at random breaks nothing" {
   open_draft(ember_lane()).run_random_steps(60)
 }
 
-const partly_read = "Part of your saved game couldn't be read, but the rest has been kept."
-
 test "a name that looks like a save or like markup is only a name, even when a save is damaged" {
   set_time_limit(120s)
   name = `[2,{"best":1}] <b>é`
@@ -355,8 +351,8 @@ test "a name that looks like a save or like markup is only a name, even when a s
   tab.click("Copy link")
   expect heading(tab) == name and heading(open_tab(copied_link(tab), browser: "friend")) == name
   travel(tab, "1. First Drops")
-  playing.solve_first_town(tab)
-  key = playing.gutters_key("1")
+  solve_first_town(tab)
+  key = gutters_key("1")
   damaged = (tab.stored(:local, key) else "").replace(`"slope":"left"}`, `"slope":"le`)
   tab.store(:local, key, damaged, is_heard: false)
   tab.reload()
