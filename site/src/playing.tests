@@ -74,14 +74,22 @@ pub fn wall_color(tab: BrowserTab, house: Str) -> Text {
 // The key that holds the gutters that hang in a town, by its number or its code.
 pub fn gutters_key(town: Str) -> Text { "entry/gutters/{town}" }
 
-pub fn open_save(text: Str) -> BrowserTab {
+// These two save what another tab would.
+pub fn store_last_town(tab: BrowserTab, number: Int) {
+  tab.store(:local, "progress", "\{\"last_town\":{number}}")
+}
+
+pub fn store_gutters(tab: BrowserTab, town: Int, gutters: List<Gutter>) {
+  tab.store(:local, gutters_key("{town}"), json.encode(gutters))
+}
+
+pub fn open_town(number: Int, gutters: List<Gutter> = []) -> BrowserTab {
   tab = open_blank_tab()
-  tab.store(:local, "progress", text)
+  store_last_town(tab, number)
+  if not gutters.is_empty() { store_gutters(tab, number, gutters) }
   tab.visit("/")
   tab
 }
-
-pub fn open_town(number: Int) -> BrowserTab { open_save("\{\"last_town\":{number}}") }
 
 pub fn travel(tab: BrowserTab, town: Str) {
   tab.click("Towns")
@@ -95,23 +103,19 @@ pub fn first_score(tab: BrowserTab) -> Text {
   scores[0]
 }
 
-// Replaces the save with one that has only these gutters, as another tab might.
-pub fn store_gutters(tab: BrowserTab, town: Int, gutters: List<Gutter>) {
-  tab.store(:local, "progress", "\{\"visits\":[[{town},\{\"gutters\":{json.encode(gutters)}}]]}")
-}
-
-pub fn save_with(town: Int, gutters: List<Gutter>) -> Text {
-  "\{\"last_town\":{town},\"visits\":[[{town},\{\"gutters\":{json.encode(gutters)}}]]}"
-}
-
-pub fn open_with(town: Int, gutters: List<Gutter>) -> BrowserTab {
-  open_save(save_with(town, gutters))
-}
-
 pub fn solve_first_town(tab: BrowserTab) {
   draw(tab, [(1, 0), (2, 1)])
   draw(tab, [(7, 0), (6, 1)])
 }
+
+// Town 1 takes two lengths at par.
+pub fn win_in_three(tab: BrowserTab) {
+  solve_first_town(tab)
+  draw(tab, [(6, 1), (6, 2)])
+  let_it_rain(tab)
+}
+
+pub const three_lengths = "M140 100L220 154M620 100L540 154M540 154L540 208"
 
 pub fn heading(tab: BrowserTab) -> Text { tab.texts(css("main > header h2")).join("") }
 
@@ -164,7 +168,7 @@ pub fn open_workshop(tab: BrowserTab) {
 pub fn open_draft(draft: Draft) -> BrowserTab {
   tab = open_blank_tab()
   tab.store(:local, "draft", json.encode(sketch_of(draft)))
-  tab.store(:local, "made_towns", `{"last":"workshop"}`)
+  tab.store(:local, "entry/last_choice", `"workshop"`)
   tab.visit("/")
   tab
 }

@@ -133,26 +133,3 @@ test "damage that a move is about to replace is put aside first" {
   expect tab.is_visible(partly_read) and tab.stored(:local, "{gutters_key("1")}.unread") == "[x"
   expect gutter_path(tab) == "M380 100L380 154"
 }
-
-test "numbered towns that were played since outlast an older save that can't be read at all" {
-  tab = open_tab("/")
-  tab.press_in(board, "s")
-  tab.store(:local, "progress", "\{", is_heard: false)
-  tab.reload()
-  expect tab.is_visible(partly_read) and supply(tab) == "1 of 22 lengths used"
-}
-
-test "a town in an older save is removed with its progress, old and new" {
-  set_time_limit(120s)
-  code = code_of(finished(ember_lane()))
-  tab = open_tab("/")
-  tab.store(:local, "made_towns", "\{\"visits\":\{\"{code}\":\{\"best\":3}}}")
-  travel(tab, "Ember Lane")
-  draw(tab, [(1, 0), (2, 1)])
-  let_it_rain(tab)
-  remove_town(tab, "Ember Lane")
-  tab.reload()
-  expect made_towns(tab) == []
-  tab.visit(link_for(ember_lane()))
-  expect made_towns(tab) == ["Ember Lane: Still gray"] and supply(tab) == "0 of 3 lengths used"
-}

@@ -3,8 +3,8 @@ import test_tabs { BrowserTab, css, open_tab, wait }
 import ../grid { Gutter, Peg, Slope }
 import ../plan { Plan }
 import ../playing {
-  board, click_at, drag_through, draw, let_it_rain, open_touch_screen, open_with, pixel, save_with,
-  store_gutters, supply, tap_at,
+  board, click_at, drag_through, draw, let_it_rain, open_touch_screen, open_town, pixel,
+  store_gutters, store_last_town, supply, tap_at,
 }
 import ../tour { tour }
 
@@ -71,7 +71,8 @@ const amounts = css("#enlarged strong")
 
 fn rain_on_phone(town: Int, gutters: List<Gutter>) -> BrowserTab {
   tab = open_touch_screen(390)
-  tab.store(:local, "progress", save_with(town, gutters))
+  store_last_town(tab, town)
+  store_gutters(tab, town, gutters)
   tab.reload()
   let_it_rain(tab)
   tab
@@ -123,7 +124,7 @@ test "a tap at either end of any label shows what it says, within the screen" {
 
 test "a mouse reads a label by resting on it, and can still drag from there" {
   set_time_limit(120s)
-  tab = open_with(12, terrace_forks)
+  tab = open_town(12, gutters: terrace_forks)
   let_it_rain(tab)
   playing.point(tab, 4.0, 6.0)
   expect tab.texts(amounts) == ["1½ red", "1½ yellow", "2 blue"] and tab.count(css(".doomed")) == 0

@@ -1,10 +1,12 @@
 import random
-import test_tabs { BoundingBox, BrowserTab, css }
+import test_tabs { BoundingBox, BrowserTab, css, open_tab }
 import ../atlas
-import ../drafting
+import ../drafting { ember_lane }
 import ../grid { Gutter, Slope, all_pegs }
 import ../plan { Plan }
-import ../playing { click_at, draw, let_it_rain, open_with, pixel, supply }
+import ../playing {
+  board, click_at, draw, gutter_path, let_it_rain, link_for, open_town, pixel, supply, travel,
+}
 import ../puzzle { is_solved }
 
 with test_tabs
@@ -49,7 +51,7 @@ fn hang(tab: BrowserTab, gutter: Gutter) {
 fn report(tab: BrowserTab) -> Text { tab.texts(css("#hint-report[role=status]")).join("") }
 
 test "with nothing left to outline, Hint marks the gutter that's in the way" {
-  tab = open_with(1, dry_dairy)
+  tab = open_town(1, gutters: dry_dairy)
   expect tab.is_enabled("Hint")
   tab.click("Hint")
   expect drawn(tab, marks) == [Gutter(4, 0, :right)] and tab.count(css(outlines)) == 0
@@ -63,12 +65,12 @@ test "with nothing left to outline, Hint marks the gutter that's in the way" {
 }
 
 test "Hint has nothing to add to another way of meeting par" {
-  expect open_with(1, [Gutter(1, 0, :right), Gutter(7, 0, :left)]).is_disabled("Hint")
+  expect open_town(1, gutters: [Gutter(1, 0, :right), Gutter(7, 0, :left)]).is_disabled("Hint")
 }
 
 test "hints lead to par when every length has been spent in the wrong place" {
   set_time_limit(120s)
-  tab = open_with(5, List.filled_by(8, row => Gutter(0, row, :down)))
+  tab = open_town(5, gutters: List.filled_by(8, row => Gutter(0, row, :down)))
   for presses in 1..=14 {
     tab.click("Hint")
     expect tab.count(css(outlines)) == min(presses, 6)
@@ -93,7 +95,7 @@ test "whatever is hanging, doing all that Hint shows solves the town at par" {
     _ = plan.hang(gutter)
   }
 
-  tab = open_with(town, plan.gutters)
+  tab = open_town(town, gutters: plan.gutters)
   while tab.is_enabled("Hint") { tab.click("Hint") }
   for gutter in drawn(tab, marks) { plan.take_down(gutter) }
   for gutter in drawn(tab, outlines) { expect plan.hang(gutter) is none }
@@ -101,7 +103,7 @@ test "whatever is hanging, doing all that Hint shows solves the town at par" {
 }
 
 test "hints that are on show go once par is met in another way, since they'd cost the star" {
-  tab = open_with(1, [Gutter(7, 0, :left)])
+  tab = open_town(1, gutters: [Gutter(7, 0, :left)])
   tab.click("Hint")
   expect drawn(tab, outlines) == [Gutter(1, 3, :right)]
   expect report(tab) == "Hint: hang a gutter that leads right from column 2, row 4."
@@ -110,7 +112,7 @@ test "hints that are on show go once par is met in another way, since they'd cos
 }
 
 test "a mark goes with its gutter, and is told again if that's put back and Hint is pressed" {
-  tab = open_with(1, dry_dairy)
+  tab = open_town(1, gutters: dry_dairy)
   tab.click("Hint")
   expect tab.is_visible("A cross marks a gutter to take down.") and tab.is_disabled("Undo")
   tab.click("Clear")
@@ -121,25 +123,25 @@ test "a mark goes with its gutter, and is told again if that's put back and Hint
 }
 
 test "a click on a cross takes down the marked gutter, and not one that crosses it" {
-  tab = open_with(1, [Gutter(7, 0, :left), Gutter(1, 3, :right), Gutter(2, 3, :left)])
+  tab = open_town(1, gutters: [Gutter(7, 0, :left), Gutter(1, 3, :right), Gutter(2, 3, :left)])
   tab.click("Hint")
   take_down(tab, Gutter(2, 3, :left))
-  expect playing.gutter_path(tab) == "M620 100L540 154M140 262L220 316"
+  expect gutter_path(tab) == "M620 100L540 154M140 262L220 316"
 }
 
 test "a mark stays in its own town, even if the next has the same gutter" {
-  tab = open_with(1, dry_dairy)
-  playing.travel(tab, "2. Marmalade Row")
+  tab = open_town(1, gutters: dry_dairy)
+  travel(tab, "2. Marmalade Row")
   hang(tab, Gutter(4, 0, :right))
-  playing.travel(tab, "1. First Drops")
+  travel(tab, "1. First Drops")
   tab.click("Hint")
-  playing.travel(tab, "2. Marmalade Row")
+  travel(tab, "2. Marmalade Row")
   expect tab.count(css(marks)) == 0 and report(tab) == ""
 }
 
 test "opening the link of the town that's on show puts its hints away" {
-  link = playing.link_for(drafting.ember_lane())
-  tab = test_tabs.open_tab(link)
+  link = link_for(ember_lane())
+  tab = open_tab(link)
   tab.click("Hint")
   expect tab.count(css(outlines)) == 1
   tab.visit(link)
@@ -147,7 +149,7 @@ test "opening the link of the town that's on show puts its hints away" {
 }
 
 test "the first town acts out one length, and the rain falling from there to the Bakery" {
-  tab = playing.open_town(1)
+  tab = open_town(1)
   expect drawn(tab, ".outline") == [Gutter(1, 0, :right)] and tab.count(css(".outline")) == 1
   expect tab.attribute(css(".fall"), "d") == "M220 154L220 370"
   hang(tab, Gutter(1, 0, :right))
@@ -157,7 +159,7 @@ test "the first town acts out one length, and the rain falling from there to the
 
 test "no stream runs over the words that show the first drag" {
   set_time_limit(120s)
-  tab = playing.open_town(1)
+  tab = open_town(1)
   tab.resize(each(1280, 390), 800)
   let_it_rain(tab)
   words = tab.bounding_box(css("#board text", text: "Drag downhill"))
@@ -165,7 +167,7 @@ test "no stream runs over the words that show the first drag" {
   expect lines.size > 20
 
   // A line's box leaves out its thickness.
-  margin = tab.bounding_box(playing.board).width * 7.0 / 760.0
+  margin = tab.bounding_box(board).width * 7.0 / 760.0
   room = BoundingBox { ..words, x: words.x - margin, width: words.width + 2.0 * margin }
   expect not lines.any(line => line.overlaps(room))
 }

@@ -1,6 +1,6 @@
 import test_tabs { css }
 import ../grid { Gutter }
-import ../playing { let_it_rain, open_with }
+import ../playing { let_it_rain, open_town }
 
 with test_tabs
 
@@ -11,7 +11,7 @@ test "each pigment has its own shape on every cloud, sign and label, and in the 
 
   // Red and yellow meet at (4, 1), and blue joins them at (4, 3).
   blue_aside = [Gutter(7, 0, :left), Gutter(6, 1, :left), Gutter(5, 2, :left)]
-  tab = open_with(12, [Gutter(3, 0, :right), Gutter(5, 0, :left)] + blue_aside)
+  tab = open_town(12, gutters: [Gutter(3, 0, :right), Gutter(5, 0, :left)] + blue_aside)
   let_it_rain(tab)
   playing.point(tab, 4.0, 3.0)
   for (pigment, shape, signs, labels) in [

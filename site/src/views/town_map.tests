@@ -2,6 +2,7 @@ import test_tabs { BrowserTab, css, open_tab }
 import ../playing {
   click_at, draw, first_score, let_it_rain, solve_first_town, store_gutters, supply,
 }
+import ../saves/older/store { open_older_save }
 import ../tour { tour }
 
 with test_tabs
@@ -31,13 +32,6 @@ test "each town keeps its own gutters" {
   tab.click("Towns")
   tab.click(css(".tile", showing: "1. First Drops"))
   expect supply(tab) == "3 of 22 lengths used"
-}
-
-test "beating par earns a star, and only a solved town puts the next on the map" {
-  tab = open_tab("/")
-  tab.store(:local, "progress", `{"visits":[[13,{"best":11}],[14,{}]]}`)
-  tab.click("Towns")
-  expect tab.texts(css(".tile small"))[12..] == ["★ Solved in 11", "Still gray"]
 }
 
 test "choosing the town that you're in keeps its Undo" {
@@ -79,11 +73,10 @@ test "a double click on any town reaches neither the board nor Clear" {
   }
 }
 
-fn open_map(solved: Int, current: Int) -> BrowserTab {
+// An older save can give a town a score, with no gutters that win it.
+fn open_map_of_older_save(solved: Int, current: Int) -> BrowserTab {
   visits = List.filled_by(solved, i => "[{i + 1},\{\"best\":9}]").join(",")
-  tab = test_tabs.open_blank_tab()
-  tab.store(:local, "progress", "\{\"last_town\":{current},\"visits\":[{visits}]}")
-  tab.visit("/")
+  tab = open_older_save("\{\"last_town\":{current},\"visits\":[{visits}]}")
   tab.click("Towns")
   tab
 }
@@ -91,7 +84,7 @@ fn open_map(solved: Int, current: Int) -> BrowserTab {
 // Each tile has to invent its town, so their number is how long the map takes to open.
 test "after a hundred towns, the map opens with just a few around the player" {
   set_time_limit(120s)
-  tab = open_map(100, 90)
+  tab = open_map_of_older_save(100, 90)
   expect tab.count(css(".tile")) <= 20
   expect tab.has_text(css(".tile[aria-current=true]"), "90. ")
 }
@@ -99,7 +92,7 @@ test "after a hundred towns, the map opens with just a few around the player" {
 test "the map draws at most twenty towns at once, and leads to each of the rest" {
   set_time_limit(120s)
   known = each(13, 20, 21, 41)
-  tab = open_map(known - 1, known)
+  tab = open_map_of_older_save(known - 1, known)
   var seen = List<Int>()
   loop {
     shown = tab.texts(css(".tile strong")).filter_map(title => title.cut('.').0.to_int())

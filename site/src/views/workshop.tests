@@ -1,7 +1,7 @@
 import random
 import test_tabs { BrowserTab, css, open_tab }
 import ../draft { Change }
-import ../drafting { code_with_waste, drafted, ember_lane, orange_gutters, two_roofs }
+import ../drafting { drafted, ember_lane, orange_gutters, two_roofs }
 import ../grid { Gutter, Peg }
 import ../playing {
   board, click_at, click_made_town, copied_link, draw, first_score, gutter_path, gutters_key,
@@ -274,22 +274,6 @@ test "a wasted length doesn't make a second town, but it counts in play" {
   draw(tab, [(1, 0), (2, 1), (2, 2)])
   let_it_rain(tab)
   expect tab.texts(css(".victory p")) == ["2 lengths. Do it in 1 for a star."]
-}
-
-test "a town that was saved with wasted lengths keeps its par and star, beside the new one" {
-  set_time_limit(120s)
-  tab = open_draft(two_roofs().with_gutters([Gutter(1, 0, :right), Gutter(7, 0, :left)]))
-  shelf = "\{\"visits\":\{\"{code_with_waste}\":\{\"best\":13}},\"last\":\"workshop\"}"
-  tab.store(:local, "made_towns", shelf, is_heard: false)
-  tab.reload()
-  tab.click("Finish")
-  expect made_towns(tab) == ["Two Roofs: ★ Solved in 13", "Two Roofs: Still gray"]
-  tab.click("Towns")
-  click_made_town(tab, 1)
-  expect supply(tab) == "0 of 15 lengths used" and tab.is_visible("★ Par 13")
-  tab.click("Copy link")
-  expect copied_link(tab) == "/#town={code_with_waste}"
-  expect tab.stored(:local, "made_towns.unread") is none
 }
 
 test "a town that needs no gutters can't be finished" {
