@@ -1,8 +1,8 @@
 // Steps and questions that the page's tests share. A peg is written as (column, row).
 import json
-import test_tabs { BrowserTab, css, open_blank_tab, role, wait }
+import test_tabs { BrowserTab, css, open_blank_tab, open_tab, role, wait }
 import ./draft { Draft }
-import ./drafting { finished }
+import ./drafting { ember_lane, finished }
 import ./grid { Gutter }
 import ./sketch { sketch_of }
 import ./town_code { code_of }
@@ -121,6 +121,12 @@ pub fn heading(tab: BrowserTab) -> Text { tab.texts(css("main > header h2")).joi
 
 // The path and the fragment of the link that finishing the draft would give.
 pub fn link_for(draft: Draft) -> Text { "/#town={code_of(finished(draft))}" }
+
+pub fn open_links(names: [Str]) -> BrowserTab {
+  tab = open_tab("/")
+  for name in names { tab.visit(link_for(ember_lane(name))) }
+  tab
+}
 
 // Everything that the browser has saved.
 pub fn saves(tab: BrowserTab) -> List<(Text, Text?)> {

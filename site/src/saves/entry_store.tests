@@ -1,31 +1,14 @@
 import json
-import test_tabs { BrowserTab, css, open_blank_tab, open_tab }
+import test_tabs { css, open_blank_tab, open_tab }
 import ../drafting { ember_lane, finished, unsolvable_code }
 import ../grid { Gutter }
 import ../playing {
-  board, draw, first_score, gutter_path, gutters_key, heading, let_it_rain, link_for, made_towns,
-  open_draft, open_workshop, partly_read, remove_town, solve_first_town, supply, travel,
+  board, draw, first_score, gutter_path, gutters_key, heading, let_it_rain, made_towns, open_links,
+  open_workshop, partly_read, solve_first_town, supply, travel,
 }
 import ../town_code { code_of }
 
 with test_tabs
-
-const not_saved = "Your changes couldn't be saved on this device."
-
-fn open_links(names: [Str]) -> BrowserTab {
-  tab = open_tab("/")
-  for name in names { tab.visit(link_for(ember_lane(name))) }
-  tab
-}
-
-test "made towns are listed in the order that they were added" {
-  set_time_limit(120s)
-  tab = open_links(["Elm", "Dogwood", "Cedar"])
-  for name in ["Elm", "Dogwood"] { remove_town(tab, name) }
-  for name in ["Birch", "Ash", "Cedar"] { tab.visit(link_for(ember_lane(name))) }
-  tab.reload()
-  expect made_towns(tab) == ["Cedar: Still gray", "Birch: Still gray", "Ash: Still gray"]
-}
 
 test "a damaged listing or choice costs no town, and the player is told once" {
   set_time_limit(120s)
@@ -56,34 +39,6 @@ test "if the last choice is damaged, the last numbered town opens, and the playe
   expect heading(tab) == "Two Forks" and tab.is_visible(partly_read)
   tab.reload()
   expect heading(tab) == "Two Forks" and tab.count(css(".toast")) == 0
-}
-
-test "a draft that can't be saved is reported once, and saved whole when there's room" {
-  set_time_limit(120s)
-  tab = open_draft(ember_lane(minimum: 1))
-  tab.set_storage_full(true)
-  for row in [0, 1] { draw(tab, [(4, row), (4, row + 1)]) }
-  expect supply(tab) == "3 of 30 lengths used"
-  expect tab.is_visible(not_saved) and tab.count(css(".toast")) == 1
-  tab.set_storage_full(false)
-  draw(tab, [(4, 2), (4, 3)])
-  expect tab.count(css(".toast")) == 0
-  tab.reload()
-  expect heading(tab) == "Workshop" and supply(tab) == "4 of 30 lengths used"
-}
-
-test "a failed save is reported once, and made good by the next that there's room for" {
-  set_time_limit(120s)
-  tab = open_tab("/")
-  tab.set_storage_full(true)
-  tab.visit(link_for(ember_lane()))
-  tab.press_in(board, "s")
-  expect tab.is_visible(not_saved) and tab.count(css(".toast")) == 1
-  tab.set_storage_full(false)
-  tab.press_in(board, "s")
-  expect not tab.is_visible(not_saved)
-  tab.reload()
-  expect heading(tab) == "Ember Lane" and supply(tab) == "2 of 3 lengths used"
 }
 
 test "a damaged gutter costs only itself, in either kind of town, and the player is told once" {

@@ -50,6 +50,20 @@ fn hang(tab: BrowserTab, gutter: Gutter) {
 
 fn report(tab: BrowserTab) -> Text { tab.texts(css("#hint-report[role=status]")).join("") }
 
+test "hints outline the lengths that are missing, until they're hung" {
+  tab = open_tab("/")
+  expect tab.count(css(".finger")) == 1
+  draw(tab, [(7, 0), (6, 1)])
+  expect tab.count(css(".finger")) == 0
+  tab.click("Hint")
+  expect tab.attribute(css(".hint"), "d") == "M140 262L220 316" and tab.is_disabled("Hint")
+  draw(tab, [(1, 3), (2, 4)])
+  expect tab.count(css(".hint")) == 0
+  let_it_rain(tab)
+  tab.click("Next town")
+  expect tab.count(css(".hint")) == 0 and tab.is_enabled("Hint")
+}
+
 test "with nothing left to outline, Hint marks the gutter that's in the way" {
   tab = open_town(1, gutters: dry_dairy)
   expect tab.is_enabled("Hint")

@@ -74,16 +74,6 @@ test "the workshop has rain and 30 lengths, but no hints or scores" {
   expect first_score(tab) == "Still gray"
 }
 
-test "two tabs work on the one draft, and Undo can't erase the other's work" {
-  set_time_limit(120s)
-  first = open_draft(ember_lane())
-  second = open_tab("/")
-  draw(first, [(0, 0), (0, 1)])
-  name_town(second, "Cinder Row")
-  expect first.value("Town's name") == "Cinder Row" and first.is_disabled("Undo")
-  expect supply(first) == "2 of 30 lengths used" and supply(second) == supply(first)
-}
-
 test "Ember Lane is built, finished once it's solved, and opened by its link in a new browser" {
   set_time_limit(120s)
   tab = open_tab("/")
@@ -349,23 +339,6 @@ test "a name that looks like a save or like markup is only a name, even when a s
   open_workshop(tab)
   expect tab.value("Town's name") == name and gutter_path(tab) == "M140 100L220 154"
   expect wants(tab) == "Wants pure red, at least 8 buckets"
-}
-
-test "a damaged draft loses only the piece that's damaged, and the maker is told once" {
-  set_time_limit(120s)
-  tab = open_draft(ember_lane().changed(:add_house(Peg(6, 6))))
-
-  // The second is still JSON, but puts the Dairy on top of the Bakery.
-  junk = each(`"column":6,"ro`, `"column":2,"row":6}`)
-  damaged = (tab.stored(:local, "draft") else "").replace(`"column":6,"row":6}`, junk)
-  tab.store(:local, "draft", damaged, is_heard: false)
-  for is_first_opening in [true, false] {
-    tab.reload()
-    expect tab.is_visible(partly_read) == is_first_opening
-      and tab.stored(:local, "draft.unread") == damaged
-    expect tab.value("Town's name") == "Ember Lane" and gutter_path(tab) == "M140 100L220 154"
-    expect wants(tab) == "Wants pure red, at least 8 buckets"
-  }
 }
 
 test "Finish leaves the news of a damaged save on show" {

@@ -1,13 +1,10 @@
-import json
+// The made towns that Towns lists, and removing them.
 import test_tabs { BrowserTab, css, open_tab }
 import ./drafting { ember_lane }
-import ./grid { Gutter }
 import ./playing {
   click_made_town, copied_link, draw, first_score, gutter_path, heading, let_it_rain, link_for,
-  made_towns, remove_town, saves, supply, travel,
+  made_towns, open_links, remove_town, saves, supply, travel,
 }
-import ./saves/older/forms { Shelf, Visit }
-import ./town_code { code_of }
 
 with test_tabs
 
@@ -36,6 +33,15 @@ test "each made town has its own tile and link, and a link that's opened again a
   tab.visit(link_for(ember_lane()))
   expect made_towns(tab) == ["Ember Lane: ★ Solved in 1", "Ember Lane: Still gray"]
   expect first_score(tab) == "Still gray"
+}
+
+test "made towns are listed in the order that they were added" {
+  set_time_limit(120s)
+  tab = open_links(["Elm", "Dogwood", "Cedar"])
+  for name in ["Elm", "Dogwood"] { remove_town(tab, name) }
+  for name in ["Birch", "Ash", "Cedar"] { tab.visit(link_for(ember_lane(name))) }
+  tab.reload()
+  expect made_towns(tab) == ["Cedar: Still gray", "Birch: Still gray", "Ash: Still gray"]
 }
 
 test "a town is only removed after a yes, and every tab that had it open goes to town 1" {
