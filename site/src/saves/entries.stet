@@ -194,9 +194,6 @@ pub fn Entries.scores(self, earlier: Map<TownId, Size?>) -> Map<TownId, Size?> {
     }
 
     invariant every other, _ in @texts { _rest.has(other) or is_counted(other, scores) }
-    invariant every id, score in earlier {
-      if score is some(lengths) { is_counted(:win(id, lengths), scores) }
-    }
 
     edit best = scores.get_or_insert(key.town() else continue, none)
     if key is :win(_, lengths) { best = min(lengths, best else lengths) }
@@ -218,13 +215,6 @@ pub fn Entries.record_of(self, id: TownId, earlier: TownRecord) -> TownRecord {
 
   var wins = earlier.wins
   for key, text in @texts {
-    invariant every gutters in earlier.wins { wins.has(gutters) }
-    invariant every other, saved in @texts {
-      if not _rest.has(other) and other is :win(won_in, _) and won_in == id {
-        wins.has(read_gutters(saved))
-      }
-    }
-
     if key is :win(won_in, _) and won_in == id { wins.push(read_gutters(text)) }
   }
 

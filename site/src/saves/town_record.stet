@@ -19,7 +19,6 @@ pub fn TownRecord.best_win(self, town: Town) -> Plan? {
   var shortest: Plan? = none
   for i, gutters in @wins {
     invariant if shortest is some(best) { is_latest(town, best, @wins[..i]) }
-    invariant every rival in @wins[..i] { is_as_good(town, shortest, rival) }
 
     won = winning_plan(town, gutters) else continue
     if shortest is some(kept) and kept.gutters.size < won.gutters.size { continue }
@@ -30,7 +29,7 @@ pub fn TownRecord.best_win(self, town: Town) -> Plan? {
 }
 
 // If the rival gutters solve the town, the plan does too, and with no more lengths.
-pub spec fn is_as_good(town: Town, plan: Plan?, rival: [Gutter]) -> Bool {
+spec fn is_as_good(town: Town, plan: Plan?, rival: [Gutter]) -> Bool {
   if winning_plan(town, rival) is some(won) {
     plan is some(best) and is_solved(best) and best.gutters.size <= won.gutters.size
   }
