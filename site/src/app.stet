@@ -1,3 +1,4 @@
+// The page as a whole.
 import icons { Icon }
 import widgets/dialog
 import widgets/toasts

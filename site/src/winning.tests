@@ -9,6 +9,15 @@ import ./tour { tour }
 
 with test_tabs
 
+test "README.md's two drags win the first town, and the page says what it quotes" {
+  tab = open_tab("/")
+  draw(tab, [(1, 0), (2, 1)])
+  draw(tab, [(7, 0), (6, 1)])
+  expect tab.is_visible("First Drops") and supply(tab) == "2 of 22 lengths used"
+  let_it_rain(tab)
+  expect tab.is_visible("The town is in color!") and tab.is_visible("★ 2 lengths, right on par.")
+}
+
 test "a town is won once the rain has reached the street, and the next one starts dry" {
   tab = open_tab("/")
   solve_first_town(tab)
